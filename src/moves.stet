@@ -1,0 +1,84 @@
+// Joins what the registers report about one flock into its moves.
+
+// Names come from other people's servers and end up on a terminal. They're compared exactly, so a
+// stray space would quietly make one holding into two.
+fn is_name(text: Str) -> Bool {
+  not text.is_empty()
+    and text.trim() == text
+    and not text.char_list().any(char => char.is_unsafe_to_print())
+}
+
+pub type Flock = distinct Text where is_name(it)
+pub type Holding = distinct Text where is_name(it)
+
+// The number of the paper that travels with the sheep, which both ends of a move quote.
+pub type Document = distinct Text where is_name(it)
+
+pub type Register = farm | market
+pub type Event = departure | arrival
+pub type Animals = Int where it >= 0
+
+// What one register says about one end of a move.
+pub data Report {
+  register: Register,
+  document: Document,
+  event: Event,
+  from: Holding,
+  to: Holding,
+  at: Moment,
+  animals: Animals,
+  some_stayed: Bool = false,  // Only part of the flock went.
+}
+
+// Every report is kept as it came, so that no register's word is preferred to the other's.
+pub data Move { document: Document, reports: List<Report> }
+
+// Returns a move for each document, in the order in which they're first reported.
+pub fn join(reports: [Report]) -> List<Move> {
+  // A move counts once, however many reports it has.
+  claim every i in 0..result.size {
+    every j in 0..i { result[i].document != result[j].document }
+  }
+
+  // No report is lost, and no move is made up.
+  claim every report in reports {
+    any move in result { move.document == report.document }
+  }
+
+  claim every move in result {
+    move.reports.size > 0
+      and move.reports == reports.filter(report => report.document == move.document)
+  }
+
+  reports
+    .group_by(report => report.document)
+    .map((document, group) => { Move { document, reports: group } })
+}
+
+// The ways in which a move's reports can be at odds.
+pub type Discrepancy = counts | holdings | times | some_stayed | arrives_first | future
+
+pub fn Move.has(self, discrepancy: Discrepancy, now: Moment) -> Bool {
+  claim if discrepancy is :counts {
+    result == any a in @reports {
+      any b in @reports { a.animals != b.animals }
+    }
+  }
+
+  @reports.any(a => @reports.any(b => match discrepancy {
+    :counts => a.animals != b.animals
+    :holdings => a.from != b.from or a.to != b.to
+    :times => a.event == b.event and a.at != b.at
+    :some_stayed => a.event == b.event and a.some_stayed != b.some_stayed
+    :arrives_first => a.event is :arrival and b.event is :departure and a.at < b.at
+    :future => a.at > now
+  }))
+}
+
+pub fn Move.discrepancies(self, now: Moment) -> List<Discrepancy> {
+  claim result.has(:counts) == any a in @reports {
+    any b in @reports { a.animals != b.animals }
+  }
+
+  Discrepancy.all.filter(discrepancy => @has(discrepancy, now))
+}

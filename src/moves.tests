@@ -1,0 +1,39 @@
+import ./samples { arrival, day, departure, from_market }
+
+fn discrepancies_of(reports: [Report]) -> List<Discrepancy> {
+  [move] = join(reports) else panic("the reports share a document")
+  move.discrepancies(day(100))
+}
+
+test "a move that both registers report counts once" {
+  left = departure("M1 croft mart", day(1))
+  came = arrival("M1 croft mart", day(2))
+  reports = [left, came, from_market(left), from_market(came)]
+  expect join(reports) == [Move { document: left.document, reports: copy reports[..] }]
+  expect discrepancies_of(reports).is_empty()
+}
+
+test "two lots that go the same way at the same time are two moves" {
+  expect join([departure("M1 croft mart", day(1)), departure("M2 croft mart", day(1))]).size == 2
+}
+
+test "counts may differ between the registers, or between the two ends" {
+  left = departure("M1 croft mart", day(1), 40)
+  expect discrepancies_of([left, from_market(departure("M1 croft mart", day(1), 41))]) == [:counts]
+  expect discrepancies_of([left, arrival("M1 croft mart", day(1), 0)]) == [:counts]
+}
+
+test "reports can be at odds in other ways" {
+  left = departure("M1 croft mart", day(5))
+  expect discrepancies_of([left, arrival("M1 croft hill", day(5))]) == [:holdings]
+  expect discrepancies_of([left, arrival("M1 hill mart", day(5))]) == [:holdings]
+  expect discrepancies_of([left, departure("M1 croft mart", day(6))]) == [:times]
+  expect discrepancies_of([left, Report { ..left, some_stayed: true }]) == [:some_stayed]
+  expect discrepancies_of([left, arrival("M1 croft mart", day(4))]) == [:arrives_first]
+  expect discrepancies_of([left, arrival("M1 croft mart", day(101))]) == [:future]
+}
+
+test "a name is visible, and can't drive a terminal" {
+  expect Holding.of("79/101/0001") is not none and Holding.of("Àird Mhòr") is not none
+  expect Holding.of(each("", " croft", "croft ", "a\nb", "\u{1b}[2J")) is none
+}

@@ -1,0 +1,32 @@
+// Short ways to write reports in tests. Times are in days from 1 October 2026.
+import ./moves { Animals, Document, Event, Flock, Holding, Report }
+
+pub fn day(number: Int) -> Moment { Moment.from_seconds(1_790_812_800) + 24h * number }
+
+pub fn flock(name: Str) -> Flock { Flock.of(name) else panic("a test's names are valid") }
+pub fn holding(name: Str) -> Holding { Holding.of(name) else panic("a test's names are valid") }
+pub fn document(name: Str) -> Document { Document.of(name) else panic("a test's names are valid") }
+
+// Reads a route such as "M1 croft mart", which is a document and the holdings that it joins.
+fn report(event: Event, route: Str, at: Moment, animals: Animals) -> Report {
+  [number, from, to] = route.words().list() else panic("a route has three words")
+  Report {
+    register: :farm,
+    document: document(number),
+    event,
+    from: holding(from),
+    to: holding(to),
+    at,
+    animals,
+  }
+}
+
+pub fn departure(route: Str, at: Moment, animals: Animals = 40) -> Report {
+  report(:departure, route, at, animals)
+}
+
+pub fn arrival(route: Str, at: Moment, animals: Animals = 40) -> Report {
+  report(:arrival, route, at, animals)
+}
+
+pub fn from_market(take original: Report) -> Report { Report { ..original, register: :market } }
