@@ -1,0 +1,224 @@
+// Reconstructs where one flock has grazed, from its moves. Wherever the reports leave room, a stay
+// is made as long as it could have been, since a stay that's too short could clear the flock.
+import ./moves { Document, Event, Flock, Holding, Move, Report }
+
+// Where a stay starts if nothing says when the flock came. It's before any date that can be read.
+pub const dawn: Moment = Moment.from_seconds(-100_000_000_000)
+
+// Why a stay is only possible.
+pub type Doubt = no_arrival | no_departure | disputed
+
+// Both ends are included. A stay that hasn't ended has `now` as its end.
+pub data Stay { flock: Flock, holding: Holding, start: Moment, end: Moment, doubt: Doubt? = none }
+
+// The first and last times that are reported for a move.
+data Span { earliest: Moment, latest: Moment }
+
+// Two moves at the same instant could be in either order, so neither precedes the other.
+fn Span.precedes(self, other: Span) -> Bool {
+  @latest <= other.earliest and @earliest < other.latest
+}
+
+// A move from one holding to another. If a move's reports name different holdings, it has a leg for
+// each version, and all of them are followed.
+data Leg {
+  document: Document,
+  from: Holding,
+  to: Holding,
+  span: Span,
+  departed: Moment?,
+  arrived: Moment?,
+  some_stayed: Bool,
+  is_disputed: Bool,
+}
+
+fn Leg.gone_by(self) -> Moment { @departed else @span.latest }
+fn Leg.there_from(self) -> Moment { @arrived else @span.earliest }
+
+fn times_of(event: Event, reports: [Report]) -> List<Moment> {
+  claim result.is_empty() == every report in reports { report.event != event }
+
+  reports.filter(report => report.event == event).map(report => report.at)
+}
+
+fn leg_of(move: Move, from: Holding, to: Holding, now: Moment) -> Leg {
+  reports = move.reports.filter(report => report.from == from and report.to == to)
+
+  // A time in the future is a mistake, so it shows neither a departure nor an arrival.
+  dated = reports.filter(report => report.at <= now)
+  times = dated.map(report => report.at)
+  Leg {
+    document: move.document,
+    from,
+    to,
+    span: Span { earliest: times.min() else dawn, latest: times.max() else now },
+    departed: times_of(:departure, dated).max(),
+    arrived: times_of(:arrival, dated).min(),
+    some_stayed: move.reports.any(report => report.some_stayed),
+    is_disputed: reports.size < move.reports.size,
+  }
+}
+
+spec fn never_arrived(move: Move) -> Bool {
+  every report in move.reports { report.event is :departure }
+}
+
+spec fn follows(leg: Leg, move: Move, sent: Report, now: Moment) -> Bool {
+  leg.to == sent.to
+    and if never_arrived(move) {
+      leg.arrived is none and if sent.at <= now { leg.span.earliest <= sent.at }
+    }
+}
+
+fn legs_of(move: Move, now: Moment) -> List<Leg> {
+  claim every sent in move.reports {
+    any leg in result { follows(leg, move, sent, now) }
+  }
+
+  var legs = List<Leg>()
+  for at, report in move.reports {
+    invariant every sent in move.reports[..at] {
+      any leg in legs { follows(leg, move, sent, now) }
+    }
+
+    leg = leg_of(move, report.from, report.to, now)
+    prove follows(leg, move, report, now)
+    legs.push_unique(leg)
+  }
+
+  legs
+}
+
+fn Leg.empties(self, holding: Holding) -> Bool { @from == holding and not @some_stayed }
+
+// Returns the first leg after `span` that takes the flock off the holding.
+fn exit_after(span: Span, holding: Holding, legs: [Leg]) -> Leg? {
+  legs.filter(leg => span.precedes(leg.span) and leg.empties(holding)).min_by(leg => leg.gone_by())
+}
+
+// How a flock came to be on a holding, and the leg that seems to have taken it off again.
+data Entrance {
+  holding: Holding,
+  document: Document?,  // This is none where the flock was first kept.
+  span: Span,
+  start: Moment,
+  doubt: Doubt?,
+  exit: Leg?,
+}
+
+fn first_kept(holding: Holding, is_disputed: Bool, legs: [Leg]) -> Entrance {
+  span = Span { earliest: dawn, latest: dawn }
+  doubt: Doubt? = if is_disputed { :disputed } else { none }
+  exit = exit_after(span, holding, legs)
+  Entrance { holding, document: none, span, start: dawn, doubt, exit }
+}
+
+fn Leg.entrance(self, legs: [Leg]) -> Entrance {
+  doubt: Doubt? = if @arrived is none {
+    :no_arrival
+  } else if @is_disputed {
+    :disputed
+  } else {
+    none
+  }
+
+  exit = exit_after(@span, @to, legs)
+  Entrance { holding: @to, document: @document, span: @span, start: @there_from(), doubt, exit }
+}
+
+fn Entrance.stay(self, flock: Flock, entrances: [Entrance], now: Moment) -> Stay {
+  open = Stay { flock, holding: @holding, start: @start, end: now, doubt: @doubt }
+  exit = @exit else return open
+
+  // Sheep whose arrival is missing may have come after another lot of their flock had left.
+  if @doubt is :no_arrival
+      and entrances.any(other => other.exit == @exit and other.document != @document) {
+    return open
+  }
+
+  doubt: Doubt? = if exit.departed is none { :no_departure } else { none }
+  Stay { ..open, end: exit.gone_by(), doubt: @doubt else doubt }
+}
+
+// Whether these sheep were still on the holding for the leg to take them off it.
+fn Entrance.explains(self, leg: Leg) -> Bool {
+  @holding == leg.from
+    and @span.precedes(leg.span)
+    and (@exit is not some(exit) or leg.gone_by() <= exit.gone_by())
+}
+
+// The stay before a leg that starts where the flock isn't known to have arrived. It could have been
+// there ever since it last left.
+fn Leg.stay_before(self, flock: Flock, legs: [Leg], now: Moment) -> Stay {
+  earlier_exits = legs.filter(leg => leg.span.precedes(@span) and leg.empties(@from))
+  start = earlier_exits.map(leg => leg.gone_by()).max() else dawn
+  end = if @some_stayed { exit_after(@span, @from, legs)?.gone_by() else now } else { @gone_by() }
+  Stay { flock, holding: @from, start, end, doubt: :no_arrival }
+}
+
+// `first_holdings` has where each register says that the flock was first kept.
+pub fn reconstruct(
+  flock: Flock,
+  first_holdings: [Holding],
+  history: [Move],
+  now: Moment,
+) -> List<Stay> {
+  claim every stay in result { stay.flock == flock }
+
+  // Wherever sheep were sent, the flock has a stay. If nobody reported their arrival, it's only
+  // possible, and is taken to start as soon as they had left.
+  claim every move in history {
+    every sent in move.reports {
+      any stay in result {
+        stay.holding == sent.to
+          and if never_arrived(move) {
+            stay.doubt == :no_arrival and if sent.at <= now { stay.start <= sent.at }
+          }
+      }
+    }
+  }
+
+  legs = history.flat_map(move => legs_of(move, now))
+  prove every move in history {
+    every sent in move.reports {
+      any leg in legs { follows(leg, move, sent, now) }
+    }
+  }
+
+  is_disputed = first_holdings.any(holding => holding != first_holdings[0])
+  entrances = first_holdings.map(holding => first_kept(holding, is_disputed, legs))
+    + legs.map(leg => leg.entrance(legs))
+  unexplained = legs.filter(leg => not entrances.any(entrance => entrance.explains(leg)))
+
+  stays = entrances.map(entrance => entrance.stay(flock, entrances, now).doubted_by(unexplained))
+  prove every at, leg in legs { begins(leg, stays[first_holdings.size + at]) }
+  prove every leg in legs {
+    any stay in stays { begins(leg, stay) }
+  }
+
+  stays + unexplained.map(leg => leg.stay_before(flock, legs, now))
+}
+
+spec fn begins(leg: Leg, stay: Stay) -> Bool {
+  stay.holding == leg.to
+    and if leg.arrived is none {
+      stay.doubt == :no_arrival and stay.start == leg.span.earliest
+    }
+}
+
+// If the flock turned up elsewhere in the middle of a stay, it may have left without a report.
+fn Stay.doubted_by(self, unexplained: [Leg]) -> Stay {
+  is_interrupted = unexplained.any(leg => @start < leg.gone_by() < @end)
+  if @doubt is none and is_interrupted { Stay { ..self, doubt: :no_departure } } else { self }
+}
+
+// A register lists the flock on this holding. If no move puts it there, it may have been there at
+// any time.
+pub fn add_listing(edit stays: List<Stay>, flock: Flock, holding: Holding, now: Moment) {
+  claim any stay in stays { stay.holding == holding }
+  claim every stay in old stays { stays.has(stay) }
+
+  if not stays.any(stay => stay.holding == holding) {
+    stays.push(Stay { flock, holding, start: dawn, end: now, doubt: :no_arrival })
+  }
+}

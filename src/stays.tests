@@ -1,0 +1,124 @@
+import time
+import ./samples { arrival, day, departure, flock, from_market, holding }
+
+fn day_of(at: Moment) -> Text {
+  if at == dawn { "" } else { "{time.days_between(time.date(day(0)), time.date(at))}" }
+}
+
+fn describe(stays: [Stay]) -> Text {
+  stays
+    .map(stay => {
+      doubt = if stay.doubt is some(why) { " {why.name}" } else { "" }
+      "{stay.holding} {day_of(stay.start)}..{day_of(stay.end)}{doubt}"
+    })
+    .sorted()
+    .join(", ")
+}
+
+// The stays of a flock from the croft, as of day 99.
+fn stays_after(reports: [Report]) -> Text {
+  describe(reconstruct(flock("A"), [holding("croft")], moves.join(reports), day(99)))
+}
+
+fn trip(route: Str, from_day: Int, to_day: Int) -> List<Report> {
+  [departure(route, day(from_day)), arrival(route, day(to_day))]
+}
+
+expect stays_after([]) == "croft ..99"
+
+test "departures are joined to arrivals, in whatever order they're reported" {
+  reports = trip("M1 croft hill", 1, 2) + trip("M2 hill croft", 5, 6) + trip("M3 croft hill", 8, 9)
+  expected = "croft ..1, croft 6..8, hill 2..5, hill 9..99"
+  expect stays_after(reports) == expected and stays_after(reports.reversed()) == expected
+  expect stays_after(reports + reports.map(report => from_market(report))) == expected
+}
+
+test "a missing arrival leaves the flock possibly there, from when it set out" {
+  sent = [departure("M1 croft hill", day(1))]
+  expect stays_after(sent) == "croft ..1, hill 1..99 no_arrival"
+  expect stays_after(sent + trip("M2 hill croft", 5, 6))
+    == "croft ..1, croft 6..99, hill 1..5 no_arrival"
+}
+
+test "a missing departure leaves the flock possibly there, until it arrived" {
+  expect stays_after([arrival("M1 croft hill", day(2))]) == "croft ..2 no_departure, hill 2..99"
+}
+
+test "if a whole move is missing, the flock is possible at both its ends" {
+  expect stays_after(trip("M2 hill mart", 5, 6))
+    == "croft ..99 no_departure, hill ..5 no_arrival, mart 6..99"
+  expect stays_after(trip("M1 croft hill", 1, 2) + trip("M3 croft mart", 8, 9))
+    == "croft ..1, croft 1..8 no_arrival, hill 2..99 no_departure, mart 9..99"
+}
+
+test "where the registers give different times, the stay covers both" {
+  expect stays_after(trip("M1 croft hill", 1, 3) + trip("M1 croft hill", 2, 4))
+    == "croft ..2, hill 3..99"
+}
+
+test "where the registers name different holdings, both are possible" {
+  expect stays_after(trip("M1 croft hill", 1, 2) + trip("M1 croft mart", 1, 2))
+    == "croft ..1, hill 2..99 disputed, mart 2..99 disputed"
+  expect describe(reconstruct(flock("A"), [holding("croft"), holding("hill")], [], day(99)))
+    == "croft ..99 disputed, hill ..99 disputed"
+}
+
+test "sheep that were left behind keep the flock on its holding" {
+  lambs = Report { ..departure("M1 croft mart", day(1)), some_stayed: true }
+  expect stays_after([lambs, arrival("M1 croft mart", day(2))]) == "croft ..99, mart 2..99"
+}
+
+test "another lot's departure doesn't account for sheep whose arrival is missing" {
+  lambs = trip("M1 croft mart", 1, 2).map(report => Report { ..report, some_stayed: true })
+  expect stays_after(lambs + [departure("M2 croft mart", day(3))] + trip("M3 mart hill", 4, 5))
+    == "croft ..3, hill 5..99, mart 2..4, mart 3..99 no_arrival"
+}
+
+test "a date in the future can't end a stay, or put off its start" {
+  expect stays_after(trip("M1 croft hill", 1, 20_000)) == "croft ..1, hill 1..99 no_arrival"
+  expect stays_after(trip("M1 croft hill", 20_000, 20_000))
+    == "croft ..99 no_departure, hill ..99 no_arrival"
+}
+
+test "moves at the same instant can't make a flock vanish" {
+  expect stays_after(trip("M1 croft mart", 1, 1) + trip("M2 mart croft", 1, 1))
+    == "croft ..1, croft 1..99, mart ..1 no_arrival, mart 1..99"
+}
+
+test "a flock that's listed on a holding with no arrival may have been there at any time" {
+  var stays = reconstruct(flock("A"), [holding("croft")], [], day(99))
+  for name in ["croft", "hill"] { add_listing(edit stays, flock("A"), holding(name), day(99)) }
+  expect describe(stays) == "croft ..99, hill ..99 no_arrival"
+}
+
+type Place = croft | hill | mart
+type Small = Int where 0 <= it <= 5
+
+data Jumble {
+  number: Small,
+  is_arrival: Bool,
+  from: Place,
+  to: Place,
+  day: Small,
+  some_stayed: Bool,
+}
+
+test "however jumbled the reports, the flock is somewhere now, and wherever it was seen" (
+  jumbles: List<Jumble>,
+) {
+  now = day(4)
+  reports = jumbles.map(jumble => {
+    route = "M{jumble.number} {jumble.from.name} {jumble.to.name}"
+    at = day(jumble.day)
+    report = if jumble.is_arrival { arrival(route, at) } else { departure(route, at) }
+    Report { ..report, some_stayed: jumble.some_stayed }
+  })
+
+  stays = reconstruct(flock("A"), [], moves.join(reports), now)
+  expect reports.is_empty() or stays.any(stay => stay.end == now)
+  expect stays.all(stay => stay.start <= stay.end <= now)
+  for report in reports.filter(report => report.at <= now) {
+    place = if report.event is :arrival { report.to } else { report.from }
+    expect stays.any(stay => stay.holding == place and stay.start <= report.at <= stay.end)
+  }
+}
