@@ -1,0 +1,81 @@
+import ./island { Island }
+import ./moves
+import ./samples { day, flock, holding }
+import ./stays { Doubt }
+
+fn stay(name: Str, place: Str, start: Int, end: Int, doubt: Doubt? = none) -> Stay {
+  Stay { flock: flock(name), holding: holding(place), start: day(start), end: day(end), doubt }
+}
+
+// Flock A has been affected since day 0, and it's now day 99.
+fn visits_for(grazing: [Stay]) -> List<Text> {
+  plan(Inquiry { flock: flock("A"), since: day(0), window: 0s }, grazing, day(99)).map(visit => {
+    names = visit.findings.map(finding => "{finding.stay.flock}").join(" ")
+    "{visit.holding}{if visit.is_recorded() { "" } else { "?" }}: {names}"
+  })
+}
+
+test "a holding is listed once, and only if the sheep may still be there" {
+  grazing = [
+    stay("A", "mart", 1, 2),
+    stay("A", "croft", 3, 99),
+    stay("B", "mart", 1, 2),
+    stay("B", "croft", 3, 99, :no_arrival),
+    stay("B", "croft", 4, 99),
+    stay("C", "mart", 5, 99),
+  ]
+  expect visits_for(grazing) == ["croft: A B"]
+}
+
+test "recorded contacts come before possible ones, and short chains before long ones" {
+  grazing = [
+    stay("D", "hill", 0, 99),
+    stay("C", "mart", 1, 2, :no_arrival),
+    stay("C", "shore", 3, 99),
+    stay("B", "mart", 1, 2),
+    stay("B", "hill", 3, 4),
+    stay("B", "park", 5, 99),
+    stay("A", "mart", 1, 2),
+    stay("A", "croft", 3, 99),
+  ]
+  expect visits_for(grazing) == ["croft: A", "park: B", "hill: D", "shore?: C"]
+}
+
+test "an earlier possible contact doesn't hide a recorded one" {
+  grazing = [
+    stay("A", "hill", 0, 99),
+    stay("B", "hill", 1, 2, :no_arrival),
+    stay("B", "hill", 5, 6),
+    stay("B", "park", 7, 99),
+  ]
+  expect visits_for(grazing) == ["hill: A", "park: B"]
+}
+
+fn Island.findings(self, loses_arrivals: Bool) -> List<Finding> {
+  now = day(island.today)
+  var grazing = List<Stay>()
+  for number in 0..island.flock_count {
+    first = holding("H{island.first_holding(number)}")
+    history = moves.join(@reports(number, loses_arrivals))
+    grazing.append(stays.reconstruct(flock("F{number}"), [first], history, now))
+  }
+
+  inquiry = Inquiry { flock: flock("F0"), since: day(@since), window: 24h * @window }
+  plan(inquiry, grazing, now).flat_map(visit => copy visit.findings)
+}
+
+fn lines(found: [Finding]) -> Set<Text> {
+  Set.of(found.map(finding => "{finding.stay.holding} {finding.stay.flock}"))
+}
+
+test "with every report in, the list is just those at risk" (world: Island) {
+  found = world.findings(loses_arrivals: false)
+  expect lines(found) == world.at_risk()
+  expect found.all(finding => finding.is_recorded())
+}
+
+test "lost arrivals clear nobody, and make nobody a recorded contact" (world: Island) {
+  found = world.findings(loses_arrivals: true)
+  expect lines(found).has_all(world.at_risk())
+  expect world.at_risk().has_all(lines(found.filter(finding => finding.is_recorded())))
+}
