@@ -1,22 +1,29 @@
-// flock-visits FLOCK --since DATE
+// flock-visits FLOCK --since DATE --window DAYS
 //
 // FARM_URL and MARKET_URL say where the two registers are. FARM_TOKEN and MARKET_TOKEN are sent to
 // them if they're set.
 import cli
 import io
-import tasks
 import time
-import ./moves { Flock, Register }
+import ./contacts { Inquiry }
+import ./moves { Flock }
 import ./printout
 import ./registers
+import ./survey
+import ./visits
 
 // Lists the holdings to visit after a complaint is found in one flock.
 data Options {
   flock: Flock,      // the affected flock
   since: time.Date,  // the first day on which it may have had the complaint
+  window: Days,      // how many days ground stays a risk after a flock has left it
 }
 
-Options is cli.Cli { flock as "FLOCK", since as "--since DATE" }
+Options is cli.Cli {
+  flock as "FLOCK", since as "--since DATE", window as "--window DAYS"
+}
+
+type Days = Int where it >= 0
 
 table Outcome   | exit_code: u8 {
   complete      | 0
@@ -31,22 +38,20 @@ fn stop(outcome: Outcome, message: LogLine) -> u8 {
 
 fn main() -> u8 {
   options = cli.read<Options>("flock-visits") catch e { return cli.report(e) }
+  now = Clock.now()
   since = options.since.start_of_day()
-  if since > Clock.now() { return stop(:bad_request, "--since is in the future") }
+  if since > now { return stop(:bad_request, "--since is in the future") }
 
   sources = registers.from_settings() catch e { return stop(:bad_request, "{e}") }
-  records = tasks.map(
-    Register.all,
-    register => sources.record_of(register, options.flock),
-  ) catch e {
-    return stop(:incomplete, "{e}")
-  }
+  inquiry = Inquiry { flock: options.flock, since, window: 24h * options.window }
+  found = survey.conduct(sources, inquiry, now) catch e { return stop(:incomplete, "{e}") }
+  list = visits.plan(inquiry, found.grazing(), now)
 
-  if records.all(record => record.first_holding is none and record.reports.is_empty()) {
+  // A flock that's known is always somewhere.
+  if list.is_empty() {
     return stop(:unknown_flock, "neither register knows flock {options.flock}")
   }
 
-  history = moves.join(records.flat_map(record => copy record.reports))
-  Console.print(printout.moves_since(options.flock, history, since).trim())
+  Console.print(printout.visit_list(found, list).trim_end())
   Outcome.complete.exit_code
 }

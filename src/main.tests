@@ -4,6 +4,7 @@ import server/scenarios {
   Behavior, CommandResult, FakeResponse, PeerRequest, Peers, checkpoint, peer_address, run_command,
   set_peer, set_peer_behavior,
 }
+import ./island { Island }
 import ./moves { Report }
 import ./samples { arrival, day, departure, from_market }
 
@@ -38,10 +39,24 @@ fn moves_json(flocks: [FakeFlock], register: Str, name: Str) -> Text {
   reply.finish()
 }
 
+fn flocks_json(flocks: [FakeFlock], register: Str, place: Str) -> Text {
+  listed = flocks.filter(flock => {
+    (register == "farm" and flock.home == place)
+      or flock.reports_in(register)
+        .any(report => "{report.from}" == place or "{report.to}" == place)
+  })
+
+  json.object().put("holding", place).put("flocks", listed.map(flock => copy flock.name)).finish()
+}
+
 FakeRegisters is Peers {
   fn respond(edit self, request: PeerRequest) -> FakeResponse {
     if request.route is ["GET", "moves"] and request.query.get("flock") is some(name) {
       return FakeResponse { body: moves_json(@flocks, request.peer, name) }
+    }
+
+    if request.route is ["GET", "flocks"] and request.query.get("holding") is some(place) {
+      return FakeResponse { body: flocks_json(@flocks, request.peer, place) }
     }
 
     FakeResponse { status: 404 }
@@ -61,7 +76,13 @@ fn with_registers(flocks: [FakeFlock], tokens: [Str] = [], scene: fn()) {
 
 fn at_hour(hour: Int) -> Moment { day(2) + 1h * hour }
 
-// Both registers report ARD's journey to the mart, and disagree on how many arrived.
+fn trip(route: Str, hour: Int) -> List<Report> {
+  [departure(route, at_hour(hour)), from_market(arrival(route, at_hour(hour + 1)))]
+}
+
+// ARD goes to the mart and back, and the registers disagree on how many got there. It meets BAL,
+// which goes on to the common, and CUL, whose arrival nobody reported. DUN comes to the common
+// after BAL has left. EAS never leaves BAL's old home, and FAR never leaves CUL's new one.
 fn market_day() -> List<FakeFlock> {
   [
     FakeFlock {
@@ -75,20 +96,112 @@ fn market_day() -> List<FakeFlock> {
         arrival("M2 Mart Ardmore", at_hour(16)),
       ],
     },
+    FakeFlock {
+      name: "BAL",
+      home: "Balnahard",
+      reports: trip("M3 Balnahard Mart", 10)
+        + trip("M4 Mart Common", 14)
+        + trip("M5 Common 79/101/0001", 48),
+    },
+    FakeFlock {
+      name: "CUL",
+      home: "Culaig",
+      reports: [departure("M6 Culaig Mart", at_hour(7))] + trip("M7 Mart Farr&Sons", 12),
+    },
+    FakeFlock { name: "DUN", home: "Dunan", reports: trip("M8 Dunan Common", 24 * 9) },
+    FakeFlock { name: "EAS", home: "Balnahard" },
+    FakeFlock { name: "FAR", home: "Farr&Sons" },
   ]
 }
 
-const trace_ard = "ARD --since 2026-10-01"
+const trace_ard = "ARD --since 2026-10-01 --window 14"
 
-test "a move in both registers is printed once, with both counts" {
+test "the list for a market day" {
   with_registers(market_day(), scene: () => {
     expected = """
+      Contacts of ARD from 2026-10-01 00:00 to 2027-03-01 09:00 UTC, with a window of 14 days.
+      Holdings to visit: 3 recorded, 1 possible.
+
+      1. Ardmore (recorded)
+        ARD, the affected flock, here since 2026-10-03 16:00
+
+      2. 79/101/0001 (recorded)
+        BAL, recorded contact, here since 2026-10-05 01:00
+          2026-10-03 11:00 at Mart: BAL was with ARD
+
+      3. Common (recorded)
+        DUN, recorded contact, here since 2026-10-12 01:00
+          2026-10-03 11:00 at Mart: BAL was with ARD
+          2026-10-12 01:00 at Common: DUN grazed after BAL, which left 2026-10-05 00:00
+
+      4. Farr&Sons (possible)
+        CUL, possible contact, here since 2026-10-03 13:00
+          2026-10-03 09:00 at Mart: CUL was with ARD [possible: no arrival found for CUL]
+        FAR, possible contact
+          2026-10-03 09:00 at Mart: CUL was with ARD [possible: no arrival found for CUL]
+          2026-10-03 13:00 at Farr&Sons: FAR was with CUL
+
       Moves of ARD
         M1: Ardmore to Mart, 40 animals or 38 animals, departure 2026-10-03 08:00, arrival 2026-10-03 09:00
         M2: Mart to Ardmore, 40 animals, departure 2026-10-03 15:00, arrival 2026-10-03 16:00
 
       """
     expect run_command(trace_ard) == CommandResult { stdout: expected }
+  })
+}
+
+test "the window decides who grazed too soon after" {
+  with_registers(market_day(), scene: () => {
+    for (days, is_listed) in [(0, false), (7, false), (8, true), (Int.max_value(), true)] {
+      run = run_command("ARD --since 2026-10-01 --window {days}")
+      expect run.exit_code == 0 and run.stdout.contains("DUN") == is_listed
+    }
+  })
+}
+
+test "each question is asked once, and only where a contact leads" {
+  with_registers(market_day(), scene: () => {
+    since = checkpoint()
+    _ = run_command(trace_ard)
+    expect since.outgoing_calls("GET /moves?flock=BAL").size == 2
+    expect since.outgoing_calls("GET /flocks?holding=Mart").size == 2
+    expect since.outgoing_calls("GET /flocks?holding=Balnahard").is_empty()
+  })
+}
+
+test "a flock that a register lists with no arrival is a possible contact" {
+  with_registers(market_day(), scene: () => {
+    body = `{"holding":"Common","flocks":["GOT"]}`
+    set_peer_behavior("market", Behavior { path: "/flocks?holding=Common", body })
+    expect run_command(trace_ard).stdout.contains("GOT, possible contact [possible: no arrival")
+  })
+}
+
+// ## Generated islands
+
+// Reads a printed list back, as a line such as "H2 F1" for each flock.
+fn flocks_listed(printed: Str) -> Set<Text> {
+  var listed = Set<Text>(), place = ""
+  for line in printed.lines() {
+    if line.words().list() is [_, name, "(recorded)" | "(possible)"] { place = name }
+    if line.starts_with("  F") { listed.add("{place} {line.trim().cut(',').0}") }
+  }
+
+  listed
+}
+
+test "the command finds every flock at risk" (world: Island, loses_arrivals: Bool) {
+  flocks = List.filled_by(island.flock_count, number => FakeFlock {
+    name: "F{number}",
+    home: "H{island.first_holding(number)}",
+    reports: world.reports(number, loses_arrivals),
+  })
+
+  with_registers(flocks, scene: () => {
+    run = run_command("F0 --since {time.date(day(world.since))} --window {world.window}")
+    listed = flocks_listed(run.stdout)
+    expect run.exit_code == 0 and listed.has_all(world.at_risk())
+    expect loses_arrivals or listed == world.at_risk()
   })
 }
 
@@ -108,7 +221,10 @@ test "a wrong command line is refused before any register is asked" {
       expect run_command(trace_ard.replace("2026-10-01", date)).exit_code == 2
     }
 
-    expect run_command("ARD").exit_code == 2
+    for line in ["ARD --window 14", "ARD --since 2026-10-01", trace_ard.replace("14", "-1")] {
+      expect run_command(line).exit_code == 2
+    }
+
     expect since.outgoing_calls("GET").is_empty()
   })
 }

@@ -1,6 +1,10 @@
 // Words the results for the veterinarian.
 import zone
-import ./moves { Event, Flock, Move }
+import ./contacts { Contact, Inquiry }
+import ./moves { Event, Move }
+import ./stays { Doubt, Stay }
+import ./survey { Survey }
+import ./visits { Finding, Visit }
 
 fn time_text(at: Moment) -> Text { zone.format("%Y-%m-%d %H:%M", at) }
 
@@ -23,9 +27,64 @@ fn section(heading: Str, lines: [Text]) -> Text {
   if lines.is_empty() { "" } else { "\n{heading}\n{lines.map(line => "  {line}\n").join("")}" }
 }
 
-pub fn moves_since(flock: Flock, history: [Move], since: Moment) -> Text {
-  recent = history
-    .filter(move => move.reports.any(report => report.at >= since))
+fn moves_text(found: Survey) -> Text {
+  recent = found.moves_of(found.inquiry.flock)
+    .filter(move => move.reports.any(report => report.at >= found.inquiry.since))
     .sorted_by(move => move.reports.map(report => report.at).min() else panic("a move has reports"))
-  section("Moves of {flock}", recent.map(move => move_text(move)))
+  section("Moves of {found.inquiry.flock}", recent.map(move => move_text(move)))
+}
+
+table doubt_text(doubt: Doubt) -> Str {
+  :no_arrival   => "no arrival found"
+  :no_departure => "no departure found"
+  :disputed     => "the registers name different holdings"
+}
+
+fn caveat(stay: Stay) -> Text {
+  if stay.doubt is some(doubt) { " [possible: {doubt_text(doubt)} for {stay.flock}]" } else { "" }
+}
+
+fn contact_text(contact: Contact) -> Text {
+  Contact { source, target, at } = contact
+  how = if at <= source.end {
+    "was with {source.flock}"
+  } else {
+    "grazed after {source.flock}, which left {time_text(source.end)}"
+  }
+
+  "{time_text(at)} at {target.holding}: {target.flock} {how}{caveat(source)}{caveat(target)}"
+}
+
+fn certainty(is_recorded: Bool) -> Str {
+  if is_recorded { "recorded" } else { "possible" }
+}
+
+fn finding_lines(finding: Finding) -> List<Text> {
+  Finding { stay, chain } = finding
+  role = if chain.is_empty() {
+    "the affected flock"
+  } else {
+    "{certainty(finding.is_recorded())} contact"
+  }
+
+  since = if stay.start == stays.dawn { "" } else { ", here since {time_text(stay.start)}" }
+  ["{stay.flock}, {role}{since}{caveat(stay)}"] + chain.map(contact => "  {contact_text(contact)}")
+}
+
+fn summary(inquiry: Inquiry, now: Moment, list: [Visit]) -> Text {
+  days = (inquiry.window.seconds() / 86_400).with_noun("day", "days")
+  recorded = list.count(visit => visit.is_recorded())
+  "Contacts of {inquiry.flock} from {time_text(inquiry.since)} to {time_text(now)} UTC, "
+    + "with a window of {days}.\n"
+    + "Holdings to visit: {recorded} recorded, {list.size - recorded} possible.\n"
+}
+
+pub fn visit_list(found: Survey, list: [Visit]) -> Text {
+  var text = summary(found.inquiry, found.now, list)
+  for index, visit in list {
+    heading = "{index + 1}. {visit.holding} ({certainty(visit.is_recorded())})"
+    text += section(heading, visit.findings.flat_map(finding => finding_lines(finding)))
+  }
+
+  text + moves_text(found)
 }

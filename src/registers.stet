@@ -63,3 +63,12 @@ pub fn Registers.record_of(self, register: Register, flock: Flock) -> Record {
 
   Record { flock, first_holding: reply.first_holding, reports }
 }
+
+// Every flock that one register has ever placed on a holding, or seen sent to it.
+pub data Listing is Json { holding: Holding, flocks: List<Flock> }
+
+pub fn Registers.listing_of(self, register: Register, holding: Holding) -> Listing {
+  listing = @client(register).get_json<Listing>("/flocks?holding={Text(holding)}")
+  if listing.holding != holding { fail error.other("the answer is about another holding") }
+  listing
+}

@@ -19,7 +19,7 @@ expect_text() {
 }
 
 # Nothing is listening at $URL.
-expect_exit 3 env FARM_URL="$URL" MARKET_URL="$URL" "$PROGRAM" ARD --since 2020-10-01
+expect_exit 3 env FARM_URL="$URL" MARKET_URL="$URL" "$PROGRAM" ARD --since 2020-10-01 --window 14
 
 expect_exit 0 "$PROGRAM" --help
 expect_text out usage
