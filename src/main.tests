@@ -145,6 +145,15 @@ test "the list for a market day" {
         M1: Ardmore to Mart, 40 animals or 38 animals, departure 2026-10-03 08:00, arrival 2026-10-03 09:00
         M2: Mart to Ardmore, 40 animals, departure 2026-10-03 15:00, arrival 2026-10-03 16:00
 
+      Discrepancies
+        ARD, move M1: the animal counts differ
+          farm register: Ardmore to Mart, 40 animals, departure 2026-10-03 08:00
+          farm register: Ardmore to Mart, 40 animals, arrival 2026-10-03 09:00
+          market register: Ardmore to Mart, 38 animals, arrival 2026-10-03 09:00
+
+      Arrivals not found
+        CUL, move M6: Culaig to Mart, 40 animals, departure 2026-10-03 07:00, arrival not found
+
       """
     expect run_command(trace_ard) == CommandResult { stdout: expected }
   })
@@ -156,6 +165,29 @@ test "the window decides who grazed too soon after" {
       run = run_command("ARD --since 2026-10-01 --window {days}")
       expect run.exit_code == 0 and run.stdout.contains("DUN") == is_listed
     }
+  })
+}
+
+test "a contact's discrepancies are shown too, and sheep that stayed behind are visited" {
+  var flocks = market_day()
+  lambs = departure("M3 Balnahard Mart", at_hour(9), 12)
+  flocks[1].reports.push(from_market(Report { ..lambs, some_stayed: true }))
+  with_registers(flocks, scene: () => {
+    printed = run_command(trace_ard).stdout
+    expect printed.contains("BAL, move M3: the animal counts differ; the times differ; only some")
+    expect printed.contains(
+      "market register: Balnahard to Mart, 12 animals, some stayed, departure"
+    )
+    expect printed.contains("Balnahard (recorded)") and printed.contains("EAS was with BAL")
+  })
+}
+
+test "a last arrival that can't be found leaves the destination on the list" {
+  sent = FakeFlock { name: "ARD", home: "Ardmore", reports: [departure("M1 Ardmore Hill", day(2))] }
+  with_registers([sent, FakeFlock { name: "BAL", home: "Hill" }], scene: () => {
+    printed = run_command(trace_ard).stdout
+    expect printed.contains("1. Hill (possible)\n  ARD, the affected flock, possibly here since")
+    expect printed.contains("BAL was with ARD [possible: no arrival found for ARD]")
   })
 }
 

@@ -1,7 +1,7 @@
 // Words the results for the veterinarian.
 import zone
 import ./contacts { Contact, Inquiry }
-import ./moves { Event, Move }
+import ./moves { Discrepancy, Event, Flock, Move, Report }
 import ./stays { Doubt, Stay }
 import ./survey { Survey }
 import ./visits { Finding, Visit }
@@ -67,8 +67,48 @@ fn finding_lines(finding: Finding) -> List<Text> {
     "{certainty(finding.is_recorded())} contact"
   }
 
-  since = if stay.start == stays.dawn { "" } else { ", here since {time_text(stay.start)}" }
+  here = if stay.doubt is none { "here" } else { "possibly here" }
+  since = if stay.start == stays.dawn { "" } else { ", {here} since {time_text(stay.start)}" }
   ["{stay.flock}, {role}{since}{caveat(stay)}"] + chain.map(contact => "  {contact_text(contact)}")
+}
+
+table discrepancy_text(discrepancy: Discrepancy) -> Str {
+  :counts        => "the animal counts differ"
+  :holdings      => "the holdings differ"
+  :times         => "the times differ"
+  :some_stayed   => "only some reports say that sheep stayed behind"
+  :arrives_first => "it arrives before it departs"
+  :future        => "it's dated in the future"
+}
+
+fn report_text(report: Report) -> Text {
+  animals = report.animals.with_noun("animal", "animals")
+  rest = if report.some_stayed { ", some stayed" } else { "" }
+  "{report.register.name} register: {report.from} to {report.to}, {animals}{rest}, "
+    + "{report.event.name} {time_text(report.at)}"
+}
+
+fn discrepancy_lines(flock: Flock, move: Move, now: Moment) -> List<Text> {
+  reasons = move.discrepancies(now).map(discrepancy => discrepancy_text(discrepancy))
+  if reasons.is_empty() { return [] }
+  ["{flock}, move {move.document}: {reasons.join("; ")}"]
+    + move.reports.map(report => "  {report_text(report)}")
+}
+
+// What's wrong with the listed flocks' papers, for the veterinarian to ask about on the visit.
+fn paperwork_text(found: Survey, list: [Visit]) -> Text {
+  flocks = list.flat_map(visit => visit.findings.map(finding => copy finding.stay.flock))
+  var discrepancies = List<Text>(), unarrived = List<Text>()
+  for flock in Set.of(flocks) {
+    for move in found.moves_of(flock) {
+      discrepancies.append(discrepancy_lines(flock, move, found.now))
+      if not move.reports.any(report => report.event is :arrival) {
+        unarrived.push("{flock}, move {move_text(move)}")
+      }
+    }
+  }
+
+  section("Discrepancies", discrepancies) + section("Arrivals not found", unarrived)
 }
 
 fn summary(inquiry: Inquiry, now: Moment, list: [Visit]) -> Text {
@@ -86,5 +126,5 @@ pub fn visit_list(found: Survey, list: [Visit]) -> Text {
     text += section(heading, visit.findings.flat_map(finding => finding_lines(finding)))
   }
 
-  text + moves_text(found)
+  text + moves_text(found) + paperwork_text(found, list)
 }
