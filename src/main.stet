@@ -44,14 +44,20 @@ fn main() -> u8 {
 
   sources = registers.from_settings() catch e { return stop(:bad_request, "{e}") }
   inquiry = Inquiry { flock: options.flock, since, window: 24h * options.window }
-  found = survey.conduct(sources, inquiry, now) catch e { return stop(:incomplete, "{e}") }
+  found = survey.conduct(sources, inquiry, now)
   list = visits.plan(inquiry, found.grazing(), now)
 
   // A flock that's known is always somewhere.
   if list.is_empty() {
-    return stop(:unknown_flock, "neither register knows flock {options.flock}")
+    if found.is_complete() {
+      return stop(:unknown_flock, "neither register knows flock {options.flock}")
+    }
+
+    io.print_error(printout.gaps_text(found).trim())
+    return stop(:incomplete, "couldn't get the moves of flock {options.flock}")
   }
 
   Console.print(printout.visit_list(found, list).trim_end())
+  if not found.is_complete() { return stop(:incomplete, "the list is incomplete") }
   Outcome.complete.exit_code
 }

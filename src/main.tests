@@ -304,3 +304,55 @@ test "nor is an answer that's damaged, or about something else" {
     expect run_command(trace_ard).exit_code == 3
   })
 }
+
+test "if the market's register is down, the farm's still gives a list, marked as incomplete" {
+  with_registers(market_day(), scene: () => {
+    set_peer("market", :status(503))
+    run = run_command(trace_ard)
+    expect run.exit_code == 3 and run.stdout.starts_with("INCOMPLETE: ")
+    expect run.stdout.contains(
+      "BAL was with ARD [possible: no departure found for ARD] [possible: no arrival found for BAL]"
+    )
+    expect run.stdout.contains("market register, about ARD: ")
+    expect run.stdout.count("market register, about") == 3
+    expect run.stdout.ends_with("The market register was asked nothing more.\n")
+  })
+}
+
+test "a flock whose moves can't be fetched is possible where it's listed" {
+  with_registers(market_day(), scene: () => {
+    for register in ["farm", "market"] {
+      set_peer_behavior(register, Behavior { path: "/moves?flock=BAL", response: :status(500) })
+    }
+
+    run = run_command(trace_ard)
+    expect run.exit_code == 3 and run.stdout.contains("Mart (possible)\n  BAL, possible contact")
+    expect run.stdout.contains("FAR was with CUL")
+  })
+}
+
+test "if neither register answers, the flock isn't called unknown" {
+  with_registers(market_day(), scene: () => {
+    for register in ["farm", "market"] { set_peer(register, :status(503)) }
+    run = run_command(trace_ard)
+    expect run.exit_code == 3 and run.stdout == ""
+    expect run.stderr.contains("farm register, about ARD") and not run.stderr.contains("knows")
+  })
+}
+
+// What follows the first line, which has the time of the run.
+fn list_in(printed: Str) -> Text { printed.lines()[1..].join("\n") }
+
+test "whatever the network does, the list is whole or says that it isn't" {
+  set_time_limit(120s)
+  with_registers(market_day(), scene: () => {
+    whole = list_in(run_command(trace_ard).stdout)
+    for register in ["farm", "market"] { set_peer(register, :flaky(each(0, 20))) }
+    run = simulate(() => run_command(trace_ard))
+    if run.exit_code == 0 {
+      expect list_in(run.stdout) == whole
+    } else {
+      expect run.stdout == "" or run.stdout.starts_with("INCOMPLETE: ")
+    }
+  })
+}

@@ -1,7 +1,8 @@
 // Words the results for the veterinarian.
+import printf
 import zone
 import ./contacts { Contact, Inquiry }
-import ./moves { Discrepancy, Event, Flock, Move, Report }
+import ./moves { Discrepancy, Event, Flock, Move, Register, Report }
 import ./stays { Doubt, Stay }
 import ./survey { Survey }
 import ./visits { Finding, Visit }
@@ -119,12 +120,27 @@ fn summary(inquiry: Inquiry, now: Moment, list: [Visit]) -> Text {
     + "Holdings to visit: {recorded} recorded, {list.size - recorded} possible.\n"
 }
 
+// Says what the registers didn't answer.
+pub fn gaps_text(found: Survey) -> Text {
+  unanswered = found.gaps.map(gap => {
+    "{gap.register.name} register, about {gap.subject}: {printf.replace_control_chars(gap.reason)}"
+  })
+
+  given_up = Register.all
+    .filter(register => found.has_given_up_on(register))
+    .map(register => "The {register.name} register was asked nothing more.")
+  section("Questions that got no answer", unanswered + given_up)
+}
+
+pub const warning = "INCOMPLETE: a register didn't answer. A flock that isn't listed is not clear."
+
 pub fn visit_list(found: Survey, list: [Visit]) -> Text {
-  var text = summary(found.inquiry, found.now, list)
+  var text = if found.is_complete() { "" } else { "{warning}\n\n" }
+  text += summary(found.inquiry, found.now, list)
   for index, visit in list {
     heading = "{index + 1}. {visit.holding} ({certainty(visit.is_recorded())})"
     text += section(heading, visit.findings.flat_map(finding => finding_lines(finding)))
   }
 
-  text + moves_text(found) + paperwork_text(found, list)
+  text + moves_text(found) + paperwork_text(found, list) + gaps_text(found)
 }
