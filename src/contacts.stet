@@ -9,6 +9,8 @@ pub data Inquiry { flock: Flock, since: Moment, window: Duration }
 pub data Contact { source: Stay, target: Stay, at: Moment }
 
 // What it means to share ground, for a source flock that may have had the complaint from `exposed`.
+// It has to be exposed before it leaves. One stay can end at the instant that the next begins, and
+// what it meets on the new ground mustn't go back to the old.
 spec fn shares_ground(
   source: Stay,
   exposed: Moment,
@@ -17,7 +19,7 @@ spec fn shares_ground(
   at: Moment,
 ) -> Bool {
   source.holding == target.holding
-    and exposed <= source.end
+    and exposed < source.end
     and exposed <= at
     and source.start <= at <= source.end + window
     and target.start <= at <= target.end
@@ -31,7 +33,7 @@ fn first_meeting(source: Stay, exposed: Moment, target: Stay, window: Duration) 
   }
 
   at = max(exposed, max(source.start, target.start))
-  is_in_time = exposed <= source.end and at <= source.end + window and at <= target.end
+  is_in_time = exposed < source.end and at <= source.end + window and at <= target.end
   if is_in_time and source.holding == target.holding { at } else { none }
 }
 

@@ -47,6 +47,16 @@ test "a flock doesn't pass on at home what it only met later at market" {
   ]
 }
 
+test "nor if it's taken to reach the market at the instant that it left home" {
+  grazing = [
+    stay("A", "mart", 15, 21),
+    stay("B", "croft", 0, 20),
+    stay("B", "mart", 20, 21),
+    stay("C", "croft", 0, 99),
+  ]
+  expect reached(grazing, forever) == "A B"
+}
+
 test "a longer chain that gets there sooner opens up further contacts" {
   grazing = [
     stay("A", "hill", 0, 99),

@@ -44,16 +44,16 @@ fn Island.journeys(self, flock: Int) -> List<Journey> {
   journeys
 }
 
-// A flock that moves at once is on both holdings at that moment.
-fn Island.places(self, flock: Int, on: Int) -> List<Int> {
-  var places = List<Int>(), place = first_holding(flock), arrived = 0
+// Where the flock is, and whether it's leaving. If it moves at once, it's on both holdings.
+fn Island.places(self, flock: Int, on: Int) -> List<(Int, Bool)> {
+  var places = List<(Int, Bool)>(), place = first_holding(flock), arrived = 0
   for journey in @journeys(flock) {
-    if arrived <= on <= journey.leaves { places.push(place) }
+    if arrived <= on <= journey.leaves { places.push((place, on == journey.leaves)) }
     place = journey.trip.to
     arrived = journey.arrives
   }
 
-  if arrived <= on { places.push(place) }
+  if arrived <= on { places.push((place, false)) }
   places
 }
 
@@ -62,17 +62,21 @@ pub fn Island.at_risk(self) -> Set<Text> {
   var exposed = Set.of([0]), risky_until = List.filled(5, -1)
   for on in @since..=today {
     places = List.filled_by(flock_count, flock => @places(flock, on))
+    exposed_yesterday = if on == @since { Set<Int>() } else { copy exposed }
     for _ in 0..flock_count {
       for flock in 0..flock_count {
-        for place in places[flock] {
+        for (place, is_leaving) in places[flock] {
           if on <= risky_until[place] { exposed.add(flock) }
-          if exposed.has(flock) { risky_until[place] = on + @window }
+
+          // What a flock picks up as it leaves goes with it.
+          is_risk = exposed_yesterday.has(flock) or (exposed.has(flock) and not is_leaving)
+          if is_risk { risky_until[place] = on + @window }
         }
       }
     }
   }
 
-  Set.of(exposed.map(flock => "H{@places(flock, today)[0]} F{flock}"))
+  Set.of(exposed.map(flock => "H{@places(flock, today)[0].0} F{flock}"))
 }
 
 fn as_told_by(witness: Witness, report: Report) -> List<Report> {

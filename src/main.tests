@@ -313,6 +313,7 @@ test "if the market's register is down, the farm's still gives a list, marked as
     expect run.stdout.contains(
       "BAL was with ARD [possible: no departure found for ARD] [possible: no arrival found for BAL]"
     )
+    expect not run.stdout.contains("EAS")  // BAL had left its home before it could meet ARD.
     expect run.stdout.contains("market register, about ARD: ")
     expect run.stdout.count("market register, about") == 3
     expect run.stdout.ends_with("The market register was asked nothing more.\n")

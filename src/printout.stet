@@ -38,7 +38,7 @@ fn moves_text(found: Survey) -> Text {
 table doubt_text(doubt: Doubt) -> Str {
   :no_arrival   => "no arrival found"
   :no_departure => "no departure found"
-  :disputed     => "the registers name different holdings"
+  :disputed     => "reports disagree"
 }
 
 fn caveat(stay: Stay) -> Text {

@@ -33,6 +33,11 @@ data Leg {
 }
 
 fn Leg.gone_by(self) -> Moment { @departed else @span.latest }
+
+fn Leg.arrives_first(self) -> Bool {
+  @arrived is some(at) and at < @gone_by() and @departed is not none
+}
+
 fn Leg.there_from(self) -> Moment { @arrived else @span.earliest }
 
 fn times_of(event: Event, reports: [Report]) -> List<Moment> {
@@ -116,7 +121,7 @@ fn first_kept(holding: Holding, is_disputed: Bool, legs: [Leg]) -> Entrance {
 fn Leg.entrance(self, legs: [Leg]) -> Entrance {
   doubt: Doubt? = if @arrived is none {
     :no_arrival
-  } else if @is_disputed {
+  } else if @is_disputed or @arrives_first() {
     :disputed
   } else {
     none
@@ -136,7 +141,14 @@ fn Entrance.stay(self, flock: Flock, entrances: [Entrance], now: Moment) -> Stay
     return open
   }
 
-  doubt: Doubt? = if exit.departed is none { :no_departure } else { none }
+  doubt: Doubt? = if exit.departed is none {
+    :no_departure
+  } else if exit.arrives_first() {
+    :disputed
+  } else {
+    none
+  }
+
   Stay { ..open, end: exit.gone_by(), doubt: @doubt else doubt }
 }
 

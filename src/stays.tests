@@ -56,6 +56,10 @@ test "where the registers give different times, the stay covers both" {
     == "croft ..2, hill 3..99"
 }
 
+test "if a flock arrives before it departs, neither stay is sure" {
+  expect stays_after(trip("M1 croft hill", 5, 3)) == "croft ..5 disputed, hill 3..99 disputed"
+}
+
 test "where the registers name different holdings, both are possible" {
   expect stays_after(trip("M1 croft hill", 1, 2) + trip("M1 croft mart", 1, 2))
     == "croft ..1, hill 2..99 disputed, mart 2..99 disputed"

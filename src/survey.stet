@@ -110,7 +110,7 @@ fn Survey.leads(self) -> List<Holding> {
   spread = contacts.follow(@inquiry, grazing)
   var leads = Set<Holding>()
   for stay in grazing {
-    is_exposed = spread.exposed_at(stay.flock) is some(exposed) and exposed <= stay.end
+    is_exposed = spread.exposed_at(stay.flock) is some(exposed) and exposed < stay.end
     if is_exposed and not @searched.has(stay.holding) { leads.add(stay.holding) }
   }
 
