@@ -1,0 +1,55 @@
+#!/usr/bin/env python3
+# Runs the built program on registers far larger than an island's: a busy year, and a long chain.
+import csv
+import datetime
+import os
+import pathlib
+import random
+import re
+import subprocess
+import sys
+import time
+
+registers = pathlib.Path(__file__).resolve().parent.parent / "demo" / "registers.py"
+start = datetime.datetime(2020, 1, 1)
+
+
+def history(flock, home, trips):
+    """Each trip is an hour of the year and a holding, and both registers report it."""
+    yield ["farm", flock, "first_kept", "", "", home, "", ""]
+    for number, (hour, to) in enumerate(trips):
+        for event, delay in [("departure", 0), ("arrival", 1)]:
+            at = f"{start + datetime.timedelta(hours=hour + delay):%Y-%m-%dT%H:%M:%SZ}"
+            for register in ["farm", "market"]:
+                yield [register, flock, event, f"M{number}", home, to, at, 40]
+        home = to
+
+
+def listed_flocks(name, rows):
+    with open(f"{name}.csv", "w", newline="") as file:
+        csv.writer(file).writerows([["register", "flock", "event", "document", "from", "to", "at", "animals"], *rows])
+    began = time.monotonic()
+    command = [os.environ["PROGRAM"], "F0", "--since", "2020-01-01", "--window", "14"]
+    printed = subprocess.check_output([sys.executable, registers, f"{name}.csv", *command], text=True, timeout=300)
+    print(f"{name}: {time.monotonic() - began:.1f} s")
+    return re.findall(r"^  (F\d+), ", printed, re.MULTILINE), printed
+
+
+# Everyone goes to the weekly mart three times, and then to one of 20 commons, so the complaint
+# reaches them all.
+size = int(os.environ.get("FLOCKS", 2000))
+rng = random.Random(1)
+rows = []
+for n in range(size):
+    weeks = [0, 10, 20] if n == 0 else sorted(rng.sample(range(40), 3))
+    trips = [trip for week in weeks for trip in [(168 * week + 8, "Mart"), (168 * week + 15, f"H{n}")]]
+    rows += history(f"F{n}", f"H{n}", trips + [(168 * 42, f"Common{n % 20}"), (168 * 46, f"H{n}")])
+flocks, _ = listed_flocks("year", rows)
+assert sorted(flocks) == sorted(f"F{n}" for n in range(size))
+
+# Each flock moves in with the next, which moves on a few hours later.
+links = 300
+rows = [row for n in range(links + 1) for row in history(f"F{n}", f"H{n}", [(4 * n + 1, f"H{n + 1}")])]
+flocks, printed = listed_flocks("chain", rows)
+assert flocks == [f"F{n}" for n in range(links + 1)]
+assert printed.count(" was with ") == links * (links + 1) // 2
