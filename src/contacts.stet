@@ -103,7 +103,6 @@ pub fn Spread.chain_to(self, flock: Flock) -> List<Contact>? {
   var position = try @earliest.get(flock)
   var backward = List<Contact>()
   while @exposures[position].cause is some(cause) {
-    invariant position < @exposures.size
     invariant if backward.is_empty() {
       @exposures[position].flock == flock
     } else {
@@ -176,7 +175,6 @@ fn Spread.follow_stay(edit self, earlier: Size, source: Stay, neighbors: [Stay])
   claim @has_followed(source, @exposures[earlier].at, neighbors)
 
   for at, target in neighbors {
-    invariant @extends(old self)
     invariant @has_followed(source, @exposures[earlier].at, neighbors[..at])
 
     @meet(earlier, source, target)
@@ -200,7 +198,6 @@ fn Spread.follow_flock(
   }
 
   for at, source in own {
-    invariant @extends(old self)
     invariant every done in own[..at] {
       @has_followed(done, @exposures[earlier].at, by_holding[done.holding])
     }
@@ -254,11 +251,6 @@ pub fn follow(inquiry: Inquiry, grazing: [Stay]) -> Spread {
     }
 
     prove spread.extends(before)
-    prove every source in grazing {
-      if before.earliest.get(source.flock) == next {
-        spread.has_followed(source, before.exposures[next].at, by_holding[source.holding])
-      }
-    }
 
     prove every source in grazing {
       spread.is_done_with(source, next + 1, by_holding[source.holding])

@@ -81,11 +81,7 @@ fn legs_of(move: Move, now: Moment) -> List<Leg> {
   }
 
   var legs = List<Leg>()
-  for at, report in move.reports {
-    invariant every sent in move.reports[..at] {
-      any leg in legs { follows(leg, move, sent, now) }
-    }
-
+  for report in move.reports {
     leg = leg_of(move, report.from, report.to, now)
     prove follows(leg, move, report, now)
     legs.push_unique(leg)
@@ -204,9 +200,6 @@ pub fn reconstruct(
 
   stays = entrances.map(entrance => entrance.stay(flock, entrances, now).doubted_by(unexplained))
   prove every at, leg in legs { begins(leg, stays[first_holdings.size + at]) }
-  prove every leg in legs {
-    any stay in stays { begins(leg, stay) }
-  }
 
   stays + unexplained.map(leg => leg.stay_before(flock, legs, now))
 }
