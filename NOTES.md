@@ -11,6 +11,22 @@
 1. Every chain of contacts starts at the affected flock and runs forward in time.
 2. No flock that shared ground within my window is left off the list, however long its chain.
 3. A move that both registers report counts once.
-4. If the reports of a move give different animal counts, I'm shown them all.
+4. If the reports of a listed flock's move give different animal counts, I'm shown them all.
 5. An arrival that can't be found leaves the contact possible, and never clears the flock.
 6. If a register didn't answer, the list is never passed off as complete.
+
+## Other rules
+
+- Sharing ground means being on the same holding. Lorries and ferries aren't in the registers.
+- A flock can pass the complaint on from the moment that it's exposed, and never recovers. It passes nothing to ground that it leaves at that same instant.
+- The window runs from when the source flock left, and includes its last moment. It doesn't reach back to flocks that had already gone.
+- A flock only leaves a holding by a reported move out of it. If it turns up elsewhere without one, it's possible at both.
+- With no arrival, a flock is possible at the destination from when it set out until it's reported to leave. If another lot of the same flock could account for that departure, it's possible there still.
+- With no departure, a flock is possible at the old holding until it arrived at the new one.
+- A flock that leaves a holding where nothing shows it arriving is possible there since it last left, or else from the beginning. One that a register lists on a holding with no move to show for it is possible there at all times.
+- If reports give different times, a stay covers them all. If they name different holdings, each is followed as possible. If a move arrives before it departs, the stays at both ends are possible.
+- A report dated in the future is shown as a discrepancy, and counts as neither a departure nor an arrival.
+- Differing counts don't change who is listed. Sheep count as left behind only if a report says `some_stayed`.
+- Each flock is shown with its earliest recorded chain, or if it has none, its earliest possible one.
+- Names are compared exactly. One that's empty, has a space at either end or has a control character makes the whole answer count as not given.
+- A call gets up to three tries of 10 seconds. After three unanswered questions in a row, a register is asked nothing more.
