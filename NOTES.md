@@ -4,7 +4,8 @@
 
 - **What do the real registers serve?** SPEC.md names no API, so the program defines a small one, and expects it of both. It takes it that they spell flocks, holdings and movement documents alike, and give a time of day. With dates alone, a flock that left home and met the complaint at market on one day would seem to have had it at home.
 - **Which holdings are to be visited?** We list those where a flock in contact is, or may be, today. A market or a pasture that all of them have left appears only in the chains.
-- **Is a flock that has been split still one flock?** We say that it is, so a contact of one part counts for every part. That can add a visit, but never drops one.
+- **Is a flock that has been split still one flock?** We say that it is, so a contact of one part counts for every part. That can add a visit, but never drops one, so long as each move has a report, and one that leaves sheep behind says `some_stayed`.
+- **How long can sheep be on the road?** We set no limit. So once two lots of a flock have left a holding together, a later missing departure from it leaves the flock possible there, however long afterward. A limit would save those visits.
 
 ## Rules that must always hold
 
@@ -23,6 +24,7 @@
 - A flock only leaves a holding by a reported move out of it. If it turns up elsewhere without one, it's possible at both.
 - With no arrival, a flock is possible at the destination from when it set out until it's reported to leave. If another lot of the same flock could account for that departure, it's possible there still.
 - With no departure, a flock is possible at the old holding until it arrived at the new one.
+- Lots may cross. On a holding where two lots of a flock could have shared a move out, a departure that's missing, or is at the very instant that a lot came, doesn't take that lot off. It's possible there until a later departure is reported.
 - A flock that leaves a holding where nothing shows it arriving is possible there since it last left, or else from the beginning. One that a register lists on a holding with no move to show for it is possible there at all times.
 - If reports give different times, a stay covers them all. If they name different holdings, each is followed as possible. If a move arrives before it departs, the stays at both ends are possible.
 - A report dated in the future is shown as a discrepancy, and counts as neither a departure nor an arrival.

@@ -191,6 +191,16 @@ test "a last arrival that can't be found leaves the destination on the list" {
   })
 }
 
+test "if two lots cross and a departure is missing, both holdings are listed" {
+  lambs = trip("M1 Home Hill", 0).map(report => Report { ..report, some_stayed: true })
+  reports = lambs + trip("M2 Hill Home", 23) + [arrival("M3 Home Hill", at_hour(29))]
+  with_registers([FakeFlock { name: "ARD", home: "Home", reports }], scene: () => {
+    printed = run_command(trace_ard).stdout
+    expect printed.contains("1. Hill (recorded)\n  ARD, the affected flock, here since")
+    expect printed.contains("2. Home (possible)\n  ARD, the affected flock, possibly here since")
+  })
+}
+
 test "each question is asked once, and only where a contact leads" {
   with_registers(market_day(), scene: () => {
     since = checkpoint()

@@ -100,7 +100,7 @@ fn exit_after(span: Span, holding: Holding, legs: [Leg]) -> Leg? {
 // How a flock came to be on a holding, and the leg that seems to have taken it off again.
 data Entrance {
   holding: Holding,
-  document: Document?,  // This is none where the flock was first kept.
+  document: Document?,  // This is none if no move shows the sheep coming.
   span: Span,
   start: Moment,
   doubt: Doubt?,
@@ -127,15 +127,47 @@ fn Leg.entrance(self, legs: [Leg]) -> Entrance {
   Entrance { holding: @to, document: @document, span: @span, start: @there_from(), doubt, exit }
 }
 
+fn Entrance.could_leave_by(self, leg: Leg) -> Bool {
+  @holding == leg.from
+    and max(@start, @span.earliest) <= leg.gone_by()
+    and (@exit is not some(exit) or leg.gone_by() <= exit.gone_by())
+}
+
+// Whether another lot of the flock could account for this one's exit.
+fn Entrance.shares_exit(self, entrances: [Entrance]) -> Bool {
+  @exit is some(exit)
+    and entrances.any(other => other.document != @document and other.could_leave_by(exit))
+}
+
+// Whether the leg could have set out before these sheep came, for all that its reports say.
+fn Entrance.may_have_missed(self, leg: Leg) -> Bool {
+  @document is not none and (leg.departed is none or leg.span.earliest == @span.latest)
+}
+
+// Sheep whose arrival is missing may have come after another lot of their flock had left.
+fn Entrance.may_be_late(self) -> Bool { @doubt is :no_arrival and @document is not none }
+
+// While each exit has just one lot to take, it must have taken that one. Once two lots have shared
+// an exit there's a lot to spare, which may have been on the road while these sheep came. They then
+// stay until an exit that they can't have missed.
+fn Entrance.allow_for_crossing(self, shared_exits: [Leg], legs: [Leg]) -> Entrance {
+  exit = @exit else return self
+  if @may_be_late() and shared_exits.has(exit) { return Entrance { ..self, exit: none } }
+
+  may_have_crossed = @may_have_missed(exit)
+    and shared_exits.any(leg => leg.from == @holding and leg.gone_by() <= exit.gone_by())
+  if not may_have_crossed { return self }
+
+  sure_exit = exit_after(@span, @holding, legs.filter(leg => not @may_have_missed(leg)))
+  Entrance { ..self, exit: sure_exit, doubt: @doubt else :no_departure }
+}
+
 fn Entrance.stay(self, flock: Flock, entrances: [Entrance], now: Moment) -> Stay {
   open = Stay { flock, holding: @holding, start: @start, end: now, doubt: @doubt }
   exit = @exit else return open
 
-  // Sheep whose arrival is missing may have come after another lot of their flock had left.
-  if @doubt is :no_arrival
-      and entrances.any(other => other.exit == @exit and other.document != @document) {
-    return open
-  }
+  // A lot that missed an earlier exit could account for this one.
+  if @may_be_late() and @shares_exit(entrances) { return open }
 
   doubt: Doubt? = if exit.departed is none {
     :no_departure
@@ -155,13 +187,13 @@ fn Entrance.explains(self, leg: Leg) -> Bool {
     and (@exit is not some(exit) or leg.gone_by() <= exit.gone_by())
 }
 
-// The stay before a leg that starts where the flock isn't known to have arrived. It could have been
-// there ever since it last left.
-fn Leg.stay_before(self, flock: Flock, legs: [Leg], now: Moment) -> Stay {
+// For a leg that starts where the flock isn't known to have arrived. It could have been there ever
+// since it last left.
+fn Leg.entrance_before(self, legs: [Leg]) -> Entrance {
   earlier_exits = legs.filter(leg => leg.span.precedes(@span) and leg.empties(@from))
   start = earlier_exits.map(leg => leg.gone_by()).max() else dawn
-  end = if @some_stayed { exit_after(@span, @from, legs)?.gone_by() else now } else { @gone_by() }
-  Stay { flock, holding: @from, start, end, doubt: :no_arrival }
+  exit: Leg? = if @some_stayed { exit_after(@span, @from, legs) } else { self }
+  Entrance { holding: @from, document: none, span: @span, start, doubt: :no_arrival, exit }
 }
 
 // `first_holdings` has where each register says that the flock was first kept.
@@ -194,14 +226,17 @@ pub fn reconstruct(
   }
 
   is_disputed = first_holdings.any(holding => holding != first_holdings[0])
-  entrances = first_holdings.map(holding => first_kept(holding, is_disputed, legs))
+  reported = first_holdings.map(holding => first_kept(holding, is_disputed, legs))
     + legs.map(leg => leg.entrance(legs))
-  unexplained = legs.filter(leg => not entrances.any(entrance => entrance.explains(leg)))
+  unexplained = legs.filter(leg => not reported.any(entrance => entrance.explains(leg)))
+  apparent = reported + unexplained.map(leg => leg.entrance_before(legs))
 
+  shared_exits = apparent.filter(lot => lot.shares_exit(apparent)).filter_map(lot => lot.exit)
+  entrances = apparent.map(entrance => entrance.allow_for_crossing(shared_exits, legs))
   stays = entrances.map(entrance => entrance.stay(flock, entrances, now).doubted_by(unexplained))
   prove every at, leg in legs { begins(leg, stays[first_holdings.size + at]) }
 
-  stays + unexplained.map(leg => leg.stay_before(flock, legs, now))
+  stays
 }
 
 spec fn begins(leg: Leg, stay: Stay) -> Bool {

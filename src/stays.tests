@@ -24,6 +24,10 @@ fn trip(route: Str, from_day: Int, to_day: Int) -> List<Report> {
   [departure(route, day(from_day)), arrival(route, day(to_day))]
 }
 
+fn part_trip(route: Str, from_day: Int, to_day: Int) -> List<Report> {
+  trip(route, from_day, to_day).map(report => Report { ..report, some_stayed: true })
+}
+
 expect stays_after([]) == "croft ..99"
 
 test "departures are joined to arrivals, in whatever order they're reported" {
@@ -73,9 +77,51 @@ test "sheep that were left behind keep the flock on its holding" {
 }
 
 test "another lot's departure doesn't account for sheep whose arrival is missing" {
-  lambs = trip("M1 croft mart", 1, 2).map(report => Report { ..report, some_stayed: true })
+  lambs = part_trip("M1 croft mart", 1, 2)
   expect stays_after(lambs + [departure("M2 croft mart", day(3))] + trip("M3 mart hill", 4, 5))
     == "croft ..3, hill 5..99, mart 2..4, mart 3..99 no_arrival"
+}
+
+// The lambs go to the hill, and are back on day 5.
+fn lambs_return() -> List<Report> {
+  part_trip("M1 croft hill", 1, 2) + trip("M2 hill croft", 4, 5)
+}
+
+test "a lot whose departure is missing may have left before another came back" {
+  crossed = lambs_return() + [arrival("M3 croft hill", day(6))]
+  expect stays_after(crossed)
+    == "croft ..6 no_departure, croft 5..99 no_departure, hill 2..4, hill 6..99"
+  expect stays_after(crossed + trip("M4 croft mart", 8, 9)).contains("croft 5..8 no_departure")
+
+  homeless = reconstruct(flock("A"), [], moves.join(crossed), day(99))
+  expect describe(homeless).contains("croft 5..99 no_departure")
+}
+
+test "so may one that left at the very instant that the other came" {
+  expect stays_after(lambs_return() + trip("M3 croft hill", 5, 6))
+    == "croft ..5, croft 5..99 no_departure, hill 2..4, hill 6..99"
+}
+
+test "but lots that are reported to leave together have both gone" {
+  expect stays_after(lambs_return() + trip("M3 croft hill", 6, 7))
+    == "croft ..6, croft 5..6, hill 2..4, hill 7..99"
+}
+
+test "and the only lot on a holding has gone once it arrives elsewhere" {
+  expect stays_after(part_trip("M1 croft mart", 1, 2) + [arrival("M2 mart hill", day(4))])
+    == "croft ..99, hill 4..99, mart 2..4 no_departure"
+}
+
+test "a slow lot whose departure is missing may have been overtaken" {
+  lambs = lambs_return() + trip("M4 croft mart", 6, 7) + trip("M5 mart croft", 8, 9)
+  expect stays_after(lambs + [arrival("M3 croft hill", day(10))]).contains("croft 9..99")
+}
+
+test "a lot that may have missed a departure could still account for it" {
+  late = Report { ..departure("M1 croft hill", day(1)), some_stayed: true }
+  onward = trip("M3 hill mart", 3, each(3, 4))
+  expect stays_after([late] + part_trip("M2 croft hill", each(2, 3), 3) + onward)
+    .contains("hill 1..99 no_arrival")
 }
 
 test "a date in the future can't end a stay, or put off its start" {

@@ -1,0 +1,126 @@
+// One flock that splits into lots, which cross and overtake each other on the road. The model
+// counts the sheep on each holding, and the stays have to cover every moment at which any were
+// there.
+import random
+import ./moves { Report }
+import ./samples { arrival, day, departure, flock, holding }
+import ./stays { Stay }
+
+type Lost = nothing | departure | arrival
+
+// Sheep on the road, who are to be reported when they arrive unless that report is lost.
+data Lot { route: Text, to: Int, animals: Int, some_stayed: Bool, lost: Lost }
+
+data Wandering {
+  today: Int = 0,
+  sheep: List<Int>,  // How many are on each holding.
+  sent: Int = 0,
+  on_the_road: List<Lot> = [],
+  reports: List<Report> = [],
+  sightings: List<(Int, Moment)> = [],
+}
+
+fn Wandering.occupied(self) -> List<Int> {
+  List.filled_by(@sheep.size, place => place).filter(place => @sheep[place] > 0)
+}
+
+fn Wandering.look(edit self, at: Moment) {
+  @sightings.append(@occupied().map(place => (place, at)))
+}
+
+fn Wandering.wait(edit self) {
+  @look(day(@today) + 12h)
+  @today += 1
+  @look(day(@today))
+}
+
+fn Wandering.send(edit self, from: Int, to: Int, animals: Int, lost: Lost) {
+  @sheep[from] -= animals
+  @sent += 1
+  route = "M{@sent} H{from} H{to}"
+  some_stayed = @sheep[from] > 0
+  @on_the_road.push(Lot { route, to, animals, some_stayed, lost })
+  if lost is not :departure {
+    @reports.push(Report { ..departure(route, day(@today), animals), some_stayed })
+  }
+}
+
+fn Wandering.receive(edit self, which: Int) {
+  Lot { route, to, animals, some_stayed, lost } = @on_the_road.remove(which)
+  @sheep[to] += animals
+  @look(day(@today))
+  if lost is not :arrival {
+    @reports.push(Report { ..arrival(route, day(@today), animals), some_stayed })
+  }
+}
+
+// Up to eight moves of four sheep. If `is_tidy`, no report is lost and no two are at one instant.
+fn wander(edit rng: random.Rng, is_tidy: Bool) -> Wandering {
+  places = 2 + rng.below(2)
+  var story = Wandering { sheep: List.filled_by(places, place => if place == 0 { 4 } else { 0 }) }
+  move_count = 1 + rng.below(8)
+  while story.sent < move_count or not story.on_the_road.is_empty() {
+    if is_tidy or rng.below(5) > 0 { story.wait() }
+    origins = if story.sent < move_count { story.occupied() } else { List<Int>() }
+    choice = rng.below(origins.size + story.on_the_road.size)
+    if origins.get(choice) is some(from) {
+      to = (from + 1 + rng.below(places - 1)) % places
+      lost = if is_tidy { Lost.nothing } else { Lost.all[rng.below(3)] }
+      story.send(from, to, 1 + rng.below(story.sheep[from]), lost)
+    } else {
+      story.receive(choice - origins.size)
+    }
+  }
+
+  story.wait()
+  rng.shuffle(edit story.reports)
+  story
+}
+
+fn Wandering.stays(self, is_home_known: Bool) -> List<Stay> {
+  homes = [holding("H0")].filter(_ => is_home_known)
+  stays.reconstruct(flock("A"), homes, moves.join(@reports), day(@today))
+}
+
+fn covers(found: [Stay], place: Int, at: Moment) -> Bool {
+  name = holding("H{place}")
+  found.any(stay => stay.holding == name and stay.start <= at <= stay.end)
+}
+
+// Says where sheep were that no stay covers, and what the reports were.
+fn Wandering.oversight(self, is_home_known: Bool) -> Text? {
+  found = @stays(is_home_known)
+  (place, at) = try @sightings.first_where(((place, at)) => not covers(found, place, at))
+  told = @reports.sorted_by(report => report.at).map(report => {
+    rest = if report.some_stayed { " (part)" } else { "" }
+    "{report.document} {report.from} {report.to}{rest} {report.event.name} {report.at}"
+  })
+
+  "H{place} at {at}, after {told.join(", ")}"
+}
+
+// Lots that cross in a harmful way are rare, so each seed tells many stories.
+const stories_per_seed = 100
+
+test "if one end of each move is reported, no sheep are overlooked" (
+  seed: u64,
+  is_home_known: Bool,
+) {
+  var rng = random.new(seed)
+  for _ in 0..stories_per_seed {
+    expect wander(edit rng, is_tidy: false).oversight(is_home_known) == none
+  }
+}
+
+test "if both ends are, the stays are recorded, and are just where the sheep were" (seed: u64) {
+  var rng = random.new(seed)
+  story = wander(edit rng, is_tidy: true)
+  found = story.stays(is_home_known: true)
+  expect found.all(stay => stay.doubt is none)
+  for place in 0..story.sheep.size {
+    for half_days in 1..=2 * story.today {
+      at = day(0) + 12h * half_days
+      expect covers(found, place, at) == story.sightings.has((place, at))
+    }
+  }
+}
