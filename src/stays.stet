@@ -30,6 +30,7 @@ data Leg {
   arrived: Moment?,
   some_stayed: Bool,
   is_disputed: Bool,
+  is_origin_disputed: Bool,
 }
 
 fn Leg.gone_by(self) -> Moment { @departed else @span.latest }
@@ -61,6 +62,7 @@ fn leg_of(move: Move, from: Holding, to: Holding, now: Moment) -> Leg {
     arrived: times_of(:arrival, dated).min(),
     some_stayed: move.reports.any(report => report.some_stayed),
     is_disputed: reports.size < move.reports.size,
+    is_origin_disputed: move.reports.any(report => report.from != from),
   }
 }
 
@@ -90,7 +92,10 @@ fn legs_of(move: Move, now: Moment) -> List<Leg> {
   legs
 }
 
-fn Leg.empties(self, holding: Holding) -> Bool { @from == holding and not @some_stayed }
+// A move that may have started on either of two holdings mustn't clear them both.
+fn Leg.empties(self, holding: Holding) -> Bool {
+  @from == holding and not @some_stayed and not @is_origin_disputed
+}
 
 // Returns the first leg after `span` that takes the flock off the holding.
 fn exit_after(span: Span, holding: Holding, legs: [Leg]) -> Leg? {
@@ -233,7 +238,8 @@ pub fn reconstruct(
 
   shared_exits = apparent.filter(lot => lot.shares_exit(apparent)).filter_map(lot => lot.exit)
   entrances = apparent.map(entrance => entrance.allow_for_crossing(shared_exits, legs))
-  stays = entrances.map(entrance => entrance.stay(flock, entrances, now).doubted_by(unexplained))
+  stays =
+    entrances.map(entrance => entrance.stay(flock, entrances, now).doubted_by(unexplained, legs))
   prove every at, leg in legs { begins(leg, stays[first_holdings.size + at]) }
 
   stays
@@ -246,10 +252,18 @@ spec fn begins(leg: Leg, stay: Stay) -> Bool {
     }
 }
 
-// If the flock turned up elsewhere in the middle of a stay, it may have left without a report.
-fn Stay.doubted_by(self, unexplained: [Leg]) -> Stay {
-  is_interrupted = unexplained.any(leg => @start < leg.gone_by() < @end)
-  if @doubt is none and is_interrupted { Stay { ..self, doubt: :no_departure } } else { self }
+// If the flock turned up elsewhere in the middle of a stay, it may have left without a report. It
+// may also have left by a move whose reports disagree on where it started.
+fn Stay.doubted_by(self, unexplained: [Leg], legs: [Leg]) -> Stay {
+  if @doubt is not none { return self }
+  if unexplained.any(leg => @start < leg.gone_by() < @end) {
+    return Stay { ..self, doubt: :no_departure }
+  }
+
+  may_have_left = legs.any(
+    leg => leg.is_origin_disputed and leg.from == @holding and @start <= leg.gone_by() <= @end
+  )
+  if may_have_left { Stay { ..self, doubt: :disputed } } else { self }
 }
 
 // A register lists the flock on this holding. If no move puts it there, it may have been there at

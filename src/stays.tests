@@ -71,6 +71,12 @@ test "where the registers name different holdings, both are possible" {
     == "croft ..99 disputed, hill ..99 disputed"
 }
 
+test "a move doesn't empty a holding if its reports disagree on where it started" {
+  either = [departure("M2 croft mart", day(3)), from_market(arrival("M2 hill mart", day(4)))]
+  expect stays_after(part_trip("M1 croft hill", 1, 2) + either)
+    == "croft ..99 disputed, hill 2..99 disputed, mart 3..99 no_arrival, mart 4..99 disputed"
+}
+
 test "sheep that were left behind keep the flock on its holding" {
   lambs = Report { ..departure("M1 croft mart", day(1)), some_stayed: true }
   expect stays_after([lambs, arrival("M1 croft mart", day(2))]) == "croft ..99, mart 2..99"
