@@ -9,15 +9,21 @@ pub type FlockNumber = Int where 0 <= it < flock_count
 pub type HoldingNumber = Int where 0 <= it <= 4
 pub type Days = Int where 0 <= it <= 6
 pub type Witness = farm | market | both
+pub type Lost = nothing | departure | arrival
+
+// Each flock has two lots, which travel together or apart.
+pub type Lot = ewes | lambs
 
 pub data Trip {
   flock: FlockNumber,
+  only: Lot?,  // Otherwise the ewes go, and the lambs too if they're on the same holding.
   to: HoldingNumber,
   days_before: Days,
   is_overnight: Bool,
   departure: Witness,
   arrival: Witness,
-  is_arrival_lost: Bool,
+  lost: Lost,
+  is_miscounted: Bool,  // Each of its reports then gives a different count.
 }
 
 pub type Trips = List<Trip> where it.size <= 14
@@ -29,39 +35,58 @@ pub const today = 130
 
 pub fn first_holding(flock: Int) -> Int { min(flock, 3) }
 
-data Journey { trip: Trip, from: Int, leaves: Int, arrives: Int }
+data Journey { trip: Trip, lots: List<Lot>, from: Int, leaves: Int, arrives: Int }
 
 fn Island.journeys(self, flock: Int) -> List<Journey> {
-  var journeys = List<Journey>(), from = first_holding(flock), arrived = 0
+  var journeys = List<Journey>(), place = [first_holding(flock); 2], arrived = [0; 2]
   for trip in @trips {
+    from = place[Int(trip.only else Lot.ewes)]
     if trip.flock != flock or trip.to == from { continue }
-    leaves = arrived + 1 + trip.days_before
-    arrived = if trip.is_overnight { leaves + 1 } else { leaves }
-    journeys.push(Journey { trip, from, leaves, arrives: arrived })
-    from = trip.to
+
+    lots = Lot.all.filter(lot => place[Int(lot)] == from and (trip.only else lot) == lot)
+    ready = lots.map(lot => arrived[Int(lot)]).max() else panic("some lot goes")
+    leaves = ready + 1 + trip.days_before
+    arrives = if trip.is_overnight { leaves + 1 } else { leaves }
+    for lot in lots { (place[Int(lot)], arrived[Int(lot)]) = (trip.to, arrives) }
+    journeys.push(Journey { trip, lots, from, leaves, arrives })
   }
 
   journeys
 }
 
-// Where the flock is, and whether it's leaving. If it moves at once, it's on both holdings.
-fn Island.places(self, flock: Int, on: Int) -> List<(Int, Bool)> {
-  var places = List<(Int, Bool)>(), place = first_holding(flock), arrived = 0
-  for journey in @journeys(flock) {
-    if arrived <= on <= journey.leaves { places.push((place, on == journey.leaves)) }
-    place = journey.trip.to
-    arrived = journey.arrives
+// The days that one lot spent on a holding, and the number of the journey that took it away.
+data Spell { place: Int, arrives: Int, leaves: Int, journey: Int }
+
+fn Island.spells(self, flock: Int) -> List<Spell> {
+  journeys = @journeys(flock)
+  var spells = List<Spell>()
+  for lot in Lot.all {
+    var place = first_holding(flock), arrives = 0
+    for number, journey in journeys {
+      if not journey.lots.has(lot) { continue }
+      spells.push(Spell { place, arrives, leaves: journey.leaves, journey: number })
+      (place, arrives) = (journey.trip.to, journey.arrives)
+    }
+
+    spells.push(Spell { place, arrives, leaves: today + 1, journey: journeys.size })
   }
 
-  if arrived <= on { places.push((place, false)) }
-  places
+  spells
 }
 
-// Returns a line such as "H2 F1" for each flock at risk, with where it is today.
+// Where each lot is, and whether it's leaving. If it moves at once, it's on both holdings.
+fn places_on(on: Int, spells: [Spell]) -> List<(Int, Bool)> {
+  spells
+    .filter(spell => spell.arrives <= on <= spell.leaves)
+    .map(spell => (spell.place, on == spell.leaves))
+}
+
+// Returns a line such as "H2 F1" for each flock at risk, for each holding that it's on today.
 pub fn Island.at_risk(self) -> Set<Text> {
+  spells = List.filled_by(flock_count, flock => @spells(flock))
   var exposed = Set.of([0]), risky_until = List.filled(5, -1)
   for on in @since..=today {
-    places = List.filled_by(flock_count, flock => @places(flock, on))
+    places = spells.map(own => places_on(on, own))
     exposed_yesterday = if on == @since { Set<Int>() } else { copy exposed }
     for _ in 0..flock_count {
       for flock in 0..flock_count {
@@ -76,7 +101,9 @@ pub fn Island.at_risk(self) -> Set<Text> {
     }
   }
 
-  Set.of(exposed.map(flock => "H{@places(flock, today)[0].0} F{flock}"))
+  Set.of(exposed.keys().flat_map(flock => {
+    places_on(today, spells[flock]).map(((place, _)) => "H{place} F{flock}")
+  }))
 }
 
 fn as_told_by(witness: Witness, report: Report) -> List<Report> {
@@ -87,14 +114,40 @@ fn as_told_by(witness: Witness, report: Report) -> List<Report> {
   }
 }
 
-pub fn Island.reports(self, flock: Int, loses_arrivals: Bool) -> List<Report> {
-  var reports = List<Report>()
+// Returns the reports of each of the flock's moves.
+pub fn Island.moves(self, flock: Int, loses_reports: Bool) -> List<List<Report>> {
+  spells = @spells(flock)
+  var moves = List<List<Report>>()
   for number, journey in @journeys(flock) {
-    route = "M{number} H{journey.from} H{journey.trip.to}"
-    reports.append(as_told_by(journey.trip.departure, departure(route, day(journey.leaves))))
-    if loses_arrivals and journey.trip.is_arrival_lost { continue }
-    reports.append(as_told_by(journey.trip.arrival, arrival(route, day(journey.arrives))))
+    Journey { trip, from, leaves, arrives, .. } = journey
+    route = "M{number} H{from} H{trip.to}"
+    lost = if loses_reports { trip.lost } else { Lost.nothing }
+    var reports = List<Report>()
+    if lost is not :departure {
+      reports.append(as_told_by(trip.departure, departure(route, day(leaves))))
+    }
+
+    if lost is not :arrival {
+      reports.append(as_told_by(trip.arrival, arrival(route, day(arrives))))
+    }
+
+    some_stayed = spells.any(spell => {
+      spell.place == from
+        and spell.arrives <= leaves
+        and (spell.leaves, spell.journey) > (leaves, number)
+    })
+
+    for index, edit report in reports {
+      report.some_stayed = some_stayed
+      if trip.is_miscounted { report.animals += index }
+    }
+
+    moves.push(reports)
   }
 
-  reports
+  moves
+}
+
+pub fn Island.reports(self, flock: Int, loses_reports: Bool) -> List<Report> {
+  @moves(flock, loses_reports).flat_map(reports => copy reports)
 }

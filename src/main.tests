@@ -221,10 +221,15 @@ test "a flock that a register lists with no arrival is a possible contact" {
 
 // ## Generated islands
 
+// The printed visits, without the sections that follow them.
+fn visits_in(printed: Str) -> Text {
+  printed.split_text("\n\n").filter(section => section[0].is_digit()).join("\n")
+}
+
 // Reads a printed list back, as a line such as "H2 F1" for each flock.
 fn flocks_listed(printed: Str) -> Set<Text> {
   var listed = Set<Text>(), place = ""
-  for line in printed.lines() {
+  for line in visits_in(printed).lines() {
     if line.words().list() is [_, name, "(recorded)" | "(possible)"] { place = name }
     if line.starts_with("  F") { listed.add("{place} {line.trim().cut(',').0}") }
   }
@@ -232,18 +237,69 @@ fn flocks_listed(printed: Str) -> Set<Text> {
   listed
 }
 
-test "the command finds every flock at risk" (world: Island, loses_arrivals: Bool) {
+fn with_list_for(world: Island, loses_reports: Bool, check: fn(Str)) {
   flocks = List.filled_by(island.flock_count, number => FakeFlock {
     name: "F{number}",
     home: "H{island.first_holding(number)}",
-    reports: world.reports(number, loses_arrivals),
+    reports: world.reports(number, loses_reports),
   })
 
   with_registers(flocks, scene: () => {
     run = run_command("F0 --since {time.date(day(world.since))} --window {world.window}")
-    listed = flocks_listed(run.stdout)
-    expect run.exit_code == 0 and listed.has_all(world.at_risk())
-    expect loses_arrivals or listed == world.at_risk()
+    expect run.exit_code == 0
+    check(run.stdout)
+  })
+}
+
+test "the command finds every flock at risk" (world: Island, loses_reports: Bool) {
+  with_list_for(world, loses_reports, printed => {
+    listed = flocks_listed(printed)
+    expect listed.has_all(world.at_risk())
+    expect loses_reports or (listed == world.at_risk() and not printed.contains("(possible)"))
+  })
+}
+
+test "it shows each move once, and every count that's in dispute" (
+  world: Island,
+  loses_reports: Bool,
+) {
+  with_list_for(world, loses_reports, printed => {
+    for number, reports in world.moves(0, loses_reports) {
+      is_recent = reports.any(report => report.at >= day(world.since))
+      expect printed.count("\n  M{number}: ") == if is_recent { 1 } else { 0 }
+    }
+
+    for flock in 0..island.flock_count {
+      is_listed = flocks_listed(printed).any(line => line.ends_with(" F{flock}"))
+      for number, reports in world.moves(flock, loses_reports) {
+        counts = Set.of(reports.map(report => " {report.animals} animals"))
+        (_, below) = printed.cut_text("F{flock}, move M{number}: the animal counts differ\n")
+        expect (below is not none) == (is_listed and counts.size > 1)
+        if below is some(rest) {
+          shown = rest.lines()[..reports.size]
+          expect counts.all(count => shown.any(line => line.contains(count)))
+        }
+      }
+    }
+  })
+}
+
+test "each chain that it prints runs forward, from the affected flock to the listed one" (
+  world: Island,
+  loses_reports: Bool,
+) {
+  with_list_for(world, loses_reports, printed => {
+    for entry in visits_in(printed).split_text("\n  F").list()[1..] {
+      var carrier = "F0", date = "{time.date(day(world.since))}"
+      for line in entry.lines().filter(line => line.starts_with("    ")) {
+        [on, _, "at", _, target, _, _, source, ..] = line.words().list() else panic("not a contact")
+        expect source.trim_suffix(",") == carrier and on >= date
+        carrier = target
+        date = on
+      }
+
+      expect carrier == "F{entry.cut(',').0}"
+    }
   })
 }
 

@@ -51,12 +51,12 @@ test "an earlier possible contact doesn't hide a recorded one" {
   expect visits_for(grazing) == ["hill: A", "park: B"]
 }
 
-fn Island.findings(self, loses_arrivals: Bool) -> List<Finding> {
+fn Island.findings(self, loses_reports: Bool) -> List<Finding> {
   now = day(island.today)
   var grazing = List<Stay>()
   for number in 0..island.flock_count {
     first = holding("H{island.first_holding(number)}")
-    history = moves.join(@reports(number, loses_arrivals))
+    history = moves.join(@reports(number, loses_reports))
     grazing.append(stays.reconstruct(flock("F{number}"), [first], history, now))
   }
 
@@ -69,13 +69,13 @@ fn lines(found: [Finding]) -> Set<Text> {
 }
 
 test "with every report in, the list is just those at risk" (world: Island) {
-  found = world.findings(loses_arrivals: false)
+  found = world.findings(loses_reports: false)
   expect lines(found) == world.at_risk()
   expect found.all(finding => finding.is_recorded())
 }
 
-test "lost arrivals clear nobody, and make nobody a recorded contact" (world: Island) {
-  found = world.findings(loses_arrivals: true)
+test "lost reports clear nobody, and make nobody a recorded contact" (world: Island) {
+  found = world.findings(loses_reports: true)
   expect lines(found).has_all(world.at_risk())
   expect world.at_risk().has_all(lines(found.filter(finding => finding.is_recorded())))
 }
