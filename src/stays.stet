@@ -11,6 +11,69 @@ pub type Doubt = no_arrival | no_departure | disputed
 // Both ends are included. A stay that hasn't ended has `now` as its end.
 pub data Stay { flock: Flock, holding: Holding, start: Moment, end: Moment, doubt: Doubt? = none }
 
+// ## What the stays have to say, in terms of the reports alone
+
+pub spec fn never_arrived(move: Move) -> Bool {
+  every report in move.reports { report.event is :departure }
+}
+
+// Every report agrees that no sheep were left on the holding, and one of them has this time.
+pub spec fn takes_all_off(move: Move, holding: Holding, at: Moment, now: Moment) -> Bool {
+  at <= now
+    and (every report in move.reports { report.from == holding and not report.some_stayed })
+    and any report in move.reports { report.at == at }
+}
+
+// The stay is where the sheep were sent, and lasts until now, or until they're reported to have
+// been taken off again. With no arrival it's only possible, and starts as soon as they had left.
+spec fn receives(stay: Stay, move: Move, sent: Report, history: [Move], now: Moment) -> Bool {
+  stay.holding == sent.to
+    and (stay.end == now or any exit in history { takes_all_off(exit, sent.to, stay.end, now) })
+    and (if sent.at <= now { sent.at <= stay.end })
+    and if never_arrived(move) {
+      stay.doubt == :no_arrival and if sent.at <= now { stay.start <= sent.at }
+    }
+}
+
+pub spec fn account_for(stays: [Stay], history: [Move], now: Moment) -> Bool {
+  every move in history {
+    every sent in move.reports {
+      any stay in stays { receives(stay, move, sent, history, now) }
+    }
+  }
+}
+
+spec fn shows_departure(move: Move, holding: Holding, at: Moment) -> Bool {
+  any report in move.reports {
+    report.event is :departure and report.from == holding and report.at == at
+  }
+}
+
+spec fn shows_arrival(move: Move, holding: Holding, at: Moment) -> Bool {
+  (every report in move.reports { report.to == holding })
+    and any report in move.reports { report.event is :arrival and report.at == at }
+}
+
+// The registers show how the stay began, and how it ended if it has.
+spec fn is_vouched_for(
+  stay: Stay,
+  first_holdings: [Holding],
+  history: [Move],
+  now: Moment,
+) -> Bool {
+  is_first = first_holdings.size > 0 and every first in first_holdings { first == stay.holding }
+  ((is_first and stay.start == dawn)
+      or any move in history { shows_arrival(move, stay.holding, stay.start) })
+    and (stay.end == now or any move in history { shows_departure(move, stay.holding, stay.end) })
+}
+
+// A flock that has been anywhere is somewhere now.
+pub spec fn is_somewhere(stays: [Stay], now: Moment) -> Bool {
+  stays.size == 0 or any stay in stays { stay.end == now }
+}
+
+// ## Working them out
+
 // The first and last times that are reported for a move.
 data Span { earliest: Moment, latest: Moment }
 
@@ -43,11 +106,23 @@ fn Leg.there_from(self) -> Moment { @arrived else @span.earliest }
 
 fn times_of(event: Event, reports: [Report]) -> List<Moment> {
   claim result.is_empty() == every report in reports { report.event != event }
+  claim every at in result {
+    any report in reports { report.event == event and report.at == at }
+  }
+
+  claim every report in reports {
+    if report.event == event { result.has(report.at) }
+  }
 
   reports.filter(report => report.event == event).map(report => report.at)
 }
 
 fn leg_of(move: Move, from: Holding, to: Holding, now: Moment) -> Leg {
+  claim is_drawn_from(result, move, now)
+  claim every sent in move.reports {
+    if sent.from == from and sent.to == to { follows(result, move, sent, now) }
+  }
+
   reports = move.reports.filter(report => report.from == from and report.to == to)
 
   // A time in the future is a mistake, so it shows neither a departure nor an arrival.
@@ -66,21 +141,29 @@ fn leg_of(move: Move, from: Holding, to: Holding, now: Moment) -> Leg {
   }
 }
 
-spec fn never_arrived(move: Move) -> Bool {
-  every report in move.reports { report.event is :departure }
-}
-
 spec fn follows(leg: Leg, move: Move, sent: Report, now: Moment) -> Bool {
   leg.to == sent.to
+    and (if sent.at <= now { sent.at <= leg.span.latest })
     and if never_arrived(move) {
       leg.arrived is none and if sent.at <= now { leg.span.earliest <= sent.at }
     }
+}
+
+// The leg says nothing that the move's reports don't.
+spec fn is_drawn_from(leg: Leg, move: Move, now: Moment) -> Bool {
+  (if leg.empties(leg.from) and leg.gone_by() != now {
+    takes_all_off(move, leg.from, leg.gone_by(), now) and leg.span.earliest <= leg.gone_by()
+  })
+    and (if leg.departed is some(at) { shows_departure(move, leg.from, at) })
+    and if leg.arrived is some(at) and not leg.is_disputed { shows_arrival(move, leg.to, at) }
 }
 
 fn legs_of(move: Move, now: Moment) -> List<Leg> {
   claim every sent in move.reports {
     any leg in result { follows(leg, move, sent, now) }
   }
+
+  claim every leg in result { is_drawn_from(leg, move, now) }
 
   var legs = List<Leg>()
   for report in move.reports {
@@ -99,6 +182,10 @@ fn Leg.empties(self, holding: Holding) -> Bool {
 
 // Returns the first leg after `span` that takes the flock off the holding.
 fn exit_after(span: Span, holding: Holding, legs: [Leg]) -> Leg? {
+  claim if result is some(leg) {
+    legs.has(leg) and span.precedes(leg.span) and leg.empties(holding)
+  }
+
   legs.filter(leg => span.precedes(leg.span) and leg.empties(holding)).min_by(leg => leg.gone_by())
 }
 
@@ -210,17 +297,15 @@ pub fn reconstruct(
 ) -> List<Stay> {
   claim every stay in result { stay.flock == flock }
 
-  // Wherever sheep were sent, the flock has a stay. If nobody reported their arrival, it's only
-  // possible, and is taken to start as soon as they had left.
-  claim every move in history {
-    every sent in move.reports {
-      any stay in result {
-        stay.holding == sent.to
-          and if never_arrived(move) {
-            stay.doubt == :no_arrival and if sent.at <= now { stay.start <= sent.at }
-          }
-      }
-    }
+  // Wherever sheep were sent, the flock stays until they're reported to have been taken off again.
+  claim account_for(result, history, now)
+
+  // No set of reports makes a flock vanish.
+  claim is_somewhere(result, now)
+
+  // A stay is only free of doubt if the registers show both its ends.
+  claim every stay in result {
+    if stay.doubt is none { is_vouched_for(stay, first_holdings, history, now) }
   }
 
   legs = history.flat_map(move => legs_of(move, now))
@@ -228,6 +313,10 @@ pub fn reconstruct(
     every sent in move.reports {
       any leg in legs { follows(leg, move, sent, now) }
     }
+  }
+
+  prove every leg in legs {
+    any move in history { is_drawn_from(leg, move, now) }
   }
 
   is_disputed = first_holdings.any(holding => holding != first_holdings[0])
@@ -238,15 +327,35 @@ pub fn reconstruct(
 
   shared_exits = apparent.filter(lot => lot.shares_exit(apparent)).filter_map(lot => lot.exit)
   entrances = apparent.map(entrance => entrance.allow_for_crossing(shared_exits, legs))
+  prove every entrance in entrances {
+    if entrance.exit is some(exit) { legs.has(exit) and exit.from == entrance.holding }
+  }
+
   stays =
     entrances.map(entrance => entrance.stay(flock, entrances, now).doubted_by(unexplained, legs))
-  prove every at, leg in legs { begins(leg, stays[first_holdings.size + at]) }
+  prove every at, leg in legs { begins(leg, stays[first_holdings.size + at], legs, now) }
+  proof some_leg_is_last(legs)
 
   stays
 }
 
-spec fn begins(leg: Leg, stay: Stay) -> Bool {
+// No leg follows the last one, so the stay that it begins doesn't end.
+proof fn some_leg_is_last(legs: [Leg]) {
+  claim legs.size == 0 or any leg in legs {
+    every other in legs {
+      other.span.latest < leg.span.latest
+        or (other.span.latest == leg.span.latest and other.span.earliest <= leg.span.earliest)
+    }
+  }
+
+  if legs.size > 0 { some_leg_is_last(legs[..legs.size - 1]) }
+}
+
+spec fn begins(leg: Leg, stay: Stay, legs: [Leg], now: Moment) -> Bool {
   stay.holding == leg.to
+    and (stay.end == now or any exit in legs {
+      leg.span.precedes(exit.span) and exit.empties(leg.to) and stay.end == exit.gone_by()
+    })
     and if leg.arrived is none {
       stay.doubt == :no_arrival and stay.start == leg.span.earliest
     }
