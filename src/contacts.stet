@@ -49,6 +49,19 @@ spec fn leads_on(flock: Flock, exposed: Moment, contact: Contact, window: Durati
     and shares_ground(contact.source, exposed, contact.target, window, contact.at)
 }
 
+// The contacts run forward from the affected flock to this one, and are between the given stays.
+pub spec fn is_chain(chain: [Contact], inquiry: Inquiry, grazing: [Stay], flock: Flock) -> Bool {
+  if chain.is_empty() { return flock == inquiry.flock }
+  leads_on(inquiry.flock, inquiry.since, chain[0], inquiry.window)
+    and runs_forward(chain, inquiry.window)
+    and chain[chain.size - 1].target.flock == flock
+    and every contact in chain { is_among(contact, grazing) }
+}
+
+spec fn is_among(contact: Contact, grazing: [Stay]) -> Bool {
+  grazing.has(contact.source) and grazing.has(contact.target)
+}
+
 // A flock may have had the complaint from `at`. `cause` is none only for the affected flock.
 data Exposure { flock: Flock, at: Moment, cause: Cause? }
 
@@ -74,10 +87,14 @@ spec fn is_sound(exposures: [Exposure], position: Int, inquiry: Inquiry) -> Bool
 // for its flock, that's added too, and `earliest` points to it.
 pub type Spread {
   pub readonly inquiry: Inquiry,
+  pub readonly grazing: ProofOnly<List<Stay>>,
   exposures: List<Exposure>,
   earliest: Map<Flock, Size>,
 }
   claim every position in 0..@exposures.size { is_sound(@exposures, position, @inquiry) }
+  claim every exposure in @exposures {
+    if exposure.cause is some(cause) { is_among(cause.contact, @grazing) }
+  }
   claim every flock, position in @earliest {
     position < @exposures.size and @exposures[position].flock == flock
   }
@@ -90,15 +107,7 @@ pub fn Spread.exposed_at(self, flock: Flock) -> Moment? { @exposures[try @earlie
 // Returns the contacts that lead from the affected flock to this one, or none if it wasn't reached.
 pub fn Spread.chain_to(self, flock: Flock) -> List<Contact>? {
   claim (result is none) == (@exposed_at(flock) is none)
-  claim if result is some(chain) {
-    if chain.is_empty() {
-      flock == @inquiry.flock
-    } else {
-      leads_on(@inquiry.flock, @inquiry.since, chain[0], @inquiry.window)
-        and runs_forward(chain, @inquiry.window)
-        and chain[chain.size - 1].target.flock == flock
-    }
-  }
+  claim if result is some(chain) { is_chain(chain, @inquiry, @grazing, flock) }
 
   var position = try @earliest.get(flock)
   var backward = List<Contact>()
@@ -115,6 +124,7 @@ pub fn Spread.chain_to(self, flock: Flock) -> List<Contact>? {
         )
     }
 
+    invariant every contact in backward { is_among(contact, @grazing) }
     invariant every i in 1..backward.size {
       leads_on(backward[i].target.flock, backward[i].at, backward[i - 1], @inquiry.window)
     }
@@ -144,6 +154,7 @@ spec fn Spread.has_followed(self, source: Stay, exposed: Moment, targets: [Stay]
 // The search has only gone on: a flock's exposure is the same one, or a new one that's earlier.
 spec fn Spread.extends(self, before: Spread) -> Bool {
   @inquiry == before.inquiry
+    and @grazing == before.grazing
     and @exposures.size >= before.exposures.size
     and (every i in 0..before.exposures.size { @exposures[i] == before.exposures[i] })
     and (every flock, position in before.earliest {
@@ -156,6 +167,7 @@ spec fn Spread.extends(self, before: Spread) -> Bool {
 
 fn Spread.meet(edit self, earlier: Size, source: Stay, target: Stay) {
   proved require earlier < @exposures.size and @exposures[earlier].flock == source.flock
+  proved require @grazing.has(source) and @grazing.has(target)
   claim @extends(old self)
   claim if first_meeting(source, @exposures[earlier].at, target, @inquiry.window) is some(at) {
     @has_reached(target.flock, at)
@@ -171,6 +183,7 @@ fn Spread.meet(edit self, earlier: Size, source: Stay, target: Stay) {
 
 fn Spread.follow_stay(edit self, earlier: Size, source: Stay, neighbors: [Stay]) {
   proved require earlier < @exposures.size and @exposures[earlier].flock == source.flock
+  proved require @grazing.has(source) and every target in neighbors { @grazing.has(target) }
   claim @extends(old self)
   claim @has_followed(source, @exposures[earlier].at, neighbors)
 
@@ -189,7 +202,10 @@ fn Spread.follow_flock(
 ) {
   proved require earlier < @exposures.size
   proved require every source in own {
-    source.flock == @exposures[earlier].flock and by_holding.has(source.holding)
+    source.flock == @exposures[earlier].flock
+      and by_holding.has(source.holding)
+      and @grazing.has(source)
+      and every target in by_holding[source.holding] { @grazing.has(target) }
   }
 
   claim @extends(old self)
@@ -208,7 +224,7 @@ fn Spread.follow_flock(
 
 // Finds every flock that a chain of contacts reaches, and the earliest that one does.
 pub fn follow(inquiry: Inquiry, grazing: [Stay]) -> Spread {
-  claim result.inquiry == inquiry
+  claim result.inquiry == inquiry and result.grazing == grazing
   claim result.exposed_at(inquiry.flock) is some(exposed) and exposed <= inquiry.since
 
   // Nobody is missed: whoever shared ground with a flock that was reached has been reached by then.
@@ -223,10 +239,18 @@ pub fn follow(inquiry: Inquiry, grazing: [Stay]) -> Spread {
     }
   }
 
+  // So whoever a chain leads to is reached, however long it is.
+  claim every chain: List<Contact> {
+    every flock: Flock {
+      if is_chain(chain, inquiry, grazing, flock) { result.exposed_at(flock) is not none }
+    }
+  }
+
   by_flock = grazing.group_by(stay => stay.flock)
   by_holding = grazing.group_by(stay => stay.holding)
   var spread = Spread {
     inquiry,
+    grazing: proof_only(grazing),
     exposures: [Exposure { flock: inquiry.flock, at: inquiry.since, cause: none }],
     earliest: Map.of_pairs([(inquiry.flock, 0)]),
   }
@@ -234,6 +258,7 @@ pub fn follow(inquiry: Inquiry, grazing: [Stay]) -> Spread {
   // The exposures are the queue too, so those with short chains are followed first.
   var next = 0
   while next < spread.exposures.size {
+    invariant spread.grazing == grazing
     invariant 0 <= next <= spread.exposures.size
     invariant spread.inquiry == inquiry and spread.has_reached(inquiry.flock, inquiry.since)
     invariant every source in grazing {
@@ -267,16 +292,37 @@ pub fn follow(inquiry: Inquiry, grazing: [Stay]) -> Spread {
     }
   }
 
-  prove every source in grazing {
-    every target in grazing {
-      if spread.exposed_at(source.flock) is some(exposed)
-          and first_meeting(source, exposed, target, inquiry.window) is some(first) {
-        spread.has_reached(target.flock, first)
-      }
+  prove spread.is_closed()
+  prove every chain: List<Contact> {
+    every flock: Flock {
+      if is_chain(chain, inquiry, grazing, flock) { spread.exposed_at(flock) is not none }
     }
+  } by {
+    follows_chain(spread, chain, flock, chain.size)
   }
 
   spread
+}
+
+// Following any stay again would reach nobody new, and nobody sooner.
+spec fn Spread.is_closed(self) -> Bool {
+  every source in @grazing {
+    every target in @grazing {
+      if @exposed_at(source.flock) is some(exposed)
+          and first_meeting(source, exposed, target, @inquiry.window) is some(first) {
+        @has_reached(target.flock, first)
+      }
+    }
+  }
+}
+
+proof fn follows_chain(spread: Spread, chain: [Contact], flock: Flock, links: Size) {
+  require spread.is_closed(), spread.has_reached(spread.inquiry.flock, spread.inquiry.since)
+  claim if 0 < links <= chain.size and is_chain(chain, spread.inquiry, spread.grazing, flock) {
+    spread.has_reached(chain[links - 1].target.flock, chain[links - 1].at)
+  }
+
+  if links > 0 { follows_chain(spread, chain, flock, links - 1) }
 }
 
 // If the stay's flock has had its turn in the queue, the stay has been followed.
