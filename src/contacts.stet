@@ -51,6 +51,7 @@ spec fn leads_on(flock: Flock, exposed: Moment, contact: Contact, window: Durati
 
 // The contacts run forward from the affected flock to this one, and are between the given stays.
 pub spec fn is_chain(chain: [Contact], inquiry: Inquiry, grazing: [Stay], flock: Flock) -> Bool {
+  opaque
   if chain.is_empty() { return flock == inquiry.flock }
   leads_on(inquiry.flock, inquiry.since, chain[0], inquiry.window)
     and runs_forward(chain, inquiry.window)
@@ -222,6 +223,15 @@ fn Spread.follow_flock(
   }
 }
 
+// Whoever a chain leads to has been reached, however long it is.
+pub spec fn Spread.is_exhaustive(self) -> Bool {
+  every chain: List<Contact> {
+    every flock: Flock {
+      if is_chain(chain, @inquiry, @grazing, flock) { @exposed_at(flock) is not none }
+    }
+  }
+}
+
 // Finds every flock that a chain of contacts reaches, and the earliest that one does.
 pub fn follow(inquiry: Inquiry, grazing: [Stay]) -> Spread {
   claim result.inquiry == inquiry and result.grazing == grazing
@@ -239,12 +249,7 @@ pub fn follow(inquiry: Inquiry, grazing: [Stay]) -> Spread {
     }
   }
 
-  // So whoever a chain leads to is reached, however long it is.
-  claim every chain: List<Contact> {
-    every flock: Flock {
-      if is_chain(chain, inquiry, grazing, flock) { result.exposed_at(flock) is not none }
-    }
-  }
+  claim result.is_exhaustive()
 
   by_flock = grazing.group_by(stay => stay.flock)
   by_holding = grazing.group_by(stay => stay.holding)

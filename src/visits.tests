@@ -51,7 +51,7 @@ test "an earlier possible contact doesn't hide a recorded one" {
   expect visits_for(grazing) == ["hill: A", "park: B"]
 }
 
-fn Island.findings(self, loses_reports: Bool) -> List<Finding> {
+fn Island.plan(self, loses_reports: Bool) -> List<Visit> {
   now = day(island.today)
   var grazing = List<Stay>()
   for number in 0..island.flock_count {
@@ -61,7 +61,11 @@ fn Island.findings(self, loses_reports: Bool) -> List<Finding> {
   }
 
   inquiry = Inquiry { flock: flock("F0"), since: day(@since), window: 24h * @window }
-  plan(inquiry, grazing, now).flat_map(visit => copy visit.findings)
+  plan(inquiry, grazing, now)
+}
+
+fn Island.findings(self, loses_reports: Bool) -> List<Finding> {
+  @plan(loses_reports).flat_map(visit => copy visit.findings)
 }
 
 fn lines(found: [Finding]) -> Set<Text> {
@@ -78,4 +82,14 @@ test "lost reports clear nobody, and make nobody a recorded contact" (world: Isl
   found = world.findings(loses_reports: true)
   expect lines(found).has_all(world.at_risk())
   expect world.at_risk().has_all(lines(found.filter(finding => finding.is_recorded())))
+}
+
+test "the visits are in the order of their best findings" (world: Island) {
+  list = world.plan(loses_reports: true)
+  expect list.map(visit => urgency(visit.findings[0])).is_sorted()
+  expect list.all(visit => visit.findings.map(finding => urgency(finding)).is_sorted())
+}
+
+fn urgency(finding: Finding) -> (Bool, Int, Moment) {
+  (not finding.is_recorded(), finding.chain.size, finding.chain.last()?.at else stays.dawn)
 }
