@@ -1,10 +1,9 @@
 // Fetches as much of the registers as the contacts lead to: the holdings where an exposed flock has
 // been, the flocks that have been there too, and so on until nothing new turns up.
-import error
 import tasks
 import ./contacts { Inquiry }
 import ./moves { Flock, Holding, Move, Register }
-import ./registers { Registers }
+import ./registers { Listing, Record, Registers }
 import ./stays { Stay }
 
 const subjects_at_once = 4
@@ -25,6 +24,8 @@ pub type Survey {
   histories: Map<Flock, History> = Map(),
   searched: Set<Holding> = Set(),
 }
+  // A register is only passed over after a gap has been noted.
+  claim every _, failures in @failures_in_a_row { failures == 0 or @gaps.size > 0 }
 
 pub fn Survey.grazing(self) -> List<Stay> {
   var grazing = List<Stay>()
@@ -41,43 +42,94 @@ pub fn Survey.has_given_up_on(self, register: Register) -> Bool {
   @failures_in_a_row.get(register) is some(failures) and failures >= failures_before_giving_up
 }
 
-type Reply<A> = answer(A) | failure(Text)
+pub spec fn no_question_failed() -> Bool {
+  Registers.record_of never failed and Registers.listing_of never failed
+}
 
-// Asks both registers about each subject, and returns the answers that came. The rest are gaps.
-fn Survey.ask_both<S: Copy + Shown, A: Owned>(
-  edit self,
-  subjects: [S],
-  ask: concurrent fn(Register, S) -> A fails error.Error,
-) -> List<A> {
-  var answers = List<A>()
-  for batch in subjects.chunks(subjects_at_once) {
-    answering = Register.all.filter(register => not @has_given_up_on(register))
-    questions = batch.flat_map(subject => answering.map(register => (register, subject)))
-    replies = tasks.map(questions, ((register, subject)) => {
-      answer = ask(register, subject) catch e { return Reply<A>.failure(e.operator_message()) }
-      Reply<A>.answer(answer)
-    })
+type Subject = flock(Flock) | holding(Holding)
+type Reply = record(Record) | listing(Listing) | failure(Text)
 
-    for index, reply in take replies {
-      (register, subject) = questions[index]
-      match take reply {
-        :answer(answer) => {
-          answers.push(answer)
-          @failures_in_a_row[register] = 0
-        }
-        :failure(reason) => {
-          @gaps.push(Gap { register, subject: "{subject}", reason })
-          @failures_in_a_row.increment(register)
-        }
+fn Subject.text(self) -> Text {
+  match self {
+    :flock(flock) => "{flock}"
+    :holding(holding) => "{holding}"
+  }
+}
+
+fn ask(sources: Registers, register: Register, subject: Subject) -> Reply {
+  claim (result is not :failure(_)) == no_question_failed()
+
+  match subject {
+    :flock(flock) => Reply.record(sources.record_of(register, flock))
+    :holding(holding) => Reply.listing(sources.listing_of(register, holding))
+  } catch e {
+    Reply.failure(e.operator_message())
+  }
+}
+
+data Answers { records: List<Record> = [], listings: List<Listing> = [] }
+
+spec fn Answers.count(self) -> Int { @records.size + @listings.size }
+
+fn Survey.ask_at_once(edit self, sources: Registers, subjects: [Subject], edit answers: Answers) {
+  claim @is_complete() == ((old self).is_complete() and no_question_failed())
+  claim if @is_complete() { answers.count() == (old answers).count() + 2 * subjects.size }
+
+  answering = Register.all.filter(register => not @has_given_up_on(register))
+  prove if @is_complete() { answering.size == 2 }
+  questions = subjects.flat_map(subject => answering.map(register => (register, subject)))
+  prove if @is_complete() { questions.size == 2 * subjects.size }
+  replies = tasks.map(questions, ((register, subject)) => ask(sources, register, subject))
+  prove if every reply in replies { reply is not :failure(_) } { no_question_failed() }
+  prove if no_question_failed() {
+    every reply in replies { reply is not :failure(_) }
+  }
+
+  spec came = replies
+  for index, reply in take replies {
+    invariant @is_complete()
+      == ((old self).is_complete() and every done in came[..index] { done is not :failure(_) })
+    invariant if @is_complete() { answers.count() == (old answers).count() + index }
+
+    (register, subject) = questions[index]
+    match take reply {
+      :record(record) => answers.records.push(record)
+      :listing(listing) => answers.listings.push(listing)
+      :failure(reason) => {
+        @gaps.push(Gap { register, subject: subject.text(), reason })
+        @failures_in_a_row.increment(register)
+        continue
       }
     }
+
+    @failures_in_a_row[register] = 0
+  }
+}
+
+// Asks both registers about each subject, and returns the answers that came. The rest are gaps.
+fn Survey.ask_both(edit self, sources: Registers, subjects: [Subject]) -> Answers {
+  claim @is_complete() == ((old self).is_complete() and no_question_failed())
+
+  // A survey that's complete has skipped no question.
+  claim if @is_complete() { result.count() == 2 * subjects.size }
+
+  var answers = Answers {}
+  for batch in subjects.chunks(subjects_at_once) {
+    invariant @is_complete() == ((old self).is_complete() and no_question_failed())
+    invariant if @is_complete() {
+      answers.count() == 2 * (subjects.size - _rest.remaining().sum(rest => rest.size))
+    }
+
+    @ask_at_once(sources, batch, edit answers)
   }
 
   answers
 }
 
 fn Survey.fetch_flocks(edit self, sources: Registers, flocks: [Flock]) {
-  records = @ask_both(flocks, (register, flock) => sources.record_of(register, flock))
+  claim @is_complete() == ((old self).is_complete() and no_question_failed())
+
+  records = @ask_both(sources, flocks.map(flock => Subject.flock(flock))).records
 
   // A flock keeps this if neither register answers, and is then possible wherever it's listed.
   for flock in flocks { @histories[flock] = History { moves: [], stays: [] } }
@@ -92,7 +144,9 @@ fn Survey.fetch_flocks(edit self, sources: Registers, flocks: [Flock]) {
 }
 
 fn Survey.search_holdings(edit self, sources: Registers, holdings: [Holding]) {
-  listings = @ask_both(holdings, (register, holding) => sources.listing_of(register, holding))
+  claim @is_complete() == ((old self).is_complete() and no_question_failed())
+
+  listings = @ask_both(sources, holdings.map(holding => Subject.holding(holding))).listings
   @searched.extend(holdings)
 
   listed = Set.of(listings.flat_map(listing => copy listing.flocks))
@@ -118,9 +172,14 @@ fn Survey.leads(self) -> List<Holding> {
 }
 
 pub fn conduct(sources: Registers, inquiry: Inquiry, now: Moment) -> Survey {
+  claim result.inquiry == inquiry and result.now == now
+  claim result.is_complete() == no_question_failed()
+
   var survey = Survey { inquiry, now }
   survey.fetch_flocks(sources, [inquiry.flock])
   loop {
+    invariant survey.is_complete() == no_question_failed()
+
     leads = survey.leads()
     if leads.is_empty() { return survey }
     survey.search_holdings(sources, leads)
