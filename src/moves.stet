@@ -33,16 +33,22 @@ pub data Report {
 // Every report is kept as it came, so that no register's word is preferred to the other's.
 pub data Move { document: Document, reports: List<Report> }
 
+pub spec fn has_each_document_once(history: [Move]) -> Bool {
+  every i in 0..history.size {
+    every j in 0..i { history[i].document != history[j].document }
+  }
+}
+
 // Returns a move for each document, in the order in which they're first reported.
 pub fn join(reports: [Report]) -> List<Move> {
   // A move counts once, however many reports it has.
-  claim every i in 0..result.size {
-    every j in 0..i { result[i].document != result[j].document }
-  }
+  claim has_each_document_once(result)
 
   // No report is lost, and no move is made up.
   claim every report in reports {
-    any move in result { move.document == report.document }
+    any move in result {
+      move.document == report.document and move.reports.has(report)
+    }
   }
 
   claim every move in result {

@@ -380,6 +380,10 @@ fn Stay.doubted_by(self, unexplained: [Leg], legs: [Leg]) -> Stay {
 pub fn add_listing(edit stays: List<Stay>, flock: Flock, holding: Holding, now: Moment) {
   claim any stay in stays { stay.holding == holding }
   claim every stay in old stays { stays.has(stay) }
+  claim every stay in stays {
+    (old stays).has(stay)
+      or (stay.flock == flock and stay.start == dawn and stay.end == now and stay.doubt is not none)
+  }
 
   if not stays.any(stay => stay.holding == holding) {
     stays.push(Stay { flock, holding, start: dawn, end: now, doubt: :no_arrival })

@@ -14,7 +14,46 @@ const failures_before_giving_up = 3
 // A question that a register didn't answer. The subject is a flock or a holding.
 pub data Gap { register: Register, subject: Text, reason: Text }
 
-data History { moves: List<Move>, stays: List<Stay> }
+type History { flock: Flock, now: Moment, moves: List<Move>, stays: List<Stay> }
+  claim moves.has_each_document_once(@moves)
+  claim every stay in @stays { stay.flock == @flock }
+  claim stays.account_for(@stays, @moves, @now)
+  claim stays.is_somewhere(@stays, @now)
+
+spec fn History.includes(self, record: Record) -> Bool {
+  every report in record.reports {
+    any move in @moves {
+      move.document == report.document and move.reports.has(report)
+    }
+  }
+}
+
+fn History.new(flock: Flock, records: [Record], now: Moment) -> History {
+  claim result.flock == flock and result.now == now
+  claim every record in records { result.includes(record) }
+
+  reports = records.flat_map(record => copy record.reports)
+  prove every record in records {
+    every report in record.reports { reports.has(report) }
+  }
+
+  joined = moves.join(reports)
+  first_holdings = records.filter_map(record => record.first_holding)
+  History {
+    flock,
+    now,
+    moves: joined,
+    stays: stays.reconstruct(flock, first_holdings, joined, now),
+  }
+}
+
+fn History.add_listing(edit self, holding: Holding) {
+  claim @flock == old @flock and @now == old @now and @moves == old @moves
+  claim any stay in @stays { stay.holding == holding }
+  claim every stay in old @stays { @stays.has(stay) }
+
+  stays.add_listing(edit @stays, @flock, holding, @now)
+}
 
 pub type Survey {
   pub readonly inquiry: Inquiry,
@@ -26,8 +65,22 @@ pub type Survey {
 }
   // A register is only passed over after a gap has been noted.
   claim every _, failures in @failures_in_a_row { failures == 0 or @gaps.size > 0 }
+  claim every flock, history in @histories { history.flock == flock and history.now == @now }
 
 pub fn Survey.grazing(self) -> List<Stay> {
+  claim every _, history in @histories {
+    every stay in history.stays { result.has(stay) }
+  }
+
+  claim every stay in result {
+    @histories.has(stay.flock) and @histories[stay.flock].stays.has(stay)
+  }
+
+  // Every flock that has been anywhere is somewhere now, so it has a holding to be listed under.
+  claim every stay in result {
+    any latest in result { latest.flock == stay.flock and latest.end == @now }
+  }
+
   var grazing = List<Stay>()
   for _, history in @histories { grazing.extend(history.stays) }
   grazing
@@ -126,21 +179,33 @@ fn Survey.ask_both(edit self, sources: Registers, subjects: [Subject]) -> Answer
   answers
 }
 
+// If neither register answered, a flock has no stays, and is then possible wherever it's listed.
+fn Survey.add_flocks(edit self, flocks: [Flock], records: [Record]) {
+  claim @gaps == old @gaps
+  claim every record in records {
+    if flocks.has(record.flock) {
+      @histories.get(record.flock) is some(history) and history.includes(record)
+    }
+  }
+
+  by_flock = records.group_by(record => record.flock)
+  prove every record in records { by_flock[record.flock].has(record) }
+  for at, flock in flocks {
+    invariant every record in records {
+      if flocks[..at].has(record.flock) {
+        @histories.get(record.flock) is some(history) and history.includes(record)
+      }
+    }
+
+    @histories[flock] = History(flock, by_flock.get(flock) else [], @now)
+  }
+}
+
 fn Survey.fetch_flocks(edit self, sources: Registers, flocks: [Flock]) {
   claim @is_complete() == ((old self).is_complete() and no_question_failed())
 
-  records = @ask_both(sources, flocks.map(flock => Subject.flock(flock))).records
-
-  // A flock keeps this if neither register answers, and is then possible wherever it's listed.
-  for flock in flocks { @histories[flock] = History { moves: [], stays: [] } }
-  for flock, own in records.group_by(record => record.flock) {
-    history = moves.join(own.flat_map(record => copy record.reports))
-    first_holdings = own.filter_map(record => record.first_holding)
-    @histories[flock] = History {
-      moves: history,
-      stays: stays.reconstruct(flock, first_holdings, history, @now),
-    }
-  }
+  answers = @ask_both(sources, flocks.map(flock => Subject.flock(flock)))
+  @add_flocks(flocks, answers.records)
 }
 
 fn Survey.search_holdings(edit self, sources: Registers, holdings: [Holding]) {
@@ -152,18 +217,29 @@ fn Survey.search_holdings(edit self, sources: Registers, holdings: [Holding]) {
   listed = Set.of(listings.flat_map(listing => copy listing.flocks))
   @fetch_flocks(sources, listed.keys().filter(flock => not @histories.has(flock)))
   for listing in listings {
-    for flock in listing.flocks {
-      stays.add_listing(edit @histories[flock].stays, flock, listing.holding, @now)
-    }
+    for flock in listing.flocks { @histories[flock].add_listing(listing.holding) }
   }
 }
 
 // The holdings that haven't been searched, though a flock was there after it was exposed.
 fn Survey.leads(self) -> List<Holding> {
+  claim every stay in @grazing() {
+    if contacts.follow(@inquiry, @grazing()).exposed_at(stay.flock) is some(exposed)
+        and exposed < stay.end {
+      @searched.has(stay.holding) or result.has(stay.holding)
+    }
+  }
+
   grazing = @grazing()
   spread = contacts.follow(@inquiry, grazing)
   var leads = Set<Holding>()
-  for stay in grazing {
+  for at, stay in grazing {
+    invariant every done in grazing[..at] {
+      if spread.exposed_at(done.flock) is some(exposed) and exposed < done.end {
+        @searched.has(done.holding) or leads.has(done.holding)
+      }
+    }
+
     is_exposed = spread.exposed_at(stay.flock) is some(exposed) and exposed < stay.end
     if is_exposed and not @searched.has(stay.holding) { leads.add(stay.holding) }
   }
@@ -174,6 +250,9 @@ fn Survey.leads(self) -> List<Holding> {
 pub fn conduct(sources: Registers, inquiry: Inquiry, now: Moment) -> Survey {
   claim result.inquiry == inquiry and result.now == now
   claim result.is_complete() == no_question_failed()
+
+  // It only stops once it has searched all the ground that an exposed flock has been on.
+  claim result.leads().is_empty()
 
   var survey = Survey { inquiry, now }
   survey.fetch_flocks(sources, [inquiry.flock])
