@@ -37,6 +37,23 @@ fn stop(outcome: Outcome, message: LogLine) -> u8 {
 }
 
 fn main() -> u8 {
+  // If a register didn't answer, the exit code says so, and so does the top of any list.
+  claim survey.no_question_failed() or result == 3
+  claim before Console.print(text) {
+    survey.no_question_failed() or text.starts_with("INCOMPLETE")
+  }
+
+  // What's printed is the whole plan, for all that was fetched.
+  claim before Console.print(text) {
+    any survey.conduct(_, inquiry, now) returned found {
+      text == printout.visit_list(found, visits.plan(inquiry, found.grazing(), now))
+    }
+  }
+
+  claim after survey.conduct(_, inquiry, now) returned found {
+    visits.plan(inquiry, found.grazing(), now).is_empty() or Console.print called
+  }
+
   options = cli.read<Options>("flock-visits") catch e { return cli.report(e) }
   now = Clock.now()
   since = options.since.start_of_day()
@@ -53,11 +70,11 @@ fn main() -> u8 {
       return stop(:unknown_flock, "neither register knows flock {options.flock}")
     }
 
-    io.print_error(printout.gaps_text(found).trim())
+    io.print_error(printout.gap_lines(found).join("\n").trim())
     return stop(:incomplete, "couldn't get the moves of flock {options.flock}")
   }
 
-  Console.print(printout.visit_list(found, list).trim_end())
+  Console.print(printout.visit_list(found, list))
   if not found.is_complete() { return stop(:incomplete, "the list is incomplete") }
   Outcome.complete.exit_code
 }

@@ -23,12 +23,16 @@ fn move_text(move: Move) -> Text {
   "{move.document}: {route}, {animals}, {end_text(move, :departure)}, {end_text(move, :arrival)}"
 }
 
+fn indented(line: Str) -> Text { "  {line}" }
+
 // A heading and its lines, or nothing if there are no lines.
-fn section(heading: Str, lines: [Text]) -> Text {
-  if lines.is_empty() { "" } else { "\n{heading}\n{lines.map(line => "  {line}\n").join("")}" }
+fn section(heading: Text, lines: [Text]) -> List<Text> {
+  claim every line in lines { result.has(heading) and result.has(indented(line)) }
+
+  if lines.is_empty() { [] } else { ["", heading] + lines.map(line => indented(line)) }
 }
 
-fn moves_text(found: Survey) -> Text {
+fn moves_lines(found: Survey) -> List<Text> {
   recent = found.moves_of(found.inquiry.flock)
     .filter(move => move.reports.any(report => report.at >= found.inquiry.since))
     .sorted_by(move => move.reports.map(report => report.at).min() else panic("a move has reports"))
@@ -60,7 +64,15 @@ fn certainty(is_recorded: Bool) -> Str {
   if is_recorded { "recorded" } else { "possible" }
 }
 
-fn finding_lines(finding: Finding) -> List<Text> {
+fn finding_text(finding: Finding) -> Text {
+  claim if finding.chain.is_empty() {
+    result.starts_with("{finding.stay.flock}, the affected flock")
+  } else if visits.is_beyond_doubt(finding.stay, finding.chain) {
+    result.starts_with("{finding.stay.flock}, recorded contact")
+  } else {
+    result.starts_with("{finding.stay.flock}, possible contact")
+  }
+
   Finding { stay, chain } = finding
   role = if chain.is_empty() {
     "the affected flock"
@@ -70,7 +82,39 @@ fn finding_lines(finding: Finding) -> List<Text> {
 
   here = if stay.doubt is none { "here" } else { "possibly here" }
   since = if stay.start == stays.dawn { "" } else { ", {here} since {time_text(stay.start)}" }
-  ["{stay.flock}, {role}{since}{caveat(stay)}"] + chain.map(contact => "  {contact_text(contact)}")
+  "{stay.flock}, {role}{since}{caveat(stay)}"
+}
+
+fn finding_lines(finding: Finding) -> List<Text> {
+  claim result.size == 1 + finding.chain.size and result[0] == finding_text(finding)
+  claim every at, contact in finding.chain { result[at + 1] == indented(contact_text(contact)) }
+
+  [finding_text(finding)] + finding.chain.map(contact => indented(contact_text(contact)))
+}
+
+fn visit_heading(index: Size, visit: Visit) -> Text {
+  claim if visit.is_recorded() {
+    result.ends_with(". {visit.holding} (recorded)")
+  } else {
+    result.ends_with(". {visit.holding} (possible)")
+  }
+
+  "{index + 1}. {visit.holding} ({certainty(visit.is_recorded())})"
+}
+
+fn visit_lines(index: Size, visit: Visit) -> List<Text> {
+  claim every finding in visit.findings {
+    result.has(visit_heading(index, visit))
+      and every line in finding_lines(finding) { result.has(indented(line)) }
+  }
+
+  lines = visit.findings.flat_map(finding => finding_lines(finding))
+  prove every finding in visit.findings {
+    every line in finding_lines(finding) { lines.has(line) }
+  }
+
+  prove every finding in visit.findings { lines.has(finding_lines(finding)[0]) }
+  section(visit_heading(index, visit), lines)
 }
 
 table discrepancy_text(discrepancy: Discrepancy) -> Str {
@@ -83,45 +127,95 @@ table discrepancy_text(discrepancy: Discrepancy) -> Str {
 }
 
 fn report_text(report: Report) -> Text {
+  claim result.starts_with(
+    "{report.register.name} register: {report.from} to {report.to}, {report.animals.with_commas()} animal"
+  )
+
   animals = report.animals.with_noun("animal", "animals")
   rest = if report.some_stayed { ", some stayed" } else { "" }
   "{report.register.name} register: {report.from} to {report.to}, {animals}{rest}, "
     + "{report.event.name} {time_text(report.at)}"
 }
 
+spec fn is_miscounted(move: Move) -> Bool {
+  any a in move.reports {
+    any b in move.reports { a.animals != b.animals }
+  }
+}
+
 fn discrepancy_lines(flock: Flock, move: Move, now: Moment) -> List<Text> {
+  claim if is_miscounted(move) {
+    every report in move.reports { result.has(indented(report_text(report))) }
+  }
+
   reasons = move.discrepancies(now).map(discrepancy => discrepancy_text(discrepancy))
   if reasons.is_empty() { return [] }
   ["{flock}, move {move.document}: {reasons.join("; ")}"]
-    + move.reports.map(report => "  {report_text(report)}")
+    + move.reports.map(report => indented(report_text(report)))
 }
 
-// What's wrong with the listed flocks' papers, for the veterinarian to ask about on the visit.
-fn paperwork_text(found: Survey, list: [Visit]) -> Text {
-  flocks = list.flat_map(visit => visit.findings.map(finding => copy finding.stay.flock))
-  var discrepancies = List<Text>(), unarrived = List<Text>()
-  for flock in Set.of(flocks) {
-    for move in found.moves_of(flock) {
-      discrepancies.append(discrepancy_lines(flock, move, found.now))
-      if not move.reports.any(report => report.event is :arrival) {
-        unarrived.push("{flock}, move {move_text(move)}")
+fn flock_discrepancies(flock: Flock, history: [Move], now: Moment) -> List<Text> {
+  claim every move in history {
+    if is_miscounted(move) {
+      every report in move.reports { result.has(indented(report_text(report))) }
+    }
+  }
+
+  lines = history.flat_map(move => discrepancy_lines(flock, move, now))
+  prove every move in history {
+    every line in discrepancy_lines(flock, move, now) { lines.has(line) }
+  }
+
+  lines
+}
+
+// What's wrong with these flocks' papers, for the veterinarian to ask about on the visit.
+fn paperwork_lines(found: Survey, flocks: [Flock]) -> List<Text> {
+  claim every flock in flocks {
+    every move in found.moves_of(flock) {
+      if is_miscounted(move) {
+        every report in move.reports { result.has(indented(indented(report_text(report)))) }
       }
     }
   }
 
-  section("Discrepancies", discrepancies) + section("Arrivals not found", unarrived)
+  discrepancies =
+    flocks.flat_map(flock => flock_discrepancies(flock, found.moves_of(flock), found.now))
+  prove every flock in flocks {
+    every line in flock_discrepancies(flock, found.moves_of(flock), found.now) {
+      discrepancies.has(line)
+    }
+  }
+
+  unarrived = flocks.flat_map(flock => {
+    found.moves_of(flock)
+      .filter(move => not move.reports.any(report => report.event is :arrival))
+      .map(move => "{flock}, move {move_text(move)}")
+  })
+
+  lines = section("Discrepancies", discrepancies) + section("Arrivals not found", unarrived)
+  prove every line in discrepancies { lines.has(indented(line)) }
+  prove every flock in flocks {
+    every line in flock_discrepancies(flock, found.moves_of(flock), found.now) {
+      lines.has(indented(line))
+    }
+  }
+
+  lines
 }
 
-fn summary(inquiry: Inquiry, now: Moment, list: [Visit]) -> Text {
+fn summary(inquiry: Inquiry, now: Moment, list: [Visit]) -> List<Text> {
   days = (inquiry.window.seconds() / 86_400).with_noun("day", "days")
   recorded = list.count(visit => visit.is_recorded())
-  "Contacts of {inquiry.flock} from {time_text(inquiry.since)} to {time_text(now)} UTC, "
-    + "with a window of {days}.\n"
-    + "Holdings to visit: {recorded} recorded, {list.size - recorded} possible.\n"
+  period = "from {time_text(inquiry.since)} to {time_text(now)} UTC"
+  [
+    "Contacts of {inquiry.flock} {period}, with a window of {days}.",
+    "Holdings to visit: {recorded} recorded, {list.size - recorded} possible.",
+  ]
 }
 
 // Says what the registers didn't answer.
-pub fn gaps_text(found: Survey) -> Text {
+pub fn gap_lines(found: Survey) -> List<Text> {
   unanswered = found.gaps.map(gap => {
     "{gap.register.name} register, about {gap.subject}: {printf.replace_control_chars(gap.reason)}"
   })
@@ -134,13 +228,67 @@ pub fn gaps_text(found: Survey) -> Text {
 
 pub const warning = "INCOMPLETE: a register didn't answer. A flock that isn't listed is not clear."
 
-pub fn visit_list(found: Survey, list: [Visit]) -> Text {
-  var text = if found.is_complete() { "" } else { "{warning}\n\n" }
-  text += summary(found.inquiry, found.now, list)
-  for index, visit in list {
-    heading = "{index + 1}. {visit.holding} ({certainty(visit.is_recorded())})"
-    text += section(heading, visit.findings.flat_map(finding => finding_lines(finding)))
+fn holding_lines(list: [Visit]) -> List<Text> {
+  claim every index, visit in list {
+    every line in visit_lines(index, visit) { result.has(line) }
   }
 
-  text + moves_text(found) + paperwork_text(found, list) + gaps_text(found)
+  var lines = List<Text>()
+  for index, visit in list {
+    invariant every done in 0..index {
+      every line in visit_lines(done, list[done]) { lines.has(line) }
+    }
+
+    lines.append(visit_lines(index, visit))
+  }
+
+  lines
+}
+
+fn list_lines(found: Survey, list: [Visit]) -> List<Text> {
+  claim result.size > 0 and (result[0] == warning) == not found.is_complete()
+
+  // Each holding, flock and contact has its line.
+  claim every index, visit in list {
+    every line in visit_lines(index, visit) { result.has(line) }
+  }
+
+  // If the counts of a listed flock's move differ, each report of it has a line.
+  claim every visit in list {
+    every finding in visit.findings {
+      every move in found.moves_of(finding.stay.flock) {
+        if is_miscounted(move) {
+          every report in move.reports { result.has(indented(indented(report_text(report)))) }
+        }
+      }
+    }
+  }
+
+  warnings: List<Text> = if found.is_complete() { [] } else { [warning, ""] }
+  head = warnings + summary(found.inquiry, found.now, list)
+  flocks = flocks_in(list)
+  lines = head
+    + holding_lines(list)
+    + moves_lines(found)
+    + paperwork_lines(found, flocks)
+    + gap_lines(found)
+  prove every line in holding_lines(list) { lines.has(line) }
+  prove every line in paperwork_lines(found, flocks) { lines.has(line) }
+  lines
+}
+
+fn flocks_in(list: [Visit]) -> List<Flock> {
+  claim every visit in list {
+    every finding in visit.findings { result.has(finding.stay.flock) }
+  }
+
+  Set.of(list.flat_map(visit => visit.findings.map(finding => copy finding.stay.flock))).keys()
+}
+
+pub fn visit_list(found: Survey, list: [Visit]) -> Text {
+  // This ties the claims about the lines to the text that main prints.
+  claim result == list_lines(found, list).join("\n")
+  claim found.is_complete() or result.starts_with("INCOMPLETE")
+
+  list_lines(found, list).join("\n")
 }
