@@ -327,7 +327,14 @@ proof fn follows_chain(spread: Spread, chain: [Contact], flock: Flock, links: Si
     spread.has_reached(chain[links - 1].target.flock, chain[links - 1].at)
   }
 
-  if links > 0 { follows_chain(spread, chain, flock, links - 1) }
+  // The last contact's source was reached in time, so its target was too.
+  if 0 < links <= chain.size and is_chain(chain, spread.inquiry, spread.grazing, flock) {
+    follows_chain(spread, chain, flock, links - 1)
+    contact = chain[links - 1]
+    exposed = if links == 1 { spread.inquiry.since } else { chain[links - 2].at }
+    prove is_among(contact, spread.grazing) and spread.has_reached(contact.source.flock, exposed)
+    prove shares_ground(contact.source, exposed, contact.target, spread.inquiry.window, contact.at)
+  }
 }
 
 // If the stay's flock has had its turn in the queue, the stay has been followed.

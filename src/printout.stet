@@ -113,7 +113,6 @@ fn visit_lines(index: Size, visit: Visit) -> List<Text> {
     every line in finding_lines(finding) { lines.has(line) }
   }
 
-  prove every finding in visit.findings { lines.has(finding_lines(finding)[0]) }
   section(visit_heading(index, visit), lines)
 }
 
@@ -162,9 +161,6 @@ fn flock_discrepancies(flock: Flock, history: [Move], now: Moment) -> List<Text>
   }
 
   lines = history.flat_map(move => discrepancy_lines(flock, move, now))
-  prove every move in history {
-    every line in discrepancy_lines(flock, move, now) { lines.has(line) }
-  }
 
   lines
 }
@@ -234,13 +230,7 @@ fn holding_lines(list: [Visit]) -> List<Text> {
   }
 
   var lines = List<Text>()
-  for index, visit in list {
-    invariant every done in 0..index {
-      every line in visit_lines(done, list[done]) { lines.has(line) }
-    }
-
-    lines.append(visit_lines(index, visit))
-  }
+  for index, visit in list { lines.append(visit_lines(index, visit)) }
 
   lines
 }

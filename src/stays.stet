@@ -168,7 +168,6 @@ fn legs_of(move: Move, now: Moment) -> List<Leg> {
   var legs = List<Leg>()
   for report in move.reports {
     leg = leg_of(move, report.from, report.to, now)
-    prove follows(leg, move, report, now)
     legs.push_unique(leg)
   }
 

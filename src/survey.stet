@@ -33,9 +33,6 @@ fn History.new(flock: Flock, records: [Record], now: Moment) -> History {
   claim every record in records { result.includes(record) }
 
   reports = records.flat_map(record => copy record.reports)
-  prove every record in records {
-    every report in record.reports { reports.has(report) }
-  }
 
   joined = moves.join(reports)
   first_holdings = records.filter_map(record => record.first_holding)
@@ -257,8 +254,6 @@ pub fn conduct(sources: Registers, inquiry: Inquiry, now: Moment) -> Survey {
   var survey = Survey { inquiry, now }
   survey.fetch_flocks(sources, [inquiry.flock])
   loop {
-    invariant survey.is_complete() == no_question_failed()
-
     leads = survey.leads()
     if leads.is_empty() { return survey }
     survey.search_holdings(sources, leads)

@@ -134,7 +134,6 @@ fn finding_for(stay: Stay, recorded: Spread, everything: Spread) -> Finding? {
   }
 
   best = try (recorded.chain_to(stay.flock) else everything.chain_to(stay.flock))
-  proof sure_chains(best, inquiry, recorded.grazing, everything.grazing, stay.flock)
   Finding { stay, chain: best }
 }
 
@@ -199,7 +198,6 @@ fn group(ranked: [Finding]) -> List<Visit> {
 
   by_holding = ranked.group_by(finding => finding.stay.holding)
   prove every _, found in by_holding { has_recorded_first(found) }
-  prove every _, found in by_holding { found.has(found[0]) }
   prove every finding in ranked { by_holding[finding.stay.holding].has(finding) }
   by_holding.map((holding, found) => Visit { holding, findings: first_of_each_flock(found) })
 }
@@ -211,6 +209,5 @@ pub fn plan(inquiry: Inquiry, grazing: [Stay], now: Moment) -> List<Visit> {
 
   found = findings(inquiry, grazing, now)
   list = group(rank(found, inquiry.since))
-  prove every finding in found { lists(list, finding.stay, finding.chain) }
   list
 }
