@@ -219,6 +219,39 @@ test "a flock that a register lists with no arrival is a possible contact" {
   })
 }
 
+test "if the registers keep a flock on different holdings, both are possible" {
+  with_registers([FakeFlock { name: "ARD", home: "Ardmore" }], scene: () => {
+    body = `{"flock":"ARD","first_holding":"Hill","reports":[]}`
+    set_peer_behavior("market", Behavior { path: "/moves", body })
+    printed = run_command(trace_ard).stdout
+    for place in ["Ardmore", "Hill"] {
+      expect printed.contains(
+        "{place} (possible)\n  ARD, the affected flock [possible: reports disagree"
+      )
+    }
+  })
+}
+
+test "reports that are at odds over holdings and dates are named as such" {
+  reports = [
+    departure("M1 Ardmore Hill", day(3)),
+    arrival("M1 Ardmore Mart", day(2)),
+    departure("M2 Mart Hill", day(900)),
+  ]
+  with_registers([FakeFlock { name: "ARD", home: "Ardmore", reports }], scene: () => {
+    printed = run_command(trace_ard).stdout
+    expect printed.contains("ARD, move M1: the holdings differ; it arrives before it departs\n")
+    expect printed.contains("ARD, move M2: it's dated in the future\n")
+  })
+}
+
+test "the complaint may have begun today" {
+  with_registers(market_day(), scene: () => {
+    run = run_command(trace_ard.replace("2026-10-01", "2027-03-01"))
+    expect run.exit_code == 0 and run.stdout.contains("Holdings to visit: 1 recorded, 0 possible.")
+  })
+}
+
 // ## Generated islands
 
 // The printed visits, without the sections that follow them.
@@ -368,6 +401,39 @@ test "nor is an answer that's damaged, or about something else" {
   with_registers(market_day(), scene: () => {
     set_peer_behavior("market", Behavior { path: "/moves", body })
     expect run_command(trace_ard).exit_code == 3
+  })
+}
+
+test "nor is a listing that's damaged, or of another holding" {
+  body = each(`{"holding":"Mart"}`, `{"holding":"Hill","flocks":[]}`)
+  with_registers(market_day(), scene: () => {
+    set_peer_behavior(each("farm", "market"), Behavior { path: "/flocks?holding=Mart", body })
+    run = run_command(trace_ard)
+    expect run.exit_code == 3 and run.stdout.starts_with("INCOMPLETE: ")
+  })
+}
+
+test "a call gets three tries of 10 seconds" {
+  (delay, exit_code, calls) = each((9s, 0, 2), (11s, 3, 4))
+  with_registers(market_day(), scene: () => {
+    set_peer_behavior("market", Behavior { path: "/moves?flock=ARD", delay })
+    since = checkpoint()
+    expect run_command(trace_ard).exit_code == exit_code
+    expect since.outgoing_calls("GET /moves?flock=ARD").size == calls
+  })
+}
+
+test "a register that answers between its failures isn't given up on" {
+  chain = List.filled_by(3, link => FakeFlock {
+    name: "F{link}",
+    home: "H{link}",
+    reports: trip("M1 H{link} H{link + 1}", 4 * link),
+  })
+
+  with_registers([FakeFlock { name: "ARD", home: "H0" }] + chain, scene: () => {
+    set_peer_behavior("market", Behavior { path: "/flocks", response: :status(404) })
+    printed = run_command(trace_ard).stdout
+    expect printed.count("market register, about H") == 4 and not printed.contains("nothing more")
   })
 }
 

@@ -55,6 +55,11 @@ test "if a whole move is missing, the flock is possible at both its ends" {
     == "croft ..1, croft 1..8 no_arrival, hill 2..99 no_departure, mart 9..99"
 }
 
+test "a flock that leaves again with no return is possible only since it last left" {
+  outings = trip("M1 croft hill", 1, 2) + trip("M2 hill croft", 3, 4) + trip("M3 croft hill", 5, 6)
+  expect stays_after(outings + trip("M5 croft mart", 8, 9)).contains("croft 5..8 no_arrival")
+}
+
 test "where the registers give different times, the stay covers both" {
   expect stays_after(trip("M1 croft hill", 1, 3) + trip("M1 croft hill", 2, 4))
     == "croft ..2, hill 3..99"
@@ -75,6 +80,14 @@ test "a move doesn't empty a holding if its reports disagree on where it started
   either = [departure("M2 croft mart", day(3)), from_market(arrival("M2 hill mart", day(4)))]
   expect stays_after(part_trip("M1 croft hill", 1, 2) + either)
     == "croft ..99 disputed, hill 2..99 disputed, mart 3..99 no_arrival, mart 4..99 disputed"
+}
+
+test "such a move casts no doubt on other holdings, or on earlier stays" {
+  lots =
+    trip("M1 croft hill", 1, 2) + part_trip("M2 hill croft", 3, 4) + part_trip("M3 hill park", 5, 6)
+  expect stays_after(lots + trip("M4 croft mart", 7, 8) + trip("M4 hill mart", 7, 8))
+    == "croft ..1, croft 4..99 disputed, hill 2..99 disputed, "
+      + "mart 8..99 disputed, mart 8..99 disputed, park 6..99"
 }
 
 test "sheep that were left behind keep the flock on its holding" {
@@ -128,6 +141,28 @@ test "a lot that may have missed a departure could still account for it" {
   onward = trip("M3 hill mart", 3, each(3, 4))
   expect stays_after([late] + part_trip("M2 croft hill", each(2, 3), 3) + onward)
     .contains("hill 1..99 no_arrival")
+}
+
+test "a lot whose arrival is missing stays possible after any departure that another shares" {
+  lambs = part_trip("M1 croft hill", 1, 2) + [departure("M2 hill croft", day(4))]
+  expect stays_after(lambs + [arrival("M3 croft mart", day(6))] + trip("M4 croft hill", 8, 9))
+    .contains("croft 4..99 no_arrival")
+}
+
+test "sheep that came after a departure can't account for it" {
+  late = Report { ..departure("M1 croft hill", day(1)), some_stayed: true }
+  later = each(part_trip("M3 croft hill", 2, 8), trip("M3 hill croft", 8, 9))
+  expect stays_after([late] + trip("M2 hill mart", 4, 5) + later).contains("hill 1..4 no_arrival")
+}
+
+test "lots that meet elsewhere, or later, don't keep a flock on a holding" {
+  elsewhere = lambs_return() + trip("M3 croft mart", 6, 7) + [arrival("M4 mart hill", day(9))]
+  expect stays_after(elsewhere).contains("mart 7..9 no_departure")
+
+  visit = trip("M1 croft hill", 1, 2) + [arrival("M2 hill croft", day(4))]
+  later =
+    part_trip("M3 croft hill", 5, 6) + trip("M4 croft hill", 7, 8) + trip("M5 hill mart", 9, 10)
+  expect stays_after(visit + later).contains("hill 2..4 no_departure")
 }
 
 test "a date in the future can't end a stay, or put off its start" {
