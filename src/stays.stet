@@ -235,16 +235,11 @@ fn Entrance.may_have_missed(self, leg: Leg) -> Bool {
   @document is not none and (leg.departed is none or leg.span.earliest == @span.latest)
 }
 
-// Sheep whose arrival is missing may have come after another lot of their flock had left.
-fn Entrance.may_be_late(self) -> Bool { @doubt is :no_arrival and @document is not none }
-
 // While each exit has just one lot to take, it must have taken that one. Once two lots have shared
 // an exit there's a lot to spare, which may have been on the road while these sheep came. They then
 // stay until an exit that they can't have missed.
 fn Entrance.allow_for_crossing(self, shared_exits: [Leg], legs: [Leg]) -> Entrance {
   exit = @exit else return self
-  if @may_be_late() and shared_exits.has(exit) { return Entrance { ..self, exit: none } }
-
   may_have_crossed = @may_have_missed(exit)
     and shared_exits.any(leg => leg.from == @holding and leg.gone_by() <= exit.gone_by())
   if not may_have_crossed { return self }
@@ -257,8 +252,8 @@ fn Entrance.stay(self, flock: Flock, entrances: [Entrance], now: Moment) -> Stay
   open = Stay { flock, holding: @holding, start: @start, end: now, doubt: @doubt }
   exit = @exit else return open
 
-  // A lot that missed an earlier exit could account for this one.
-  if @may_be_late() and @shares_exit(entrances) { return open }
+  // Sheep whose arrival is missing may have come after another lot of their flock had left.
+  if @doubt is :no_arrival and @document is not none and @shares_exit(entrances) { return open }
 
   doubt: Doubt? = if exit.departed is none {
     :no_departure

@@ -33,7 +33,6 @@ fn History.new(flock: Flock, records: [Record], now: Moment) -> History {
   claim every record in records { result.includes(record) }
 
   reports = records.flat_map(record => copy record.reports)
-
   joined = moves.join(reports)
   first_holdings = records.filter_map(record => record.first_holding)
   History {
