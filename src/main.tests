@@ -201,6 +201,17 @@ test "if two lots cross and a departure is missing, both holdings are listed" {
   })
 }
 
+test "a move whose destination is disputed doesn't take off sheep that came home afterward" {
+  outing = trip("M1 Home Mart", 6) + trip("M2 Mart Home", 14)
+  reports = outing + [from_market(arrival("M1 Home Lairage", at_hour(18)))]
+  visitor = FakeFlock { name: "BAL", home: "Croft", reports: trip("M3 Croft Home", 24 * 30) }
+  with_registers([FakeFlock { name: "ARD", home: "Home", reports }, visitor], scene: () => {
+    printed = run_command(trace_ard).stdout
+    expect printed.contains("1. Home (recorded)\n  ARD, the affected flock, here since")
+    expect printed.contains("at Home: BAL was with ARD")
+  })
+}
+
 test "each question is asked once, and only where a contact leads" {
   with_registers(market_day(), scene: () => {
     since = checkpoint()

@@ -126,6 +126,12 @@ test "but lots that are reported to leave together have both gone" {
     == "croft ..6, croft 5..6, hill 2..4, hill 7..99"
 }
 
+test "a lot that came after a reported departure stays, wherever that move is said to have ended" {
+  diverted = [departure("M3 croft mart", day(3)), arrival("M3 croft park", day(6))]
+  expect stays_after(lambs_return() + diverted)
+    == "croft ..3, croft 5..99, hill 2..4, mart 3..99 no_arrival, park 6..99 disputed"
+}
+
 test "and the only lot on a holding has gone once it arrives elsewhere" {
   expect stays_after(part_trip("M1 croft mart", 1, 2) + [arrival("M2 mart hill", day(4))])
     == "croft ..99, hill 4..99, mart 2..4 no_departure"
