@@ -3,7 +3,7 @@
 // there.
 import random
 import ./moves { Report }
-import ./samples { arrival, day, departure, flock, holding }
+import ./samples { arrival, day, departure, flock, from_market, holding }
 import ./stays { Stay }
 
 type Lost = nothing | departure | arrival
@@ -77,6 +77,21 @@ fn wander(edit rng: random.Rng, is_tidy: Bool) -> Wandering {
   story
 }
 
+// The market's register repeats a few reports, and may get their holdings, their times or
+// `some_stayed` wrong. A wrong holding may be one that had no sheep, and a time may be yet to come.
+fn Wandering.misreport(edit self, edit rng: random.Rng) {
+  for _ in 0..1 + rng.below(3) {
+    var report = from_market(@reports[rng.below(@reports.size)])
+    if rng.below(4) == 0 { report.from = holding("H{rng.below(@sheep.size + 1)}") }
+    if rng.below(2) == 0 { report.to = holding("H{rng.below(@sheep.size + 1)}") }
+    if rng.below(4) > 0 { report.at = day(rng.below(@today + 3)) }
+    if rng.below(8) == 0 { report.some_stayed = not report.some_stayed }
+    @reports.push(report)
+  }
+
+  rng.shuffle(edit @reports)
+}
+
 fn Wandering.stays(self, is_home_known: Bool) -> List<Stay> {
   homes = [holding("H0")].filter(_ => is_home_known)
   stays.reconstruct(flock("A"), homes, moves.join(@reports), day(@today))
@@ -112,7 +127,18 @@ test "if one end of each move is reported, no sheep are overlooked" (
   }
 }
 
-test "if both ends are, the stays are recorded, and are just where the sheep were" (seed: u64) {
+test "nor are they if the other register tells some of it differently" (seed: u64) {
+  var rng = random.new(seed)
+  for _ in 0..stories_per_seed {
+    var story = wander(edit rng, is_tidy: false)
+    story.misreport(edit rng)
+    expect story.oversight(is_home_known: true) == none
+  }
+}
+
+test "if both ends are reported, the stays are recorded, and are just where the sheep were" (
+  seed: u64,
+) {
   var rng = random.new(seed)
   story = wander(edit rng, is_tidy: true)
   found = story.stays(is_home_known: true)

@@ -24,11 +24,19 @@ pub spec fn takes_all_off(move: Move, holding: Holding, at: Moment, now: Moment)
     and any report in move.reports { report.at == at }
 }
 
-// The stay is where the sheep were sent, and lasts until now, or until they're reported to have
-// been taken off again. With no arrival it's only possible, and starts as soon as they had left.
+// No report has the move under way before this time.
+spec fn is_no_sooner_than(move: Move, at: Moment) -> Bool {
+  every report in move.reports { at <= report.at }
+}
+
+// The stay is where the sheep were sent, and lasts until now, or until a later move takes them
+// off again. With no arrival it's only possible, and starts as soon as they had left.
 spec fn receives(stay: Stay, move: Move, sent: Report, history: [Move], now: Moment) -> Bool {
   stay.holding == sent.to
-    and (stay.end == now or any exit in history { takes_all_off(exit, sent.to, stay.end, now) })
+    and (stay.end == now or any exit in history {
+      takes_all_off(exit, sent.to, stay.end, now)
+        and if sent.at <= now { is_no_sooner_than(exit, sent.at) }
+    })
     and (if sent.at <= now { sent.at <= stay.end })
     and if never_arrived(move) {
       stay.doubt == :no_arrival and if sent.at <= now { stay.start <= sent.at }
