@@ -91,7 +91,7 @@ fn Span.precedes(self, other: Span) -> Bool {
 }
 
 // A move from one holding to another. If a move's reports name different holdings, it has a leg for
-// each version, and all of them are followed.
+// each version, and all of them are followed. They share the move's times, since it happened once.
 data Leg {
   document: Document,
   from: Holding,
@@ -131,10 +131,11 @@ fn leg_of(move: Move, from: Holding, to: Holding, now: Moment) -> Leg {
     if sent.from == from and sent.to == to { follows(result, move, sent, now) }
   }
 
-  reports = move.reports.filter(report => report.from == from and report.to == to)
+  on_route = move.reports.filter(report => report.from == from and report.to == to)
 
   // A time in the future is a mistake, so it shows neither a departure nor an arrival.
-  dated = reports.filter(report => report.at <= now)
+  dated = move.reports.filter(report => report.at <= now)
+  has_arrived = on_route.any(report => report.event is :arrival and report.at <= now)
   times = dated.map(report => report.at)
   Leg {
     document: move.document,
@@ -142,9 +143,9 @@ fn leg_of(move: Move, from: Holding, to: Holding, now: Moment) -> Leg {
     to,
     span: Span { earliest: times.min() else dawn, latest: times.max() else now },
     departed: times_of(:departure, dated).max(),
-    arrived: times_of(:arrival, dated).min(),
+    arrived: if has_arrived { times_of(:arrival, dated).min() } else { none },
     some_stayed: move.reports.any(report => report.some_stayed),
-    is_disputed: reports.size < move.reports.size,
+    is_disputed: on_route.size < move.reports.size,
     is_origin_disputed: move.reports.any(report => report.from != from),
   }
 }
@@ -160,9 +161,13 @@ spec fn follows(leg: Leg, move: Move, sent: Report, now: Moment) -> Bool {
 // The leg says nothing that the move's reports don't.
 spec fn is_drawn_from(leg: Leg, move: Move, now: Moment) -> Bool {
   (if leg.empties(leg.from) and leg.gone_by() != now {
-    takes_all_off(move, leg.from, leg.gone_by(), now) and leg.span.earliest <= leg.gone_by()
+    takes_all_off(move, leg.from, leg.gone_by(), now)
+      and leg.span.earliest <= leg.gone_by()
+      and is_no_sooner_than(move, leg.span.earliest)
   })
-    and (if leg.departed is some(at) { shows_departure(move, leg.from, at) })
+    and (if leg.departed is some(at) and not leg.is_origin_disputed {
+      shows_departure(move, leg.from, at)
+    })
     and if leg.arrived is some(at) and not leg.is_disputed { shows_arrival(move, leg.to, at) }
 }
 
