@@ -182,6 +182,14 @@ test "moves at the same instant can't make a flock vanish" {
     == "croft ..1, croft 1..99, mart ..1 no_arrival, mart 1..99"
 }
 
+test "nor can a flock's return hide the home that it set out from" {
+  out = arrival("M1 croft mart", day(3))
+  back = departure("M2 mart croft", day(3))
+  other = each(Report { ..out, at: day(4) }, Report { ..back, at: day(2) })
+  stays = reconstruct(flock("A"), [], moves.join([out, back, from_market(other)]), day(99))
+  expect describe(stays).starts_with("croft ..")
+}
+
 test "a flock that's listed on a holding with no arrival may have been there at any time" {
   var stays = reconstruct(flock("A"), [holding("croft")], [], day(99))
   for name in ["croft", "hill"] { add_listing(edit stays, flock("A"), holding(name), day(99)) }
