@@ -127,12 +127,15 @@ test "if one end of each move is reported, no sheep are overlooked" (
   }
 }
 
-test "nor are they if the other register tells some of it differently" (seed: u64) {
+test "nor are they if the other register tells some of it differently" (
+  seed: u64,
+  is_home_known: Bool,
+) {
   var rng = random.new(seed)
   for _ in 0..stories_per_seed {
     var story = wander(edit rng, is_tidy: false)
     story.misreport(edit rng)
-    expect story.oversight(is_home_known: true) == none
+    expect story.oversight(is_home_known) == none
   }
 }
 
