@@ -204,7 +204,8 @@ fn exit_after(span: Span, holding: Holding, legs: [Leg]) -> Leg? {
 // How a flock came to be on a holding, and the leg that seems to have taken it off again.
 data Entrance {
   holding: Holding,
-  document: Document?,  // This is none if no move shows the sheep coming.
+  document: Document?,      // This is none if no move shows the sheep coming.
+  sent_by: Moment? = none,  // The latest that such a move can have set out.
   span: Span,
   start: Moment,
   doubt: Doubt?,
@@ -228,7 +229,15 @@ fn Leg.entrance(self, legs: [Leg]) -> Entrance {
   }
 
   exit = exit_after(@span, @to, legs)
-  Entrance { holding: @to, document: @document, span: @span, start: @there_from(), doubt, exit }
+  Entrance {
+    holding: @to,
+    document: @document,
+    sent_by: @gone_by(),
+    span: @span,
+    start: @there_from(),
+    doubt,
+    exit,
+  }
 }
 
 fn Entrance.could_leave_by(self, leg: Leg) -> Bool {
@@ -279,10 +288,12 @@ fn Entrance.stay(self, flock: Flock, entrances: [Entrance], now: Moment) -> Stay
   Stay { ..open, end: exit.gone_by(), doubt: @doubt else doubt }
 }
 
-// Whether these sheep were still on the holding for the leg to take them off it.
+// Whether these sheep were still on the holding for the leg to take them off it. If the leg could
+// have arrived by the time they set out, they may instead be its own sheep coming back.
 fn Entrance.explains(self, leg: Leg) -> Bool {
   @holding == leg.from
     and @span.precedes(leg.span)
+    and (@sent_by is not some(sent) or sent < leg.there_from())
     and (@exit is not some(exit) or leg.gone_by() <= exit.gone_by())
 }
 
