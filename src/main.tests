@@ -407,10 +407,14 @@ test "nor is an answer that's damaged, or about something else" {
     good.replace("ARD", "BAL"),
     good.replace("38", "-38"),
     good.replace("Mart", `\u001b[2J`),
+    good.replace("Mart", `Mart\u00a0`),
     good.replace("2026-10-03", "2026-10-32"),
   )
   with_registers(market_day(), scene: () => {
-    set_peer_behavior("market", Behavior { path: "/moves", body })
+    set_peer_behavior("market", Behavior { path: "/moves?flock=ARD", body: good })
+    expect run_command(trace_ard).exit_code == 0
+
+    set_peer_behavior("market", Behavior { path: "/moves?flock=ARD", body })
     expect run_command(trace_ard).exit_code == 3
   })
 }

@@ -37,3 +37,9 @@ test "a name is visible, and can't drive a terminal" {
   expect Holding.of("79/101/0001") is not none and Holding.of("Àird Mhòr") is not none
   expect Holding.of(each("", " croft", "croft ", "a\nb", "\u{1b}[2J")) is none
 }
+
+test "a name doesn't begin or end with a space of any kind, even one with no width" {
+  blank = each("\u{a0}", "\u{202f}", "\u{3000}", "\u{200b}", "\u{feff}")
+  name = each(blank, "{blank}Hill", "Hill{blank}")
+  expect Holding.of(name) is none and Flock.of(name) is none and Document.of(name) is none
+}
