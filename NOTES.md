@@ -30,5 +30,5 @@
 - A report dated in the future is shown as a discrepancy, and counts as neither a departure nor an arrival.
 - Differing counts don't change who is listed. Sheep count as left behind only if a report says `some_stayed`.
 - Each flock is shown with its earliest recorded chain, or if it has none, its earliest possible one.
-- Names are compared exactly. One that's empty, has a space at either end or has a control character makes the whole answer count as not given.
+- Names are compared exactly. One that's empty, has any kind of space or invisible character at either end, or has a control character makes the whole answer count as not given.
 - A call gets up to three tries of 10 seconds. After three unanswered questions in a row, a register is asked nothing more.

@@ -1,10 +1,13 @@
 // Joins what the registers report about one flock into its moves.
+import unicode
+
+fn is_invisible(char: Char) -> Bool { char.is_space() or unicode.is_default_ignorable(char) }
 
 // Names come from other people's servers and end up on a terminal. They're compared exactly, so a
 // stray space would quietly make one holding into two.
 fn is_name(text: Str) -> Bool {
   not text.is_empty()
-    and text.trim() == text
+    and unicode.trim_where(text, char => is_invisible(char)) == text
     and not text.char_list().any(char => char.is_unsafe_to_print())
 }
 
