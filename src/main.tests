@@ -212,6 +212,22 @@ test "a move whose destination is disputed doesn't take off sheep that came home
   })
 }
 
+test "a day trip with one time for both moves makes no later visitor a recorded contact" {
+  routes = ["M1 Home Mart", "M2 Mart Home"]
+  reports =
+    routes.map(route => departure(route, day(2))) + routes.map(route => arrival(route, day(2)))
+  later = trip("M3 Croft Mart", 24 * 60) + trip("M4 Mart Croft", 24 * 60 + 6)
+  flocks = [
+    FakeFlock { name: "ARD", home: "Home", reports },
+    FakeFlock { name: "BAL", home: "Croft", reports: later },
+  ]
+  with_registers(flocks, scene: () => {
+    printed = run_command(trace_ard).stdout
+    expect printed.contains("1. Home (recorded)") and printed.contains("Mart (possible)")
+    expect printed.contains("BAL, possible contact")
+  })
+}
+
 test "each question is asked once, and only where a contact leads" {
   with_registers(market_day(), scene: () => {
     since = checkpoint()
