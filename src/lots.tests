@@ -139,6 +139,17 @@ test "nor are they if the other register tells some of it differently" (
   }
 }
 
+test "a flock is only recorded as still being where it has sheep" (seed: u64, is_home_known: Bool) {
+  var rng = random.new(seed)
+  for _ in 0..stories_per_seed {
+    story = wander(edit rng, is_tidy: false)
+    recorded = story.stays(is_home_known).filter(stay => stay.doubt is none)
+    for place, sheep in story.sheep {
+      expect sheep > 0 or not covers(recorded, place, day(story.today))
+    }
+  }
+}
+
 test "if both ends are reported, the stays are recorded, and are just where the sheep were" (
   seed: u64,
 ) {
