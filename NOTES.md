@@ -27,6 +27,7 @@
 - Lots may cross. On a holding where two lots of a flock could have shared a move out, a departure that's missing, or is at the very instant that a lot came, doesn't take that lot off. It's possible there until a later departure is reported.
 - A flock that leaves a holding where nothing shows it arriving is possible there since it last left, or else from the beginning. One that a register lists on a holding with no move to show for it is possible there at all times.
 - If reports give different times, a stay covers them all. If they name different holdings, each is followed as possible, with the times of all the move's reports, and a move that may have started on either of two holdings takes the flock off neither. If a move arrives before it departs, the stays at both ends are possible.
+- If the times don't show whether a move off a holding came before or after a move onto it, the flock is possible there until it next leaves.
 - A report dated in the future is shown as a discrepancy, and counts as neither a departure nor an arrival.
 - Differing counts don't change who is listed. Sheep count as left behind only if a report says `some_stayed`.
 - Each flock is shown with its earliest recorded chain, or if it has none, its earliest possible one.

@@ -223,8 +223,9 @@ test "a day trip with one time for both moves makes no later visitor a recorded 
   ]
   with_registers(flocks, scene: () => {
     printed = run_command(trace_ard).stdout
-    expect printed.contains("1. Home (recorded)") and printed.contains("Mart (possible)")
+    expect printed.contains("Home (possible)") and printed.contains("Mart (possible)")
     expect printed.contains("BAL, possible contact")
+    expect printed.contains("BAL was with ARD [possible: order of moves unclear for ARD]")
   })
 }
 

@@ -40,9 +40,10 @@ fn moves_lines(found: Survey) -> List<Text> {
 }
 
 table doubt_text(doubt: Doubt) -> Str {
-  :no_arrival   => "no arrival found"
-  :no_departure => "no departure found"
-  :disputed     => "reports disagree"
+  :no_arrival    => "no arrival found"
+  :no_departure  => "no departure found"
+  :disputed      => "reports disagree"
+  :unclear_order => "order of moves unclear"
 }
 
 fn caveat(stay: Stay) -> Text {

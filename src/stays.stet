@@ -6,7 +6,7 @@ import ./moves { Document, Event, Flock, Holding, Move, Report }
 pub const dawn: Moment = Moment.from_seconds(-100_000_000_000)
 
 // Why a stay is only possible.
-pub type Doubt = no_arrival | no_departure | disputed
+pub type Doubt = no_arrival | no_departure | disputed | unclear_order
 
 // Both ends are included. A stay that hasn't ended has `now` as its end.
 pub data Stay { flock: Flock, holding: Holding, start: Moment, end: Moment, doubt: Doubt? = none }
@@ -379,10 +379,14 @@ spec fn begins(leg: Leg, stay: Stay, legs: [Leg], now: Moment) -> Bool {
     }
 }
 
-// If the flock turned up elsewhere in the middle of a stay, it may have left without a report. It
-// may also have left by a move whose reports disagree on where it started.
+// The flock may have left during a stay: by a move that can't be put before or after its coming,
+// without a report if it turned up elsewhere, or by a move whose origin is disputed.
 fn Stay.doubted_by(self, unexplained: [Leg], legs: [Leg]) -> Stay {
   if @doubt is not none { return self }
+  if legs.any(leg => leg.empties(@holding) and @start <= leg.gone_by() < @end) {
+    return Stay { ..self, doubt: :unclear_order }
+  }
+
   if unexplained.any(leg => @start < leg.gone_by() < @end) {
     return Stay { ..self, doubt: :no_departure }
   }

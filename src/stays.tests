@@ -65,6 +65,12 @@ test "where the registers give different times, the stay covers both" {
     == "croft ..2, hill 3..99"
 }
 
+test "if one of them dates an arrival after the move out, the flock may still be there" {
+  late = from_market(arrival("M1 croft mart", day(5)))
+  expect stays_after(trip("M1 croft mart", 1, 2) + trip("M2 mart croft", 3, 4) + [late])
+    .contains("mart 2..99 unclear_order")
+}
+
 test "if a flock arrives before it departs, neither stay is sure" {
   expect stays_after(trip("M1 croft hill", 5, 3)) == "croft ..5 disputed, hill 3..99 disputed"
 }
@@ -179,7 +185,7 @@ test "a date in the future can't end a stay, or put off its start" {
 
 test "moves at the same instant can't make a flock vanish" {
   expect stays_after(trip("M1 croft mart", 1, 1) + trip("M2 mart croft", 1, 1))
-    == "croft ..1, croft 1..99, mart ..1 no_arrival, mart 1..99"
+    == "croft ..1, croft 1..99 unclear_order, mart ..1 no_arrival, mart 1..99 unclear_order"
 }
 
 test "nor can a flock's return hide the home that it set out from" {
