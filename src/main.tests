@@ -273,6 +273,13 @@ test "reports that are at odds over holdings and dates are named as such" {
   })
 }
 
+test "an arrival that's dated in the future is among those not found" {
+  reports = [departure("M1 Ardmore Hill", day(3)), arrival("M1 Ardmore Hill", day(900))]
+  with_registers([FakeFlock { name: "ARD", home: "Ardmore", reports }], scene: () => {
+    expect run_command(trace_ard).stdout.contains("Arrivals not found\n  ARD, move M1: ")
+  })
+}
+
 test "the complaint may have begun today" {
   with_registers(market_day(), scene: () => {
     run = run_command(trace_ard.replace("2026-10-01", "2027-03-01"))
