@@ -166,6 +166,18 @@ fn flock_discrepancies(flock: Flock, history: [Move], now: Moment) -> List<Text>
   lines
 }
 
+fn missing_arrival_text(flock: Flock, move: Move) -> Text { "{flock}, move {move_text(move)}" }
+
+fn missing_arrivals(flock: Flock, history: [Move], now: Moment) -> List<Text> {
+  claim every move in history {
+    if stays.never_arrived(move, now) { result.has(missing_arrival_text(flock, move)) }
+  }
+
+  history
+    .filter(move => not move.reports.any(report => report.event is :arrival))
+    .map(move => missing_arrival_text(flock, move))
+}
+
 // What's wrong with these flocks' papers, for the veterinarian to ask about on the visit.
 fn paperwork_lines(found: Survey, flocks: [Flock]) -> List<Text> {
   claim every flock in flocks {
@@ -184,12 +196,7 @@ fn paperwork_lines(found: Survey, flocks: [Flock]) -> List<Text> {
     }
   }
 
-  unarrived = flocks.flat_map(flock => {
-    found.moves_of(flock)
-      .filter(move => not move.reports.any(report => report.event is :arrival))
-      .map(move => "{flock}, move {move_text(move)}")
-  })
-
+  unarrived = flocks.flat_map(flock => missing_arrivals(flock, found.moves_of(flock), found.now))
   lines = section("Discrepancies", discrepancies) + section("Arrivals not found", unarrived)
   prove every line in discrepancies { lines.has(indented(line)) }
   prove every flock in flocks {

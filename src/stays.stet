@@ -13,8 +13,8 @@ pub data Stay { flock: Flock, holding: Holding, start: Moment, end: Moment, doub
 
 // ## What the stays have to say, in terms of the reports alone
 
-pub spec fn never_arrived(move: Move) -> Bool {
-  every report in move.reports { report.event is :departure }
+pub spec fn never_arrived(move: Move, now: Moment) -> Bool {
+  every report in move.reports { report.event is :departure or report.at > now }
 }
 
 // Every report agrees that no sheep were left on the holding, and one of them has this time.
@@ -38,7 +38,7 @@ spec fn receives(stay: Stay, move: Move, sent: Report, history: [Move], now: Mom
         and if sent.at <= now { is_no_sooner_than(exit, sent.at) }
     })
     and (if sent.at <= now { sent.at <= stay.end })
-    and if never_arrived(move) {
+    and if never_arrived(move, now) {
       stay.doubt == :no_arrival and if sent.at <= now { stay.start <= sent.at }
     }
 }
@@ -153,7 +153,7 @@ fn leg_of(move: Move, from: Holding, to: Holding, now: Moment) -> Leg {
 spec fn follows(leg: Leg, move: Move, sent: Report, now: Moment) -> Bool {
   leg.to == sent.to
     and (if sent.at <= now { sent.at <= leg.span.latest })
-    and if never_arrived(move) {
+    and if never_arrived(move, now) {
       leg.arrived is none and if sent.at <= now { leg.span.earliest <= sent.at }
     }
 }
