@@ -174,7 +174,7 @@ fn missing_arrivals(flock: Flock, history: [Move], now: Moment) -> List<Text> {
   }
 
   history
-    .filter(move => not move.reports.any(report => report.event is :arrival))
+    .filter(move => not move.reports.any(report => report.event is :arrival and report.at <= now))
     .map(move => missing_arrival_text(flock, move))
 }
 
