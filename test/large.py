@@ -1,5 +1,6 @@
 #!/usr/bin/env python3
-# Runs the built program on registers far larger than an island's: a busy year, and a long chain.
+# Runs the built program on registers far larger than an island's: a busy year, a long chain, and a
+# long past.
 import csv
 import datetime
 import os
@@ -53,3 +54,20 @@ rows = [row for n in range(links + 1) for row in history(f"F{n}", f"H{n}", [(4 *
 flocks, printed = listed_flocks("chain", rows)
 assert flocks == [f"F{n}" for n in range(links + 1)]
 assert printed.count(" was with ") == links * (links + 1) // 2
+
+
+def cpu_seconds_with_past(name, old_ground):
+    """A thousand flocks meet at the mart once, after 80 outings each in the years before --since."""
+    rows = []
+    for n in range(1000):
+        outings = [(-2000 * ago, old_ground(n)) for ago in range(80, 0, -1)] + [(0, "Mart")]
+        trips = [trip for hour, to in outings for trip in [(hour + 8, to), (hour + 15, f"H{n}")]]
+        rows += [row for row in history(f"F{n}", f"H{n}", trips) if row[0] == "farm"]
+    began = os.times().children_user
+    flocks, _ = listed_flocks(name, rows)
+    assert len(flocks) == 1000
+    return os.times().children_user - began
+
+
+# Old meetings are no part of the inquiry, so they should cost no more than old outings alone.
+assert cpu_seconds_with_past("together", lambda n: "Mart") < 2 * cpu_seconds_with_past("apart", lambda n: f"Hill{n}")
