@@ -166,9 +166,15 @@ spec fn Spread.extends(self, before: Spread) -> Bool {
     }
 }
 
+// Every pair of stays on a holding is compared, and the registers go back for years. So no time may
+// be spent on a stay that was over before the inquiry's start.
+spec fn Spread.may_compare(self, stay: Stay) -> Bool {
+  @grazing.has(stay) and @inquiry.since <= stay.end
+}
+
 fn Spread.meet(edit self, earlier: Size, source: Stay, target: Stay) {
   proved require earlier < @exposures.size and @exposures[earlier].flock == source.flock
-  proved require @grazing.has(source) and @grazing.has(target)
+  proved require @may_compare(source) and @may_compare(target)
   claim @extends(old self)
   claim if first_meeting(source, @exposures[earlier].at, target, @inquiry.window) is some(at) {
     @has_reached(target.flock, at)
@@ -184,7 +190,7 @@ fn Spread.meet(edit self, earlier: Size, source: Stay, target: Stay) {
 
 fn Spread.follow_stay(edit self, earlier: Size, source: Stay, neighbors: [Stay]) {
   proved require earlier < @exposures.size and @exposures[earlier].flock == source.flock
-  proved require @grazing.has(source) and every target in neighbors { @grazing.has(target) }
+  proved require @may_compare(source) and every target in neighbors { @may_compare(target) }
   claim @extends(old self)
   claim @has_followed(source, @exposures[earlier].at, neighbors)
 
@@ -205,8 +211,8 @@ fn Spread.follow_flock(
   proved require every source in own {
     source.flock == @exposures[earlier].flock
       and by_holding.has(source.holding)
-      and @grazing.has(source)
-      and every target in by_holding[source.holding] { @grazing.has(target) }
+      and @may_compare(source)
+      and every target in by_holding[source.holding] { @may_compare(target) }
   }
 
   claim @extends(old self)
