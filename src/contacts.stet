@@ -93,6 +93,7 @@ pub type Spread {
   earliest: Map<Flock, Size>,
 }
   claim every position in 0..@exposures.size { is_sound(@exposures, position, @inquiry) }
+  claim every exposure in @exposures { @inquiry.since <= exposure.at }
   claim every exposure in @exposures {
     if exposure.cause is some(cause) { is_among(cause.contact, @grazing) }
   }
@@ -257,8 +258,9 @@ pub fn follow(inquiry: Inquiry, grazing: [Stay]) -> Spread {
 
   claim result.is_exhaustive()
 
-  by_flock = grazing.group_by(stay => stay.flock)
-  by_holding = grazing.group_by(stay => stay.holding)
+  recent = grazing.filter(stay => inquiry.since <= stay.end)
+  by_flock = recent.group_by(stay => stay.flock)
+  by_holding = recent.group_by(stay => stay.holding)
   var spread = Spread {
     inquiry,
     grazing: proof_only(grazing),
@@ -272,14 +274,14 @@ pub fn follow(inquiry: Inquiry, grazing: [Stay]) -> Spread {
     invariant spread.grazing == grazing
     invariant 0 <= next <= spread.exposures.size
     invariant spread.inquiry == inquiry and spread.has_reached(inquiry.flock, inquiry.since)
-    invariant every source in grazing {
+    invariant every source in recent {
       spread.is_done_with(source, next, by_holding[source.holding])
     }
 
     spec before = spread
     flock = spread.exposures[next].flock
     if spread.earliest.get(flock) == next and by_flock.get(flock) is some(own) {
-      prove every source in grazing {
+      prove every source in recent {
         if source.flock == flock { own.has(source) }
       }
 
@@ -288,7 +290,7 @@ pub fn follow(inquiry: Inquiry, grazing: [Stay]) -> Spread {
 
     prove spread.extends(before)
 
-    prove every source in grazing {
+    prove every source in recent {
       spread.is_done_with(source, next + 1, by_holding[source.holding])
     } by {
       stays_done(before, spread, source, next, by_holding[source.holding])
@@ -297,8 +299,8 @@ pub fn follow(inquiry: Inquiry, grazing: [Stay]) -> Spread {
     next += 1
   }
 
-  prove every source in grazing {
-    every target in grazing {
+  prove every source in recent {
+    every target in recent {
       if source.holding == target.holding { by_holding[source.holding].has(target) }
     }
   }
