@@ -30,7 +30,7 @@ spec fn is_no_sooner_than(move: Move, at: Moment) -> Bool {
 }
 
 // The stay is where the sheep were sent, and lasts until now, or until a later move takes them
-// off again. With no arrival it's only possible, and starts as soon as they had left.
+// off again. It covers their arrival. With none it's only possible, and starts when they had left.
 spec fn receives(stay: Stay, move: Move, sent: Report, history: [Move], now: Moment) -> Bool {
   stay.holding == sent.to
     and (stay.end == now or any exit in history {
@@ -38,6 +38,7 @@ spec fn receives(stay: Stay, move: Move, sent: Report, history: [Move], now: Mom
         and if sent.at <= now { is_no_sooner_than(exit, sent.at) }
     })
     and (if sent.at <= now { sent.at <= stay.end })
+    and (if sent.at <= now and sent.event is :arrival { stay.start <= sent.at })
     and if never_arrived(move, now) {
       stay.doubt == :no_arrival and if sent.at <= now { stay.start <= sent.at }
     }
@@ -153,6 +154,7 @@ fn leg_of(move: Move, from: Holding, to: Holding, now: Moment) -> Leg {
 spec fn follows(leg: Leg, move: Move, sent: Report, now: Moment) -> Bool {
   leg.to == sent.to
     and (if sent.at <= now { sent.at <= leg.span.latest })
+    and (if sent.at <= now and sent.event is :arrival { leg.there_from() <= sent.at })
     and if never_arrived(move, now) {
       leg.arrived is none and if sent.at <= now { leg.span.earliest <= sent.at }
     }
@@ -315,6 +317,11 @@ pub fn reconstruct(
 ) -> List<Stay> {
   claim every stay in result { stay.flock == flock }
 
+  // A flock is on its first holding from the beginning, even if it has never moved.
+  claim every first in first_holdings {
+    any stay in result { stay.holding == first and stay.start == dawn }
+  }
+
   // Wherever sheep were sent, the flock stays until they're reported to have been taken off again.
   claim account_for(result, history, now)
 
@@ -352,6 +359,7 @@ pub fn reconstruct(
   stays =
     entrances.map(entrance => entrance.stay(flock, entrances, now).doubted_by(unexplained, legs))
   prove every at, leg in legs { begins(leg, stays[first_holdings.size + at], legs, now) }
+  prove every at, first in first_holdings { stays[at].holding == first and stays[at].start == dawn }
   proof some_leg_is_last(legs)
 
   stays
@@ -374,14 +382,15 @@ spec fn begins(leg: Leg, stay: Stay, legs: [Leg], now: Moment) -> Bool {
     and (stay.end == now or any exit in legs {
       leg.span.precedes(exit.span) and exit.empties(leg.to) and stay.end == exit.gone_by()
     })
-    and if leg.arrived is none {
-      stay.doubt == :no_arrival and stay.start == leg.span.earliest
-    }
+    and stay.start == leg.there_from()
+    and if leg.arrived is none { stay.doubt == :no_arrival }
 }
 
 // The flock may have left during a stay: by a move that can't be put before or after its coming,
 // without a report if it turned up elsewhere, or by a move whose origin is disputed.
 fn Stay.doubted_by(self, unexplained: [Leg], legs: [Leg]) -> Stay {
+  claim result == Stay { ..self, doubt: @doubt else result.doubt }
+
   if @doubt is not none { return self }
   if legs.any(leg => leg.empties(@holding) and @start <= leg.gone_by() < @end) {
     return Stay { ..self, doubt: :unclear_order }
