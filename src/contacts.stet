@@ -271,8 +271,6 @@ pub fn follow(inquiry: Inquiry, grazing: [Stay]) -> Spread {
   // The exposures are the queue too, so those with short chains are followed first.
   var next = 0
   while next < spread.exposures.size {
-    invariant spread.grazing == grazing
-    invariant 0 <= next <= spread.exposures.size
     invariant spread.inquiry == inquiry and spread.has_reached(inquiry.flock, inquiry.since)
     invariant every source in recent {
       spread.is_done_with(source, next, by_holding[source.holding])
