@@ -387,7 +387,7 @@ spec fn begins(leg: Leg, stay: Stay, legs: [Leg], now: Moment) -> Bool {
 }
 
 // The flock may have left during a stay: by a move that can't be put before or after its coming,
-// without a report if it turned up elsewhere, or by a move whose origin is disputed.
+// by one whose origin is disputed, or without a report if it turned up elsewhere.
 fn Stay.doubted_by(self, unexplained: [Leg], legs: [Leg]) -> Stay {
   claim result == Stay { ..self, doubt: @doubt else result.doubt }
 
@@ -396,14 +396,13 @@ fn Stay.doubted_by(self, unexplained: [Leg], legs: [Leg]) -> Stay {
     return Stay { ..self, doubt: :unclear_order }
   }
 
-  if unexplained.any(leg => @start < leg.gone_by() < @end) {
-    return Stay { ..self, doubt: :no_departure }
-  }
-
   may_have_left = legs.any(
     leg => leg.is_origin_disputed and leg.from == @holding and @start <= leg.gone_by() <= @end
   )
-  if may_have_left { Stay { ..self, doubt: :disputed } } else { self }
+  if may_have_left { return Stay { ..self, doubt: :disputed } }
+
+  has_strayed = unexplained.any(leg => @start < leg.gone_by() < @end)
+  if has_strayed { Stay { ..self, doubt: :no_departure } } else { self }
 }
 
 // A register lists the flock on this holding. If no move puts it there, it may have been there at

@@ -96,6 +96,11 @@ test "such a move casts no doubt on other holdings, or on earlier stays" {
       + "mart 8..99 disputed, mart 8..99 disputed, park 6..99"
 }
 
+test "a round trip on one document is disputed, and lacks no departure" {
+  expect stays_after(trip("M1 croft mart", 1, 2) + trip("M1 mart croft", 3, 4))
+    .starts_with("croft ..99 disputed")
+}
+
 test "sheep that were left behind keep the flock on its holding" {
   lambs = Report { ..departure("M1 croft mart", day(1)), some_stayed: true }
   expect stays_after([lambs, arrival("M1 croft mart", day(2))]) == "croft ..99, mart 2..99"
