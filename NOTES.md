@@ -2,10 +2,14 @@
 
 ## Open questions
 
-- **What do the real registers serve?** SPEC.md names no API, so the program defines a small one, and expects it of both. It takes it that they spell flocks, holdings and movement documents alike, and give a time of day. With dates alone, a flock that left home and met the complaint at market on one day would seem to have had it at home.
+- **Should a smaller count mean that sheep stayed behind?** We go by `some_stayed` alone, and take it as false if it's left out. So if 200 sheep go to a hill and 5 leave it with no such mark, the hill is dropped without a warning. So is a home that part of a flock left, if only the market reported the move and didn't know. Keeping such holdings as possible would add a visit after every death or miscount.
+- **Should a time or a holding that nobody contradicts be trusted?** We trust it. A departure that's typed a year early takes the flock off its holding for that year, and hides its contacts there. A limit on time on the road would show that as a discrepancy. A move that neither register reports can hide contacts too.
+- **Should names that nearly match be joined?** We compare them exactly. So "Hill" and "hill" are two holdings, as are the two ways to encode the accent in "Àird", and a contact between them is missed without a warning. Joining them could merge two real holdings.
+- **When do sheep that were sold or slaughtered leave their flock?** Never, since the registers don't say. So two flocks that sent lambs to one abattoir, years apart, are a recorded contact, and both their homes are listed. On a real island that could list nearly everyone. Ending it needs a mark on such moves or holdings.
+- **What do the real registers serve?** SPEC.md names no API, so the program defines a small one, and expects it of both. It takes it that they spell flocks, holdings and movement documents alike, and give a time of day. With dates alone, a flock that left home and met the complaint at market on one day would seem to have had it at home, and one that came back that day stays possible at the market. A move that the two registers number differently counts twice, and its counts aren't compared.
 - **Which holdings are to be visited?** We list those where a flock in contact is, or may be, today. A market or a pasture that all of them have left appears only in the chains.
 - **Is a flock that has been split still one flock?** We say that it is, so a contact of one part counts for every part. That can add a visit, but never drops one, so long as each move has a report, and one that leaves sheep behind says `some_stayed`.
-- **How long can sheep be on the road?** We set no limit. So once two lots of a flock have left a holding together, a later missing departure from it leaves the flock possible there, however long afterward. A limit would save those visits.
+- **How long can sheep be on the road?** We set no limit. So once two lots of a flock have left a holding together, a later missing departure from it leaves the flock possible there, however long afterward. A limit would save those visits. And if a later lot overtakes one whose departure is missing, a stay can be called recorded though the holding was empty for part of it.
 
 ## Rules that must always hold
 
