@@ -85,7 +85,7 @@ fn Wandering.misreport(edit self, edit rng: random.Rng) {
     if rng.below(4) == 0 { report.from = holding("H{rng.below(@sheep.size + 1)}") }
     if rng.below(2) == 0 { report.to = holding("H{rng.below(@sheep.size + 1)}") }
     if rng.below(4) > 0 { report.at = day(rng.below(@today + 3)) }
-    if rng.below(8) == 0 { report.some_stayed = not report.some_stayed }
+    if rng.below(8) == 0 { report.some_stayed = not report.says_some_stayed() }
     @reports.push(report)
   }
 
@@ -107,7 +107,7 @@ fn Wandering.oversight(self, is_home_known: Bool) -> Text? {
   found = @stays(is_home_known)
   (place, at) = try @sightings.first_where(((place, at)) => not covers(found, place, at))
   told = @reports.sorted_by(report => report.at).map(report => {
-    rest = if report.some_stayed { " (part)" } else { "" }
+    rest = if report.says_some_stayed() { " (part)" } else { "" }
     "{report.document} {report.from} {report.to}{rest} {report.event.name} {report.at}"
   })
 

@@ -20,15 +20,15 @@ fn FakeFlock.reports_in(self, register: Str) -> List<Report> {
 }
 
 fn report_json(report: Report) -> Text {
-  json.object()
+  var reply = json.object()
     .put("document", "{report.document}")
     .put("event", report.event.name)
     .put("from", "{report.from}")
     .put("to", "{report.to}")
     .put("at", "{report.at}")
     .put("animals", report.animals)
-    .put("some_stayed", report.some_stayed)
-    .finish()
+  if report.some_stayed is some(some_stayed) { reply = reply.put("some_stayed", some_stayed) }
+  reply.finish()
 }
 
 fn moves_json(flocks: [FakeFlock], register: Str, name: Str) -> Text {
@@ -430,6 +430,7 @@ test "nor is an answer that's damaged, or about something else" {
     `{"flock":"ARD"}`,
     good.replace("ARD", "BAL"),
     good.replace("38", "-38"),
+    good.replace("38", `38,"some_stayed":null`),
     good.replace("Mart", `\u001b[2J`),
     good.replace("Mart", `Mart\u00a0`),
     good.replace("2026-10-03", "2026-10-32"),

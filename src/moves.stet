@@ -30,8 +30,10 @@ pub data Report {
   to: Holding,
   at: Moment,
   animals: Animals,
-  some_stayed: Bool = false,  // Only part of the flock went.
+  some_stayed: Bool? = none,  // Whether only part of the flock went, if the report says.
 }
+
+pub fn Report.says_some_stayed(self) -> Bool { @some_stayed == true }
 
 // Every report is kept as it came, so that no register's word is preferred to the other's.
 pub data Move { document: Document, reports: List<Report> }
@@ -78,7 +80,7 @@ pub fn Move.has(self, discrepancy: Discrepancy, now: Moment) -> Bool {
     :counts => a.animals != b.animals
     :holdings => a.from != b.from or a.to != b.to
     :times => a.event == b.event and a.at != b.at
-    :some_stayed => a.event == b.event and a.some_stayed != b.some_stayed
+    :some_stayed => a.event == b.event and a.says_some_stayed() != b.says_some_stayed()
     :arrives_first => a.event is :arrival and b.event is :departure and a.at < b.at
     :future => a.at > now
   }))

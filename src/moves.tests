@@ -33,6 +33,11 @@ test "reports can be at odds in other ways" {
   expect discrepancies_of([left, arrival("M1 croft mart", day(101))]) == [:future]
 }
 
+test "a report that says that no sheep stayed isn't at odds with one that doesn't say" {
+  left = departure("M1 croft mart", day(5))
+  expect discrepancies_of([left, Report { ..left, some_stayed: false }]).is_empty()
+}
+
 test "a name is visible, and can't drive a terminal" {
   expect Holding.of("79/101/0001") is not none and Holding.of("Àird Mhòr") is not none
   expect Holding.of(each("", " croft", "croft ", "a\nb", "\u{1b}[2J")) is none

@@ -132,7 +132,7 @@ fn report_text(report: Report) -> Text {
   )
 
   animals = report.animals.with_noun("animal", "animals")
-  rest = if report.some_stayed { ", some stayed" } else { "" }
+  rest = if report.says_some_stayed() { ", some stayed" } else { "" }
   "{report.register.name} register: {report.from} to {report.to}, {animals}{rest}, "
     + "{report.event.name} {time_text(report.at)}"
 }

@@ -39,15 +39,17 @@ fn Registers.client(self, register: Register) -> read web.Client {
 
 data MovesReply is Json { flock: Flock, first_holding: Holding?, reports: List<ReportReply> }
 
-data ReportReply is Json {
+data ReportReply {
   document: Document,
   event: Event,
   from: Holding,
   to: Holding,
   at: Moment,
   animals: Animals,
-  some_stayed: Bool = false,
+  some_stayed: Bool?,
 }
+
+ReportReply is Json { null_is_none = false }
 
 // All that one register has on a flock.
 pub data Record { flock: Flock, first_holding: Holding?, reports: List<Report> }

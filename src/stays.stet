@@ -20,7 +20,7 @@ pub spec fn never_arrived(move: Move, now: Moment) -> Bool {
 // Every report agrees that no sheep were left on the holding, and one of them has this time.
 pub spec fn takes_all_off(move: Move, holding: Holding, at: Moment, now: Moment) -> Bool {
   at <= now
-    and (every report in move.reports { report.from == holding and not report.some_stayed })
+    and (every report in move.reports { report.from == holding and report.some_stayed != true })
     and any report in move.reports { report.at == at }
 }
 
@@ -145,7 +145,7 @@ fn leg_of(move: Move, from: Holding, to: Holding, now: Moment) -> Leg {
     span: Span { earliest: times.min() else dawn, latest: times.max() else now },
     departed: times_of(:departure, dated).max(),
     arrived: if has_arrived { times_of(:arrival, dated).min() } else { none },
-    some_stayed: move.reports.any(report => report.some_stayed),
+    some_stayed: move.reports.any(report => report.says_some_stayed()),
     is_disputed: on_route.size < move.reports.size,
     is_origin_disputed: move.reports.any(report => report.from != from),
   }
