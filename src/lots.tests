@@ -2,8 +2,8 @@
 // counts the sheep on each holding, and the stays have to cover every moment at which any were
 // there.
 import random
-import ./moves { Report }
-import ./samples { arrival, day, departure, flock, from_market, holding }
+import ./moves { Holding, Report }
+import ./samples { arrival, day, departure, from_market, holding }
 import ./stays { Stay }
 
 type Lost = nothing | departure | arrival
@@ -93,8 +93,8 @@ fn Wandering.misreport(edit self, edit rng: random.Rng) {
 }
 
 fn Wandering.stays(self, is_home_known: Bool) -> List<Stay> {
-  homes = [holding("H0")].filter(_ => is_home_known)
-  stays.reconstruct(flock("A"), homes, moves.join(@reports), day(@today))
+  home: Holding? = if is_home_known { holding("H0") } else { none }
+  samples.history("A", home, @reports, day(@today)).stays
 }
 
 fn covers(found: [Stay], place: Int, at: Moment) -> Bool {

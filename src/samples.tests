@@ -1,5 +1,7 @@
 // Short ways to write reports in tests. Times are in days from 1 October 2026.
 import ./moves { Animals, Document, Event, Flock, Holding, Report }
+import ./registers { Record }
+import ./survey { History }
 
 pub fn day(number: Int) -> Moment { Moment.from_seconds(1_790_812_800) + 24h * number }
 
@@ -30,3 +32,7 @@ pub fn arrival(route: Str, at: Moment, animals: Animals = 40) -> Report {
 }
 
 pub fn from_market(take original: Report) -> Report { Report { ..original, register: :market } }
+
+pub fn history(name: Str, home: Holding?, reports: [Report], now: Moment) -> History {
+  History(flock(name), [Record { flock: flock(name), first_holding: home, reports }], now)
+}

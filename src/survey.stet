@@ -14,7 +14,8 @@ const failures_before_giving_up = 3
 // A question that a register didn't answer. The subject is a flock or a holding.
 pub data Gap { register: Register, subject: Text, reason: Text }
 
-type History { flock: Flock, now: Moment, moves: List<Move>, stays: List<Stay> }
+// All that the registers' records say about one flock.
+pub type History { flock: Flock, now: Moment, moves: List<Move>, pub readonly stays: List<Stay> }
   claim moves.has_each_document_once(@moves)
   claim every stay in @stays { stay.flock == @flock }
   claim stays.account_for(@stays, @moves, @now)
@@ -28,7 +29,7 @@ spec fn History.includes(self, record: Record) -> Bool {
   }
 }
 
-fn History.new(flock: Flock, records: [Record], now: Moment) -> History {
+pub fn History.new(flock: Flock, records: [Record], now: Moment) -> History {
   claim result.flock == flock and result.now == now
   claim every record in records { result.includes(record) }
 

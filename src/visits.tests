@@ -1,5 +1,4 @@
 import ./island { Island }
-import ./moves
 import ./samples { day, flock, holding }
 import ./stays { Doubt }
 
@@ -56,8 +55,7 @@ fn Island.plan(self, loses_reports: Bool) -> List<Visit> {
   var grazing = List<Stay>()
   for number in 0..island.flock_count {
     first = holding("H{island.first_holding(number)}")
-    history = moves.join(@reports(number, loses_reports))
-    grazing.append(stays.reconstruct(flock("F{number}"), [first], history, now))
+    grazing.extend(samples.history("F{number}", first, @reports(number, loses_reports), now).stays)
   }
 
   inquiry = Inquiry { flock: flock("F0"), since: day(@since), window: 24h * @window }
