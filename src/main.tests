@@ -5,7 +5,7 @@ import server/scenarios {
   set_peer, set_peer_behavior,
 }
 import ./island { Island }
-import ./moves { Report }
+import ./moves { Animals, Report }
 import ./samples { arrival, day, departure, from_market }
 
 // ## The fake registers
@@ -285,6 +285,99 @@ test "the complaint may have begun today" {
     run = run_command(trace_ard.replace("2026-10-01", "2027-03-01"))
     expect run.exit_code == 0 and run.stdout.contains("Holdings to visit: 1 recorded, 0 possible.")
   })
+}
+
+// ## Papers that leave sheep behind
+
+fn october(date: Int, hour: Int) -> Moment { day(date - 1) + 1h * hour }
+
+// The farm register reports both ends of the move, and doesn't give `some_stayed`.
+fn went(route: Str, date: Int, animals: Animals = 40) -> List<Report> {
+  [departure(route, october(date, 8), animals), arrival(route, october(date, 9), animals)]
+}
+
+fn none_stayed(reports: [Report]) -> List<Report> {
+  reports.map(report => Report { ..report, some_stayed: false })
+}
+
+// Flock A is first kept at HA, B at HB, and so on.
+fn kept(name: Str, reports: [Report]) -> FakeFlock { FakeFlock { name, home: "H{name}", reports } }
+
+// Returns what's printed about flock A.
+fn list_for(flocks: [FakeFlock]) -> Text {
+  var printed = ""
+  with_registers(flocks, scene: () => {
+    run = run_command("A --since 2026-10-01 --window 0")
+    expect run.exit_code == 0
+    printed = run.stdout
+  })
+
+  printed
+}
+
+fn holdings_in(printed: Str) -> Text {
+  visits_in(printed)
+    .lines()
+    .filter_map(line => if line[0].is_digit() { line.cut(' ').1 } else { none })
+    .join(", ")
+}
+
+// 200 of A go to the hill, and B comes to it after they should have left.
+fn hill_grazing(returns: [Report]) -> List<FakeFlock> {
+  [kept("A", went("M1 HA Hill", 2, 200) + returns), kept("B", went("M1 HB Hill", 20))]
+}
+
+test "if most of a flock is left on the hill, it's possible there, and so is a later contact" {
+  (returned, missing) = each((5, 195), (179, 21))
+  printed = list_for(hill_grazing(went("M2 Hill HA", 5, returned)))
+  expect visits_in(printed) == """
+    1. HA (recorded)
+      A, the affected flock, here since 2026-10-05 09:00
+    2. Hill (possible)
+      A, the affected flock, possibly here since 2026-10-05 08:00 [possible: fewer of A left than came]
+      B, possible contact, here since 2026-10-20 09:00
+        2026-10-20 09:00 at Hill: B was with A [possible: fewer of A left than came]
+    """
+  expect printed.ends_with(
+    "Discrepancies\n  A, at Hill: a shortfall of {missing} sheep after move M2, 2026-10-05 08:00\n"
+  )
+}
+
+test "a tenth of them may go unaccounted for" {
+  printed = list_for(hill_grazing(went("M2 Hill HA", 5, 180)))
+  expect holdings_in(printed) == "HA (recorded)" and not printed.contains("Discrepancies")
+}
+
+test "a move that says that none stayed is believed, but its shortfall is shown" {
+  printed = list_for(hill_grazing(none_stayed(went("M2 Hill HA", 5, 179))))
+  expect holdings_in(printed) == "HA (recorded)"
+  expect printed.contains("Discrepancies\n  A, at Hill: a shortfall of 21 sheep")
+}
+
+test "a later move can make up a shortfall, and take the flock off" {
+  visitors = [
+    kept("C", went("M1 HC Hill", 3) + went("M2 Hill HC", 4)),
+    kept("D", went("M1 HD Hill", 7) + went("M2 Hill HD", 8)),
+  ]
+  returns = went("M2 Hill HA", 5, 5) + went("M3 Hill HA", 10, 190)
+  printed = list_for(hill_grazing(returns) + visitors)
+  expect holdings_in(printed) == "HA (recorded), HC (recorded), HD (possible)"
+  expect not printed.contains("B, ") and not printed.contains("Discrepancies")
+}
+
+test "where the counts of a move out differ, the largest is taken" {
+  miscounted = from_market(arrival("M2 Hill HA", october(5, 9), 20))
+  printed = list_for(hill_grazing(went("M2 Hill HA", 5, 200) + [miscounted]))
+  expect holdings_in(printed) == "HA (recorded)"
+  expect printed.contains("A, move M2: the animal counts differ")
+  expect not printed.contains("shortfall")
+}
+
+test "a contact's shortfall is shown too, but not that of a flock that isn't listed" {
+  (date, is_listed) = each((3, true), (6, false))
+  lost = went("M1 HB Hill", date) + none_stayed(went("M2 Hill HB", 7, 30))
+  printed = list_for([kept("A", went("M1 HA Hill", 2) + went("M2 Hill HA", 5)), kept("B", lost)])
+  expect printed.contains("B, at Hill: a shortfall of 10 sheep") == is_listed
 }
 
 // ## Generated islands
