@@ -13,11 +13,13 @@ data Lot { route: Text, to: Int, animals: Int, some_stayed: Bool, lost: Lost }
 
 data Wandering {
   today: Int = 0,
-  sheep: List<Int>,  // How many are on each holding.
+  sheep: List<Int>,    // How many are on each holding.
+  brought: List<Int>,  // How many have ever come to each.
   sent: Int = 0,
   on_the_road: List<Lot> = [],
   reports: List<Report> = [],
   sightings: List<(Int, Moment)> = [],
+  large_sightings: List<(Int, Moment)> = [],  // Those of more than a tenth of all that have come.
 }
 
 fn Wandering.occupied(self) -> List<Int> {
@@ -25,7 +27,10 @@ fn Wandering.occupied(self) -> List<Int> {
 }
 
 fn Wandering.look(edit self, at: Moment) {
-  @sightings.append(@occupied().map(place => (place, at)))
+  for place in @occupied() {
+    @sightings.push((place, at))
+    if 10 * @sheep[place] > @brought[place] { @large_sightings.push((place, at)) }
+  }
 }
 
 fn Wandering.wait(edit self) {
@@ -48,6 +53,7 @@ fn Wandering.send(edit self, from: Int, to: Int, animals: Int, lost: Lost) {
 fn Wandering.receive(edit self, which: Int) {
   Lot { route, to, animals, some_stayed, lost } = @on_the_road.remove(which)
   @sheep[to] += animals
+  @brought[to] += animals
   @look(day(@today))
   if lost is not :arrival {
     @reports.push(Report { ..arrival(route, day(@today), animals), some_stayed })
@@ -57,7 +63,8 @@ fn Wandering.receive(edit self, which: Int) {
 // Up to eight moves of four sheep. If `is_tidy`, no report is lost and no two are at one instant.
 fn wander(edit rng: random.Rng, is_tidy: Bool) -> Wandering {
   places = 2 + rng.below(2)
-  var story = Wandering { sheep: List.filled_by(places, place => if place == 0 { 4 } else { 0 }) }
+  sheep = List.filled_by(places, place => if place == 0 { 4 } else { 0 })
+  var story = Wandering { sheep, brought: List.filled(places, 0) }
   move_count = 1 + rng.below(8)
   while story.sent < move_count or not story.on_the_road.is_empty() {
     if is_tidy or rng.below(5) > 0 { story.wait() }
@@ -92,6 +99,16 @@ fn Wandering.misreport(edit self, edit rng: random.Rng) {
   rng.shuffle(edit @reports)
 }
 
+// Most moves don't give `some_stayed`. Those from the first holding do, since it has no count.
+fn Wandering.leave_unsaid(edit self, edit rng: random.Rng) {
+  unsaid = List.filled_by(@sent, index => "M{index + 1}").filter(_ => rng.below(4) > 0)
+  for edit report in @reports {
+    if unsaid.has("{report.document}") and report.from != holding("H0") {
+      report.some_stayed = none
+    }
+  }
+}
+
 fn Wandering.stays(self, is_home_known: Bool) -> List<Stay> {
   home: Holding? = if is_home_known { holding("H0") } else { none }
   samples.history("A", home, @reports, day(@today)).stays
@@ -102,13 +119,14 @@ fn covers(found: [Stay], place: Int, at: Moment) -> Bool {
   found.any(stay => stay.holding == name and stay.start <= at <= stay.end)
 }
 
-// Says where sheep were that no stay covers, and what the reports were.
-fn Wandering.oversight(self, is_home_known: Bool) -> Text? {
+// Says which sighting no stay covers, and what the reports were.
+fn Wandering.oversight(self, sightings: [(Int, Moment)], is_home_known: Bool) -> Text? {
   found = @stays(is_home_known)
-  (place, at) = try @sightings.first_where(((place, at)) => not covers(found, place, at))
+  (place, at) = try sightings.first_where(((place, at)) => not covers(found, place, at))
   told = @reports.sorted_by(report => report.at).map(report => {
-    rest = if report.says_some_stayed() { " (part)" } else { "" }
-    "{report.document} {report.from} {report.to}{rest} {report.event.name} {report.at}"
+    rest = if report.some_stayed is some(some_stayed) { " (part: {some_stayed})" } else { "" }
+    route = "{report.document} {report.from} {report.to}"
+    "{route} {report.animals}{rest} {report.event.name} {report.at}"
   })
 
   "H{place} at {at}, after {told.join(", ")}"
@@ -123,7 +141,8 @@ test "if one end of each move is reported, no sheep are overlooked" (
 ) {
   var rng = random.new(seed)
   for _ in 0..stories_per_seed {
-    expect wander(edit rng, is_tidy: false).oversight(is_home_known) == none
+    story = wander(edit rng, is_tidy: false)
+    expect story.oversight(story.sightings, is_home_known) == none
   }
 }
 
@@ -135,7 +154,19 @@ test "nor are they if the other register tells some of it differently" (
   for _ in 0..stories_per_seed {
     var story = wander(edit rng, is_tidy: false)
     story.misreport(edit rng)
-    expect story.oversight(is_home_known) == none
+    expect story.oversight(story.sightings, is_home_known) == none
+  }
+}
+
+test "if moves don't say whether any stayed, no more than a tenth are overlooked" (
+  seed: u64,
+  is_home_known: Bool,
+) {
+  var rng = random.new(seed)
+  for _ in 0..stories_per_seed {
+    var story = wander(edit rng, is_tidy: false)
+    story.leave_unsaid(edit rng)
+    expect story.oversight(story.large_sightings, is_home_known) == none
   }
 }
 
