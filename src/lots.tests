@@ -5,6 +5,7 @@ import random
 import ./moves { Holding, Report }
 import ./samples { arrival, day, departure, from_market, holding }
 import ./stays { Stay }
+import ./survey { History }
 
 type Lost = nothing | departure | arrival
 
@@ -99,20 +100,22 @@ fn Wandering.misreport(edit self, edit rng: random.Rng) {
   rng.shuffle(edit @reports)
 }
 
-// Most moves don't give `some_stayed`. Those from the first holding do, since it has no count.
-fn Wandering.leave_unsaid(edit self, edit rng: random.Rng) {
+// Most moves don't give `some_stayed`, and unless `may_deny`, none gives it as false. Those from
+// the first holding are left as they are, since it has no count.
+fn Wandering.leave_unsaid(edit self, edit rng: random.Rng, may_deny: Bool) {
   unsaid = List.filled_by(@sent, index => "M{index + 1}").filter(_ => rng.below(4) > 0)
   for edit report in @reports {
-    if unsaid.has("{report.document}") and report.from != holding("H0") {
-      report.some_stayed = none
-    }
+    is_unsaid = unsaid.has("{report.document}") or (report.some_stayed == false and not may_deny)
+    if is_unsaid and report.from != holding("H0") { report.some_stayed = none }
   }
 }
 
-fn Wandering.stays(self, is_home_known: Bool) -> List<Stay> {
+fn Wandering.history(self, is_home_known: Bool) -> History {
   home: Holding? = if is_home_known { holding("H0") } else { none }
-  samples.history("A", home, @reports, day(@today)).stays
+  samples.history("A", home, @reports, day(@today))
 }
+
+fn Wandering.stays(self, is_home_known: Bool) -> List<Stay> { @history(is_home_known).stays }
 
 fn covers(found: [Stay], place: Int, at: Moment) -> Bool {
   name = holding("H{place}")
@@ -165,8 +168,25 @@ test "if moves don't say whether any stayed, no more than a tenth are overlooked
   var rng = random.new(seed)
   for _ in 0..stories_per_seed {
     var story = wander(edit rng, is_tidy: false)
-    story.leave_unsaid(edit rng)
+    story.leave_unsaid(edit rng, may_deny: false)
     expect story.oversight(story.large_sightings, is_home_known) == none
+  }
+}
+
+// A move that says that none stayed is believed, even if another lot came while it was on the road.
+test "whatever they say, a holding with more than a tenth isn't dropped without a word" (
+  seed: u64,
+  is_home_known: Bool,
+) {
+  var rng = random.new(seed)
+  for _ in 0..stories_per_seed {
+    var story = wander(edit rng, is_tidy: false)
+    story.leave_unsaid(edit rng, may_deny: true)
+    shown = story.history(is_home_known).shortfalls.map(shortfall => copy shortfall.holding)
+    unmentioned = story.large_sightings.filter(
+      ((place, at)) => at == day(story.today) and not shown.has(holding("H{place}"))
+    )
+    expect story.oversight(unmentioned, is_home_known) == none
   }
 }
 

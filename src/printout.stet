@@ -2,6 +2,7 @@
 import printf
 import zone
 import ./contacts { Contact, Inquiry }
+import ./counts { Shortfall }
 import ./moves { Discrepancy, Event, Flock, Move, Register, Report }
 import ./stays { Doubt, Stay }
 import ./survey { Survey }
@@ -39,15 +40,18 @@ fn moves_lines(found: Survey) -> List<Text> {
   section("Moves of {found.inquiry.flock}", recent.map(move => move_text(move)))
 }
 
-table doubt_text(doubt: Doubt) -> Str {
-  :no_arrival    => "no arrival found"
-  :no_departure  => "no departure found"
-  :disputed      => "reports disagree"
-  :unclear_order => "order of moves unclear"
+fn doubt_text(doubt: Doubt, flock: Flock) -> Text {
+  match doubt {
+    :no_arrival => "no arrival found for {flock}"
+    :no_departure => "no departure found for {flock}"
+    :disputed => "reports disagree for {flock}"
+    :unclear_order => "order of moves unclear for {flock}"
+    :shortfall => "fewer of {flock} left than came"
+  }
 }
 
 fn caveat(stay: Stay) -> Text {
-  if stay.doubt is some(doubt) { " [possible: {doubt_text(doubt)} for {stay.flock}]" } else { "" }
+  if stay.doubt is some(doubt) { " [possible: {doubt_text(doubt, stay.flock)}]" } else { "" }
 }
 
 fn contact_text(contact: Contact) -> Text {
@@ -154,16 +158,20 @@ fn discrepancy_lines(flock: Flock, move: Move, now: Moment) -> List<Text> {
     + move.reports.map(report => indented(report_text(report)))
 }
 
-fn flock_discrepancies(flock: Flock, history: [Move], now: Moment) -> List<Text> {
-  claim every move in history {
+fn shortfall_text(flock: Flock, shortfall: Shortfall) -> Text {
+  Shortfall { holding, sheep, document, at } = shortfall
+  "{flock}, at {holding}: a shortfall of {sheep} sheep after move {document}, {time_text(at)}"
+}
+
+fn flock_discrepancies(found: Survey, flock: Flock) -> List<Text> {
+  claim every move in found.moves_of(flock) {
     if is_miscounted(move) {
       every report in move.reports { result.has(indented(report_text(report))) }
     }
   }
 
-  lines = history.flat_map(move => discrepancy_lines(flock, move, now))
-
-  lines
+  found.moves_of(flock).flat_map(move => discrepancy_lines(flock, move, found.now))
+    + found.shortfalls_of(flock).map(shortfall => shortfall_text(flock, shortfall))
 }
 
 fn missing_arrival_text(flock: Flock, move: Move) -> Text { "{flock}, move {move_text(move)}" }
@@ -188,21 +196,16 @@ fn paperwork_lines(found: Survey, flocks: [Flock]) -> List<Text> {
     }
   }
 
-  discrepancies =
-    flocks.flat_map(flock => flock_discrepancies(flock, found.moves_of(flock), found.now))
+  discrepancies = flocks.flat_map(flock => flock_discrepancies(found, flock))
   prove every flock in flocks {
-    every line in flock_discrepancies(flock, found.moves_of(flock), found.now) {
-      discrepancies.has(line)
-    }
+    every line in flock_discrepancies(found, flock) { discrepancies.has(line) }
   }
 
   unarrived = flocks.flat_map(flock => missing_arrivals(flock, found.moves_of(flock), found.now))
   lines = section("Discrepancies", discrepancies) + section("Arrivals not found", unarrived)
   prove every line in discrepancies { lines.has(indented(line)) }
   prove every flock in flocks {
-    every line in flock_discrepancies(flock, found.moves_of(flock), found.now) {
-      lines.has(indented(line))
-    }
+    every line in flock_discrepancies(found, flock) { lines.has(indented(line)) }
   }
 
   lines

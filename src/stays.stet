@@ -6,7 +6,7 @@ import ./moves { Document, Event, Flock, Holding, Move, Report }
 pub const dawn: Moment = Moment.from_seconds(-100_000_000_000)
 
 // Why a stay is only possible.
-pub type Doubt = no_arrival | no_departure | disputed | unclear_order
+pub type Doubt = no_arrival | no_departure | disputed | unclear_order | shortfall
 
 // Both ends are included. A stay that hasn't ended has `now` as its end.
 pub data Stay { flock: Flock, holding: Holding, start: Moment, end: Moment, doubt: Doubt? = none }
@@ -84,16 +84,16 @@ pub spec fn is_somewhere(stays: [Stay], now: Moment) -> Bool {
 // ## Working them out
 
 // The first and last times that are reported for a move.
-data Span { earliest: Moment, latest: Moment }
+pub data Span { earliest: Moment, latest: Moment }
 
 // Two moves at the same instant could be in either order, so neither precedes the other.
-fn Span.precedes(self, other: Span) -> Bool {
+pub fn Span.precedes(self, other: Span) -> Bool {
   @latest <= other.earliest and @earliest < other.latest
 }
 
 // A move from one holding to another. If a move's reports name different holdings, it has a leg for
 // each version, and all of them are followed. They share the move's times, since it happened once.
-data Leg {
+pub data Leg {
   document: Document,
   from: Holding,
   to: Holding,
@@ -105,13 +105,13 @@ data Leg {
   is_origin_disputed: Bool,
 }
 
-fn Leg.gone_by(self) -> Moment { @departed else @span.latest }
+pub fn Leg.gone_by(self) -> Moment { @departed else @span.latest }
 
 fn Leg.arrives_first(self) -> Bool {
   @arrived is some(at) and at < @gone_by() and @departed is not none
 }
 
-fn Leg.there_from(self) -> Moment { @arrived else @span.earliest }
+pub fn Leg.there_from(self) -> Moment { @arrived else @span.earliest }
 
 fn times_of(event: Event, reports: [Report]) -> List<Moment> {
   claim result.is_empty() == every report in reports { report.event != event }
@@ -173,7 +173,7 @@ spec fn is_drawn_from(leg: Leg, move: Move, now: Moment) -> Bool {
     and if leg.arrived is some(at) and not leg.is_disputed { shows_arrival(move, leg.to, at) }
 }
 
-fn legs_of(move: Move, now: Moment) -> List<Leg> {
+pub fn legs_of(move: Move, now: Moment) -> List<Leg> {
   claim every sent in move.reports {
     any leg in result { follows(leg, move, sent, now) }
   }

@@ -2,6 +2,7 @@
 // been, the flocks that have been there too, and so on until nothing new turns up.
 import tasks
 import ./contacts { Inquiry }
+import ./counts { Shortfall }
 import ./moves { Flock, Holding, Move, Register }
 import ./registers { Listing, Record, Registers }
 import ./stays { Stay }
@@ -15,7 +16,13 @@ const failures_before_giving_up = 3
 pub data Gap { register: Register, subject: Text, reason: Text }
 
 // All that the registers' records say about one flock.
-pub type History { flock: Flock, now: Moment, moves: List<Move>, pub readonly stays: List<Stay> }
+pub type History {
+  flock: Flock,
+  now: Moment,
+  moves: List<Move>,
+  pub readonly stays: List<Stay>,
+  pub readonly shortfalls: List<Shortfall>,
+}
   claim moves.has_each_document_once(@moves)
   claim every stay in @stays { stay.flock == @flock }
   claim stays.account_for(@stays, @moves, @now)
@@ -36,11 +43,14 @@ pub fn History.new(flock: Flock, records: [Record], now: Moment) -> History {
   reports = records.flat_map(record => copy record.reports)
   joined = moves.join(reports)
   first_holdings = records.filter_map(record => record.first_holding)
+  reported = stays.reconstruct(flock, first_holdings, joined, now)
+  leftovers = counts.leftovers(flock, first_holdings, joined, reported, now)
   History {
     flock,
     now,
     moves: joined,
-    stays: stays.reconstruct(flock, first_holdings, joined, now),
+    stays: reported + leftovers.stays,
+    shortfalls: leftovers.shortfalls,
   }
 }
 
@@ -85,6 +95,8 @@ pub fn Survey.grazing(self) -> List<Stay> {
 
 // The flock has to be one that was fetched, as every flock with a stay was.
 pub fn Survey.moves_of(self, flock: Flock) -> [Move] { @histories[flock].moves }
+
+pub fn Survey.shortfalls_of(self, flock: Flock) -> [Shortfall] { @histories[flock].shortfalls }
 
 pub fn Survey.is_complete(self) -> Bool { @gaps.is_empty() }
 

@@ -1,0 +1,197 @@
+// Counts one flock's sheep on and off each holding, to find those that its papers leave behind.
+// This only adds possible stays to the reported ones, and never changes those.
+import ./moves { Document, Flock, Holding, Move }
+import ./stays { Span, Stay }
+
+// Sheep that were still unaccounted for on a holding after a move off it.
+pub data Shortfall { holding: Holding, sheep: i128, document: Document, at: Moment }
+
+// ## What each move counts for
+
+data Arrival { holding: Holding, at: Moment, span: Span, animals: i128 }
+
+// What a move's reports say of the rest of the flock.
+type Rest = some_stayed | none_stayed | unsaid
+
+data Departure {
+  holding: Holding,
+  document: Document,
+  at: Moment,
+  span: Span,
+  animals: i128,
+  rest: Rest,
+}
+
+// If the reports name different destinations, the sheep count once on each.
+fn arrivals_by(move: Move, now: Moment) -> List<Arrival> {
+  animals = move.reports.map(report => report.animals).min() else panic("a move has reports")
+  var legs = stays.legs_of(move, now).sorted_by(leg => (Text(leg.to), leg.there_from()))
+  legs.dedup_by(leg => copy leg.to)
+  legs.map(leg => Arrival { holding: leg.to, at: leg.there_from(), span: leg.span, animals })
+}
+
+fn rest_after(move: Move) -> Rest {
+  if move.reports.any(report => report.says_some_stayed()) { return :some_stayed }
+  if move.reports.any(report => report.some_stayed == false) { :none_stayed } else { :unsaid }
+}
+
+// A move that may have started on either of two holdings accounts for the sheep of neither.
+fn departure_by(move: Move, now: Moment) -> Departure? {
+  leg = try stays.legs_of(move, now).first_where(leg => not leg.is_origin_disputed)
+  Departure {
+    holding: leg.from,
+    document: move.document,
+    at: leg.gone_by(),
+    span: leg.span,
+    animals: move.reports.map(report => report.animals).max() else panic("a move has reports"),
+    rest: rest_after(move),
+  }
+}
+
+// ## The count on one holding
+
+type Phase =
+  | uncounted  // It's the flock's first holding, and the flock has never been clear of it.
+  | counting
+  | clear  // The last count is kept until more sheep come, so its shortfall can be made up.
+
+data Count { came: i128 = 0, left: i128 = 0 }
+
+fn Count.remaining(self) -> i128 { @came - @left }
+
+fn Count.is_short(self) -> Bool { 10 * @remaining() > @came }
+
+data Tally {
+  phase: Phase,
+  expected: List<Arrival>,         // The arrivals that are yet to be counted.
+  last_came: Moment = stays.dawn,  // When the latest of the other arrivals was.
+  count: Count = Count {},
+  shortfall: Shortfall? = none,  // This belongs to the present count.
+  earlier_shortfalls: List<Shortfall> = [],
+}
+
+fn Tally.start_again(edit self) {
+  if @shortfall.take() is some(shortfall) { @earlier_shortfalls.push(shortfall) }
+  @count = Count {}
+  @phase = :counting
+}
+
+// Counts the sheep that came before the departure. `is_tie_before` says what to make of those that
+// came at its very instant, if the times allow either order.
+fn Tally.receive(edit self, departure: Departure, is_tie_before: Bool) {
+  come = @expected.filter(arrival => arrival.is_before(departure, is_tie_before))
+  @expected.retain(arrival => not arrival.is_before(departure, is_tie_before))
+  if @phase is :clear and (@shortfall is none or not come.is_empty()) { @start_again() }
+  @count.came += come.sum(arrival => arrival.animals)
+  @last_came = come.map(arrival => arrival.at).max() else @last_came
+}
+
+fn Arrival.is_before(self, departure: Departure, is_tie_before: Bool) -> Bool {
+  @at < departure.at or (@at == departure.at and (is_tie_before or @span.precedes(departure.span)))
+}
+
+fn Tally.has_sheep(self) -> Bool {
+  @phase is :uncounted or (@phase is :counting and @count.remaining() > 0)
+}
+
+fn Tally.send(edit self, departure: Departure) {
+  // On a day trip with one time for both moves, the sheep left their home before they came to it,
+  // and came to the market before they left it.
+  @receive(departure, is_tie_before: false)
+  if not @has_sheep() { @receive(departure, is_tie_before: true) }
+
+  @count.left += departure.animals
+  if @phase is :uncounted { return }
+
+  Departure { holding, document, at, rest, .. } = departure
+  sheep = @count.remaining()
+  makes_some_up = @shortfall is some(earlier) and sheep < earlier.sheep
+  if @count.is_short() {
+    if makes_some_up or rest is not :some_stayed {
+      @shortfall = Shortfall { holding, sheep, document, at }
+    }
+  } else if makes_some_up {
+    @shortfall = none
+  }
+}
+
+// Why the flock may still be there after a move that would take it off.
+fn Tally.doubt_after(self, departure: Departure) -> stays.Doubt? {
+  if @phase is :counting and @count.is_short() and departure.rest is :unsaid {
+    :shortfall
+  } else {
+    none
+  }
+}
+
+pub data Leftovers { stays: List<Stay> = [], shortfalls: List<Shortfall> = [] }
+
+// `reported` has the flock's stays on this holding, and the departures are in order.
+fn leftovers_on(
+  flock: Flock,
+  is_first_holding: Bool,
+  arrivals: [Arrival],
+  departures: [Departure],
+  reported: [Stay],
+  now: Moment,
+) -> Leftovers {
+  phase: Phase = if is_first_holding { :uncounted } else { :counting }
+  var tally = Tally { phase, expected: arrivals }
+  var added = List<Stay>(), open: Stay? = none
+  for departure in departures {
+    tally.send(departure)
+    if departure.rest is :some_stayed { continue }
+
+    if tally.doubt_after(departure) is some(doubt) {
+      open = open
+        else Stay { flock, holding: departure.holding, start: departure.at, end: now, doubt }
+    } else {
+      if open.take() is some(stay) and stay.start < departure.at {
+        added.push(Stay { ..stay, end: departure.at })
+      }
+
+      // A lot that may have missed this departure is still to be accounted for.
+      is_still_there =
+        reported.any(stay => stay.start <= tally.last_came and departure.at < stay.end)
+      if not is_still_there { tally.phase = :clear }
+    }
+  }
+
+  if open is some(stay) { added.push(stay) }
+  tally.start_again()
+  Leftovers { stays: added, shortfalls: tally.earlier_shortfalls }
+}
+
+// `reported` has the stays that `stays.reconstruct` made of the same moves.
+pub fn leftovers(
+  flock: Flock,
+  first_holdings: [Holding],
+  history: [Move],
+  reported: [Stay],
+  now: Moment,
+) -> Leftovers {
+  made = history.filter(move => move.reports.any(report => report.at <= now))
+  arrivals = made.flat_map(move => arrivals_by(move, now)).group_by(arrival => arrival.holding)
+
+  // Of lots that leave together, one that says `some_stayed` wasn't the last.
+  departures = made
+    .filter_map(move => departure_by(move, now))
+    .sorted_by(departure => (departure.at, departure.rest is not :some_stayed))
+    .group_by(departure => departure.holding)
+
+  var found = Leftovers {}
+  for holding, reported_here in reported.group_by(stay => stay.holding) {
+    here = leftovers_on(
+      flock,
+      first_holdings.has(holding),
+      arrivals.get(holding) else [],
+      departures.get(holding) else [],
+      reported_here,
+      now,
+    )
+    found.stays.append(here.stays)
+    found.shortfalls.append(here.shortfalls)
+  }
+
+  found
+}

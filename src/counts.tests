@@ -1,0 +1,130 @@
+import time
+import ./moves { Animals, Report }
+import ./samples { arrival, day, departure, flock, from_market, holding }
+
+fn day_of(at: Moment) -> Int { time.days_between(time.date(day(0)), time.date(at)) }
+
+// The added stays and the shortfalls of a flock from the croft, as of day 99.
+fn left_by(reports: [Report]) -> Text {
+  history = moves.join(reports)
+  reported = stays.reconstruct(flock("A"), [holding("croft")], history, day(99))
+  found = leftovers(flock("A"), [holding("croft")], history, reported, day(99))
+  added = found.stays.map(stay => "{stay.holding} {day_of(stay.start)}..{day_of(stay.end)}")
+  short = found.shortfalls.map(short => "{short.sheep} on {short.holding} after {short.document}")
+  (added + short).join(", ")
+}
+
+fn trip(route: Str, on: Int, animals: Animals, some_stayed: Bool? = none) -> List<Report> {
+  [departure(route, day(on), animals), arrival(route, day(on) + 1h, animals)].map(report => Report {
+    ..report,
+    some_stayed,
+  })
+}
+
+fn to_the_hill() -> List<Report> { trip("M1 croft hill", 1, 200) }
+
+test "a move counts once, in whatever order and however often it's reported" {
+  reports = to_the_hill() + trip("M2 hill croft", 5, 100)
+  for told in [reports, reports.reversed(), reports + reports.map(report => from_market(report))] {
+    expect left_by(told) == "hill 5..99, 100 on hill after M2"
+  }
+}
+
+test "where the counts of a move in differ, the smallest is taken" {
+  miscounted = from_market(arrival("M1 croft hill", day(1) + 1h, 50))
+  expect left_by(to_the_hill() + [miscounted] + trip("M2 hill croft", 5, 40))
+    == "hill 5..99, 10 on hill after M2"
+}
+
+test "lots that came apart are added up, and so are those that left" {
+  lots = trip("M1 croft hill", 1, 100, some_stayed: true) + trip("M2 croft hill", 2, 100)
+  expect left_by(lots + trip("M4 hill croft", 5, 100)) == "hill 5..99, 100 on hill after M4"
+  expect left_by(
+    lots + trip("M3 hill mart", 4, 80, some_stayed: true) + trip("M4 hill croft", 5, 100)
+  ) == ""
+}
+
+test "a move that says that some stayed has no shortfall" {
+  expect left_by(to_the_hill() + trip("M2 hill croft", 5, 5, some_stayed: true)) == ""
+}
+
+test "a later move can make up part of a shortfall" {
+  some_stayed = each(none, true)
+  expect left_by(
+    to_the_hill() + trip("M2 hill croft", 5, 5) + trip("M3 hill mart", 7, 95, some_stayed)
+  ) == "hill 5..99, 100 on hill after M3"
+}
+
+test "only a move that would take the flock off ends the added time" {
+  short = to_the_hill() + trip("M2 hill croft", 5, 5)
+  expect left_by(short + trip("M3 hill mart", 7, 190, some_stayed: true)) == "hill 5..99"
+  expect left_by(short + trip("M3 hill mart", 7, 190)) == "hill 5..7"
+  expect left_by(short + trip("M3 hill mart", 7, 5, some_stayed: false))
+    == "hill 5..7, 190 on hill after M3"
+}
+
+test "sheep that come while some are unaccounted for join the same count" {
+  again = to_the_hill() + trip("M2 hill croft", 5, 50) + trip("M3 croft hill", 7, 50)
+  expect left_by(again + trip("M4 hill croft", 9, 50)) == "hill 5..99, 150 on hill after M4"
+  expect left_by(again + trip("M4 hill croft", 9, 175)) == "hill 5..9"
+}
+
+test "the count starts again once the flock has been clear" {
+  summer =
+    to_the_hill() + trip("M2 hill croft", 5, 185) + trip("M3 croft hill", 7, 20, some_stayed: true)
+  expect left_by(summer + trip("M4 hill croft", 9, 18)) == ""
+  expect left_by(summer + trip("M4 hill croft", 9, 17)) == "hill 9..99, 3 on hill after M4"
+}
+
+test "a shortfall that was believed can be made up, but not by the sheep of a later visit" {
+  believed = to_the_hill() + trip("M2 hill croft", 5, 100, some_stayed: false)
+  expect left_by(believed + trip("M3 hill croft", 7, 100)) == ""
+  expect left_by(believed + trip("M3 croft hill", 7, 100) + trip("M4 hill croft", 9, 100))
+    == "100 on hill after M2"
+}
+
+test "a first holding has no count until the flock has been clear of it" {
+  lambs = trip("M1 croft mart", 1, 50, some_stayed: true) + trip("M2 mart croft", 2, 50)
+  expect left_by(lambs + trip("M3 croft hill", 5, 10)) == ""
+
+  back = to_the_hill() + trip("M2 hill croft", 3, 200)
+  expect left_by(back + trip("M3 croft mart", 5, 10)) == "croft 5..99, 190 on croft after M3"
+}
+
+test "lots that leave together are counted together" {
+  (first, second) =
+    each<(Bool?, Bool?)>((none, none), (true, none), (none, true), (true, false), (false, true))
+  together = trip("M2 hill croft", 5, 100, first) + trip("M3 hill mart", 5, 100, second)
+  expect left_by(to_the_hill() + together) == ""
+}
+
+test "a day trip with one time for both moves has no shortfall" {
+  home = to_the_hill() + trip("M2 hill croft", 3, 200)
+  outing = ["M3 croft mart", "M4 mart croft"].flat_map(route => [
+    departure(route, day(5), 200),
+    arrival(route, day(5), 200),
+  ])
+  expect left_by(home + outing) == ""
+}
+
+test "a move that's dated in the future neither leaves a shortfall nor makes one up" {
+  expect left_by(to_the_hill() + trip("M2 hill croft", 200, 5)) == ""
+  expect left_by(to_the_hill() + trip("M2 hill croft", 5, 5) + trip("M3 hill croft", 200, 195))
+    == "hill 5..99, 195 on hill after M2"
+}
+
+test "sheep count wherever they may have been sent, and against neither of two origins" {
+  sent = to_the_hill() + trip("M1 croft park", 1, 200)
+  expect left_by(sent + trip("M2 park croft", 5, 5)) == "park 5..99, 195 on park after M2"
+
+  either = trip("M3 hill mart", 7, 195) + trip("M3 croft mart", 7, 195)
+  expect left_by(to_the_hill() + trip("M2 hill croft", 5, 5) + either)
+    == "hill 5..99, 195 on hill after M2"
+}
+
+test "the largest counts that a register can give are added exactly" {
+  most = Int.max_value()
+  lots = trip("M1 croft hill", 1, most, some_stayed: true) + trip("M2 croft hill", 2, most)
+  expect left_by(lots + trip("M3 hill croft", 5, 0))
+    == "hill 5..99, 18446744073709551614 on hill after M3"
+}
