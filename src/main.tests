@@ -380,6 +380,29 @@ test "a contact's shortfall is shown too, but not that of a flock that isn't lis
   expect printed.contains("B, at Hill: a shortfall of 10 sheep") == is_listed
 }
 
+// Ten of A's lambs are sold through the mart, and B comes to their home afterward.
+fn lamb_sale(to_mart: Report) -> List<FakeFlock> {
+  [kept("A", [to_mart] + went("M2 Mart Buyer", 3, 10)), kept("B", went("M1 HB HA", 20))]
+}
+
+fn lambs_at_mart() -> Report { arrival("M1 HA Mart", october(2, 9), 10) }
+
+test "a sale that only the market reports leaves the flock possible at home" {
+  expect visits_in(list_for(lamb_sale(from_market(lambs_at_mart())))) == """
+    1. Buyer (recorded)
+      A, the affected flock, here since 2026-10-03 09:00
+    2. HA (possible)
+      A, the affected flock, possibly here since 2026-10-02 09:00 [possible: only the market reported A leaving, so some may have stayed]
+      B, possible contact, here since 2026-10-20 09:00
+        2026-10-20 09:00 at HA: B was with A [possible: only the market reported A leaving, so some may have stayed]
+    """
+}
+
+test "but not if it says that none stayed, or if the farm register reports it" {
+  to_mart = each(from_market(Report { ..lambs_at_mart(), some_stayed: false }), lambs_at_mart())
+  expect holdings_in(list_for(lamb_sale(to_mart))) == "Buyer (recorded)"
+}
+
 // ## Generated islands
 
 // The printed visits, without the sections that follow them.
