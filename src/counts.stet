@@ -20,6 +20,7 @@ data Departure {
   span: Span,
   animals: i128,
   rest: Rest,
+  is_market_only: Bool,
 }
 
 // If the reports name different destinations, the sheep count once on each.
@@ -45,13 +46,15 @@ fn departure_by(move: Move, now: Moment) -> Departure? {
     span: leg.span,
     animals: move.reports.map(report => report.animals).max() else panic("a move has reports"),
     rest: rest_after(move),
+    is_market_only: move.reports.all(report => report.register is :market),
   }
 }
 
 // ## The count on one holding
 
 type Phase =
-  | uncounted  // It's the flock's first holding, and the flock has never been clear of it.
+  | uncounted       // It's the flock's first holding, and the flock has never been clear of it.
+  | partly_counted  // No register names a first holding, and it may be this one.
   | counting
   | clear  // The last count is kept until more sheep come, so its shortfall can be made up.
 
@@ -90,8 +93,11 @@ fn Arrival.is_before(self, departure: Departure, is_tie_before: Bool) -> Bool {
   @at < departure.at or (@at == departure.at and (is_tie_before or @span.precedes(departure.span)))
 }
 
+// Whether the holding has sheep that no move brought.
+fn Tally.has_first_sheep(self) -> Bool { @phase is :uncounted | :partly_counted }
+
 fn Tally.has_sheep(self) -> Bool {
-  @phase is :uncounted or (@phase is :counting and @count.remaining() > 0)
+  @has_first_sheep() or (@phase is :counting and @count.remaining() > 0)
 }
 
 fn Tally.send(edit self, departure: Departure) {
@@ -117,11 +123,16 @@ fn Tally.send(edit self, departure: Departure) {
 
 // Why the flock may still be there after a move that would take it off.
 fn Tally.doubt_after(self, departure: Departure) -> stays.Doubt? {
-  if @phase is :counting and @count.is_short() and departure.rest is :unsaid {
-    :shortfall
-  } else {
-    none
-  }
+  if departure.rest is not :unsaid { return none }
+  if @has_first_sheep() and departure.is_market_only { return :market_only }
+  if @phase is :counting | :partly_counted and @count.is_short() { :shortfall } else { none }
+}
+
+// `reported` has the flock's stays on this holding.
+fn first_phase(holding: Holding, first_holdings: [Holding], reported: [Stay]) -> Phase {
+  if first_holdings.has(holding) { return :uncounted }
+  may_be_first = first_holdings.is_empty() and reported.any(stay => stay.start == stays.dawn)
+  if may_be_first { :partly_counted } else { :counting }
 }
 
 pub data Leftovers { stays: List<Stay> = [], shortfalls: List<Shortfall> = [] }
@@ -129,13 +140,12 @@ pub data Leftovers { stays: List<Stay> = [], shortfalls: List<Shortfall> = [] }
 // `reported` has the flock's stays on this holding, and the departures are in order.
 fn leftovers_on(
   flock: Flock,
-  is_first_holding: Bool,
+  phase: Phase,
   arrivals: [Arrival],
   departures: [Departure],
   reported: [Stay],
   now: Moment,
 ) -> Leftovers {
-  phase: Phase = if is_first_holding { :uncounted } else { :counting }
   var tally = Tally { phase, expected: arrivals }
   var added = List<Stay>(), open: Stay? = none
   for departure in departures {
@@ -183,7 +193,7 @@ pub fn leftovers(
   for holding, reported_here in reported.group_by(stay => stay.holding) {
     here = leftovers_on(
       flock,
-      first_holdings.has(holding),
+      first_phase(holding, first_holdings, reported_here),
       arrivals.get(holding) else [],
       departures.get(holding) else [],
       reported_here,

@@ -5,10 +5,11 @@ import ./samples { arrival, day, departure, flock, from_market, holding }
 fn day_of(at: Moment) -> Int { time.days_between(time.date(day(0)), time.date(at)) }
 
 // The added stays and the shortfalls of a flock from the croft, as of day 99.
-fn left_by(reports: [Report]) -> Text {
+fn left_by(reports: [Report], homes: [Str] = ["croft"]) -> Text {
+  first_holdings = homes.map(name => holding(name))
   history = moves.join(reports)
-  reported = stays.reconstruct(flock("A"), [holding("croft")], history, day(99))
-  found = leftovers(flock("A"), [holding("croft")], history, reported, day(99))
+  reported = stays.reconstruct(flock("A"), first_holdings, history, day(99))
+  found = leftovers(flock("A"), first_holdings, history, reported, day(99))
   added = found.stays.map(stay => "{stay.holding} {day_of(stay.start)}..{day_of(stay.end)}")
   short = found.shortfalls.map(short => "{short.sheep} on {short.holding} after {short.document}")
   (added + short).join(", ")
@@ -127,4 +128,49 @@ test "the largest counts that a register can give are added exactly" {
   lots = trip("M1 croft hill", 1, most, some_stayed: true) + trip("M2 croft hill", 2, most)
   expect left_by(lots + trip("M3 hill croft", 5, 0))
     == "hill 5..99, 18446744073709551614 on hill after M3"
+}
+
+fn sale(route: Str, on: Int, animals: Animals, some_stayed: Bool? = none) -> List<Report> {
+  trip(route, on, animals, some_stayed).map(report => from_market(report))
+}
+
+test "after a sale that only the market reports, a first holding is possible until a move takes it off" {
+  lambs = sale("M1 croft mart", 1, 10)
+  expect left_by(lambs) == "croft 1..99"
+  expect left_by(lambs + sale("M2 croft mart", 3, 500)) == "croft 1..99"
+  expect left_by(lambs + trip("M2 croft hill", 3, 10, some_stayed: true)) == "croft 1..99"
+  expect left_by(lambs + trip("M2 croft hill", 3, 10)) == "croft 1..3"
+  expect left_by(lambs + sale("M2 croft mart", 3, 10, some_stayed: false)) == "croft 1..3"
+}
+
+test "one report from the farm register is enough, and so is one that gives some_stayed" {
+  lambs = sale("M1 croft mart", 1, 10)
+  expect left_by(lambs + [arrival("M1 croft mart", day(1) + 1h, 10)]) == ""
+  expect left_by(lambs + sale("M1 croft mart", 1, 10, some_stayed: each(true, false))) == ""
+}
+
+test "the counts judge a sale from any other holding, or one that the flock has been clear of" {
+  expect left_by(to_the_hill() + sale("M2 hill mart", 5, 200)) == ""
+
+  back = to_the_hill() + trip("M2 hill croft", 3, 200)
+  expect left_by(back + sale("M3 croft mart", 5, 200)) == ""
+  expect left_by(back + sale("M3 croft mart", 5, 10)) == "croft 5..99, 190 on croft after M3"
+}
+
+test "if the registers name different first holdings, the rule holds on each" {
+  lambs = sale("M1 croft mart", 1, 10) + sale("M2 hill mart", 2, 10)
+  expect left_by(lambs, ["croft", "hill"]) == "croft 1..99, hill 2..99"
+}
+
+test "if neither names one, it holds wherever the flock may have been from the beginning" {
+  expect left_by(sale("M1 croft mart", 1, 10) + sale("M2 mart hill", 2, 10), []) == "croft 1..99"
+
+  lambs = trip("M1 croft mart", 1, 5, some_stayed: true) + trip("M2 park croft", 2, 50)
+  expect left_by(lambs + trip("M3 croft hill", 5, 10), []) == "croft 5..99, 35 on croft after M3"
+}
+
+test "a move that says that none stayed is believed there, though a lot may have crossed it" {
+  lambs = sale("M1 croft mart", 1, 10) + trip("M3 mart croft", 4, 10)
+  ewes = Report { ..arrival("M2 croft hill", day(5), 200), some_stayed: false }
+  expect left_by(lambs + [ewes]) == "croft 1..5"
 }

@@ -2,7 +2,7 @@
 // counts the sheep on each holding, and the stays have to cover every moment at which any were
 // there.
 import random
-import ./moves { Holding, Report }
+import ./moves { Event, Holding, Report }
 import ./samples { arrival, day, departure, from_market, holding }
 import ./stays { Stay }
 import ./survey { History }
@@ -175,7 +175,26 @@ test "if moves don't say whether any stayed, no more than a tenth are overlooked
   }
 }
 
+fn Wandering.time_of(self, event: Event, move: Report) -> Moment? {
+  @reports.first_where(report => report.document == move.document and report.event == event)?.at
+}
+
+// Whether a move off the first holding says that none stayed, while the reports don't show the
+// order in which lots left it and came back.
+fn Wandering.may_cross_at_home(self) -> Bool {
+  home = holding("H0")
+  outward = @reports.filter(out => out.from == home)
+  outward.any(out => out.some_stayed == false) and outward.any(out => {
+    @reports.filter(back => back.to == home).any(back => {
+      left = @time_of(:departure, out) else return true
+      came = @time_of(:arrival, back) else return true
+      left == came
+    })
+  })
+}
+
 // A move that says that none stayed is believed, even if another lot came while it was on the road.
+// Only the counts can show that lot, and a first holding has none.
 test "whatever they say, a holding with more than a tenth isn't dropped without a word" (
   seed: u64,
   is_home_known: Bool,
@@ -184,9 +203,10 @@ test "whatever they say, a holding with more than a tenth isn't dropped without 
   for _ in 0..stories_per_seed {
     var story = wander(edit rng, is_tidy: false)
     story.leave_unsaid(edit rng, may_deny: true)
-    shown = story.history(is_home_known).shortfalls.map(shortfall => copy shortfall.holding)
+    var excused = story.history(is_home_known).shortfalls.map(shortfall => copy shortfall.holding)
+    if story.may_cross_at_home() { excused.push(holding("H0")) }
     unmentioned = story.large_sightings.filter(
-      ((place, at)) => at == day(story.today) and not shown.has(holding("H{place}"))
+      ((place, at)) => at == day(story.today) and not excused.has(holding("H{place}"))
     )
     expect story.oversight(unmentioned, is_home_known) == none
   }

@@ -47,6 +47,7 @@ fn doubt_text(doubt: Doubt, flock: Flock) -> Text {
     :disputed => "reports disagree for {flock}"
     :unclear_order => "order of moves unclear for {flock}"
     :shortfall => "fewer of {flock} left than came"
+    :market_only => "only the market reported {flock} leaving, so some may have stayed"
   }
 }
 

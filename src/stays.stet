@@ -6,7 +6,7 @@ import ./moves { Document, Event, Flock, Holding, Move, Report }
 pub const dawn: Moment = Moment.from_seconds(-100_000_000_000)
 
 // Why a stay is only possible.
-pub type Doubt = no_arrival | no_departure | disputed | unclear_order | shortfall
+pub type Doubt = no_arrival | no_departure | disputed | unclear_order | shortfall | market_only
 
 // Both ends are included. A stay that hasn't ended has `now` as its end.
 pub data Stay { flock: Flock, holding: Holding, start: Moment, end: Moment, doubt: Doubt? = none }
