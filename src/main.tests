@@ -403,6 +403,40 @@ test "but not if it says that none stayed, or if the farm register reports it" {
   expect holdings_in(list_for(lamb_sale(to_mart))) == "Buyer (recorded)"
 }
 
+// A reaches the hill on 20 October, and B has visited its home a few days before.
+fn slow_move(left: Moment) -> List<FakeFlock> {
+  [
+    kept("A", [departure("M1 HA Hill", left), arrival("M1 HA Hill", october(20, 9))]),
+    kept("B", went("M1 HB HA", 15) + went("M2 HA HB", 16)),
+  ]
+}
+
+test "a move that's dated as taking over 7 days leaves the flock possible in between" {
+  (left, written) = each(
+    (october(20, 8) - 24h * 365, "2025-10-20 08:00"),
+    (october(13, 9) - 1m, "2026-10-13 08:59"),
+  )
+  printed = list_for(slow_move(left))
+  expect visits_in(printed) == """
+    1. Hill (recorded)
+      A, the affected flock, here since 2026-10-20 09:00
+    2. HB (possible)
+      B, possible contact, here since 2026-10-16 09:00
+        2026-10-15 09:00 at HA: B was with A [possible: a move of A is dated as taking over 7 days]
+    """
+  expect printed.cut_text("Discrepancies\n").1 == """
+      A, move M1: it arrives more than 7 days after it departs
+        farm register: HA to Hill, 40 animals, departure {written}
+        farm register: HA to Hill, 40 animals, arrival 2026-10-20 09:00
+
+    """
+}
+
+test "a move may take exactly 7 days" {
+  printed = list_for(slow_move(october(13, 9)))
+  expect holdings_in(printed) == "Hill (recorded)" and not printed.contains("Discrepancies")
+}
+
 // ## Generated islands
 
 // The printed visits, without the sections that follow them.
