@@ -112,6 +112,19 @@ fn Wandering.leave_unsaid(edit self, edit rng: random.Rng, may_deny: Bool) {
   }
 }
 
+// One move that has both its reports gets a departure that's early, or an arrival that's late, by
+// more than a week. The arrival may then be in the future.
+fn Wandering.mistype(edit self, edit rng: random.Rng) {
+  whole = @reports.filter(report => Event.all.all(event => @time_of(event, report) is not none))
+  typed = rng.choice(whole) else return
+  slip = 24h * (8 + rng.below(if rng.below(2) == 0 { 4 } else { 400 }))
+  for edit report in @reports {
+    if report == typed {
+      report.at += if report.event is :departure { -slip } else { slip }
+    }
+  }
+}
+
 fn Wandering.history(self, is_home_known: Bool) -> History {
   home: Holding? = if is_home_known { holding("H0") } else { none }
   samples.history("A", home, @reports, day(@today))
@@ -159,6 +172,20 @@ test "nor are they if the other register tells some of it differently" (
   for _ in 0..stories_per_seed {
     var story = wander(edit rng, is_tidy: false)
     story.misreport(edit rng)
+    expect story.oversight(story.sightings, is_home_known) == none
+  }
+}
+
+test "nor are they if the only date for one end of a move is more than a week out" (
+  seed: u64,
+  is_home_known: Bool,
+  is_tidy: Bool,
+) {
+  var rng = random.new(seed)
+  for _ in 0..stories_per_seed {
+    var story = wander(edit rng, is_tidy)
+    for _ in 0..rng.below(12) { story.wait() }
+    story.mistype(edit rng)
     expect story.oversight(story.sightings, is_home_known) == none
   }
 }

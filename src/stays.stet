@@ -76,6 +76,40 @@ spec fn is_vouched_for(
     and (stay.end == now or any move in history { shows_departure(move, stay.holding, stay.end) })
 }
 
+// No report has the move setting out after `left`, or arriving before `came`, and that's over a
+// week.
+pub spec fn is_long_on_the_road(move: Move, left: Report, came: Report, now: Moment) -> Bool {
+  left.event is :departure
+    and came.event is :arrival
+    and left.at + 24h * 7 < came.at <= now
+    and every report in move.reports {
+      if report.event is :arrival {
+        came.at <= report.at
+      } else {
+        report.at <= left.at or now < report.at
+      }
+    }
+}
+
+spec fn spans(stays: [Stay], holding: Holding, start: Moment, end: Moment) -> Bool {
+  any stay in stays {
+    stay.holding == holding and stay.start <= start and end <= stay.end
+  }
+}
+
+// The flock may have been at either end of such a move for all that time.
+pub spec fn bridge(stays: [Stay], move: Move, now: Moment) -> Bool {
+  every left in move.reports {
+    every came in move.reports {
+      if is_long_on_the_road(move, left, came, now) {
+        every report in move.reports {
+          spans(stays, report.from, left.at, came.at) and spans(stays, report.to, left.at, came.at)
+        }
+      }
+    }
+  }
+}
+
 // A flock that has been anywhere is somewhere now.
 pub spec fn is_somewhere(stays: [Stay], now: Moment) -> Bool {
   stays.size == 0 or any stay in stays { stay.end == now }

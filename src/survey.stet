@@ -27,6 +27,7 @@ pub type History {
   claim every stay in @stays { stay.flock == @flock }
   claim stays.account_for(@stays, @moves, @now)
   claim stays.is_somewhere(@stays, @now)
+  claim every move in @moves { stays.bridge(@stays, move, @now) }
 
 spec fn History.includes(self, record: Record) -> Bool {
   every report in record.reports {
