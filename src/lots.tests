@@ -113,16 +113,23 @@ fn Wandering.leave_unsaid(edit self, edit rng: random.Rng, may_deny: Bool) {
 }
 
 // One move that has both its reports gets a departure that's early, or an arrival that's late, by
-// more than a week. The arrival may then be in the future.
-fn Wandering.mistype(edit self, edit rng: random.Rng) {
+// more than a week. The arrival may then be in the future. Returns the sightings to be covered.
+fn Wandering.mistype(edit self, edit rng: random.Rng) -> List<(Int, Moment)> {
   whole = @reports.filter(report => Event.all.all(event => @time_of(event, report) is not none))
-  typed = rng.choice(whole) else return
+  typed = rng.choice(whole) else return copy @sightings
+  is_instant = @time_of(:departure, typed) == @time_of(:arrival, typed)
   slip = 24h * (8 + rng.below(if rng.below(2) == 0 { 4 } else { 400 }))
+  wrong = if typed.event is :departure { typed.at - slip } else { typed.at + slip }
   for edit report in @reports {
-    if report == typed {
-      report.at += if report.event is :departure { -slip } else { slip }
-    }
+    if report == typed { report.at = wrong }
   }
+
+  // A slip seems to settle the order of moves at one instant, and may settle it wrongly. Then only
+  // the move's own holdings are sure to be covered, and only between its dates.
+  @sightings.filter(((place, at)) => {
+    is_between = min(wrong, typed.at) <= at <= max(wrong, typed.at)
+    not is_instant or (is_between and [typed.from, typed.to].has(holding("H{place}")))
+  })
 }
 
 fn Wandering.history(self, is_home_known: Bool) -> History {
@@ -185,8 +192,8 @@ test "nor are they if the only date for one end of a move is more than a week ou
   for _ in 0..stories_per_seed {
     var story = wander(edit rng, is_tidy)
     for _ in 0..rng.below(12) { story.wait() }
-    story.mistype(edit rng)
-    expect story.oversight(story.sightings, is_home_known) == none
+    sightings = story.mistype(edit rng)
+    expect story.oversight(sightings, is_home_known) == none
   }
 }
 
@@ -250,17 +257,31 @@ test "a flock is only recorded as still being where it has sheep" (seed: u64, is
   }
 }
 
+// Whether a lot that took more than 7 days was then on its way to or from the holding.
+fn Wandering.has_slow_lot(self, place: Int, at: Moment) -> Bool {
+  @reports.any(report => {
+    [report.from, report.to].has(holding("H{place}"))
+      and @time_of(:departure, report) is some(left)
+      and @time_of(:arrival, report) is some(came)
+      and left <= at <= came
+      and came - left > 168h
+  })
+}
+
 test "if both ends are reported, the stays are recorded, and are just where the sheep were" (
   seed: u64,
 ) {
   var rng = random.new(seed)
   story = wander(edit rng, is_tidy: true)
   found = story.stays(is_home_known: true)
-  expect found.all(stay => stay.doubt is none)
+  expect found.all(stay => stay.doubt is none | some(:overlong))
+  recorded = found.filter(stay => stay.doubt is none)
+  possible = found.filter(stay => stay.doubt is not none)
   for place in 0..story.sheep.size {
     for half_days in 1..=2 * story.today {
       at = day(0) + 12h * half_days
-      expect covers(found, place, at) == story.sightings.has((place, at))
+      expect covers(recorded, place, at) == story.sightings.has((place, at))
+      expect covers(possible, place, at) == story.has_slow_lot(place, at)
     }
   }
 }

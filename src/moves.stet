@@ -66,8 +66,31 @@ pub fn join(reports: [Report]) -> List<Move> {
     .map((document, group) => { Move { document, reports: group } })
 }
 
+pub fn times_of(event: Event, reports: [Report]) -> List<Moment> {
+  claim result.is_empty() == every report in reports { report.event != event }
+  claim every at in result {
+    any report in reports { report.event == event and report.at == at }
+  }
+
+  claim every report in reports {
+    if report.event == event { result.has(report.at) }
+  }
+
+  reports.filter(report => report.event == event).map(report => report.at)
+}
+
+pub const most_days_on_the_road = 7
+
+// The move's latest departure and its earliest arrival, if they're too far apart to be trusted.
+pub fn Move.overlong_journey(self, now: Moment) -> (Moment, Moment)? {
+  dated = @reports.filter(report => report.at <= now)
+  left = try times_of(:departure, dated).max()
+  came = try times_of(:arrival, dated).min()
+  if left + 24h * most_days_on_the_road < came { (left, came) } else { none }
+}
+
 // The ways in which a move's reports can be at odds.
-pub type Discrepancy = counts | holdings | times | some_stayed | arrives_first | future
+pub type Discrepancy = counts | holdings | times | some_stayed | arrives_first | overlong | future
 
 pub fn Move.has(self, discrepancy: Discrepancy, now: Moment) -> Bool {
   claim if discrepancy is :counts {
@@ -76,12 +99,14 @@ pub fn Move.has(self, discrepancy: Discrepancy, now: Moment) -> Bool {
     }
   }
 
+  is_overlong = discrepancy is :overlong and @overlong_journey(now) is not none
   @reports.any(a => @reports.any(b => match discrepancy {
     :counts => a.animals != b.animals
     :holdings => a.from != b.from or a.to != b.to
     :times => a.event == b.event and a.at != b.at
     :some_stayed => a.event == b.event and a.says_some_stayed() != b.says_some_stayed()
     :arrives_first => a.event is :arrival and b.event is :departure and a.at < b.at
+    :overlong => is_overlong
     :future => a.at > now
   }))
 }

@@ -33,6 +33,15 @@ test "reports can be at odds in other ways" {
   expect discrepancies_of([left, arrival("M1 croft mart", day(101))]) == [:future]
 }
 
+test "a move takes too long if its earliest arrival is over 7 days after its latest departure" {
+  left = departure("M1 croft mart", day(5))
+  came = arrival("M1 croft mart", day(12) + 1s)
+  expect discrepancies_of([left, came]) == [:overlong]
+  expect discrepancies_of([left, Report { ..came, at: day(12) }]).is_empty()
+  expect discrepancies_of([left, came, Report { ..each(left, came), at: day(9) }]) == [:times]
+  expect discrepancies_of([left, came, Report { ..each(left, came), at: day(101) }]).has(:overlong)
+}
+
 test "a report that says that no sheep stayed isn't at odds with one that doesn't say" {
   left = departure("M1 croft mart", day(5))
   expect discrepancies_of([left, Report { ..left, some_stayed: false }]).is_empty()

@@ -48,6 +48,7 @@ fn doubt_text(doubt: Doubt, flock: Flock) -> Text {
     :unclear_order => "order of moves unclear for {flock}"
     :shortfall => "fewer of {flock} left than came"
     :market_only => "only the market reported {flock} leaving, so some may have stayed"
+    :overlong => "a move of {flock} is dated as taking over {moves.most_days_on_the_road} days"
   }
 }
 
@@ -122,12 +123,13 @@ fn visit_lines(index: Size, visit: Visit) -> List<Text> {
   section(visit_heading(index, visit), lines)
 }
 
-table discrepancy_text(discrepancy: Discrepancy) -> Str {
+table discrepancy_text(discrepancy: Discrepancy) -> Text {
   :counts        => "the animal counts differ"
   :holdings      => "the holdings differ"
   :times         => "the times differ"
   :some_stayed   => "only some reports say that sheep stayed behind"
   :arrives_first => "it arrives before it departs"
+  :overlong      => "it arrives more than {moves.most_days_on_the_road} days after it departs"
   :future        => "it's dated in the future"
 }
 

@@ -1,12 +1,19 @@
 // Reconstructs where one flock has grazed, from its moves. Wherever the reports leave room, a stay
 // is made as long as it could have been, since a stay that's too short could clear the flock.
-import ./moves { Document, Event, Flock, Holding, Move, Report }
+import ./moves { Document, Flock, Holding, Move, Report }
 
 // Where a stay starts if nothing says when the flock came. It's before any date that can be read.
 pub const dawn: Moment = Moment.from_seconds(-100_000_000_000)
 
 // Why a stay is only possible.
-pub type Doubt = no_arrival | no_departure | disputed | unclear_order | shortfall | market_only
+pub type Doubt =
+  | no_arrival
+  | no_departure
+  | disputed
+  | unclear_order
+  | shortfall
+  | market_only
+  | overlong
 
 // Both ends are included. A stay that hasn't ended has `now` as its end.
 pub data Stay { flock: Flock, holding: Holding, start: Moment, end: Moment, doubt: Doubt? = none }
@@ -147,19 +154,6 @@ fn Leg.arrives_first(self) -> Bool {
 
 pub fn Leg.there_from(self) -> Moment { @arrived else @span.earliest }
 
-fn times_of(event: Event, reports: [Report]) -> List<Moment> {
-  claim result.is_empty() == every report in reports { report.event != event }
-  claim every at in result {
-    any report in reports { report.event == event and report.at == at }
-  }
-
-  claim every report in reports {
-    if report.event == event { result.has(report.at) }
-  }
-
-  reports.filter(report => report.event == event).map(report => report.at)
-}
-
 fn leg_of(move: Move, from: Holding, to: Holding, now: Moment) -> Leg {
   claim is_drawn_from(result, move, now)
   claim every sent in move.reports {
@@ -177,8 +171,8 @@ fn leg_of(move: Move, from: Holding, to: Holding, now: Moment) -> Leg {
     from,
     to,
     span: Span { earliest: times.min() else dawn, latest: times.max() else now },
-    departed: times_of(:departure, dated).max(),
-    arrived: if has_arrived { times_of(:arrival, dated).min() } else { none },
+    departed: moves.times_of(:departure, dated).max(),
+    arrived: if has_arrived { moves.times_of(:arrival, dated).min() } else { none },
     some_stayed: move.reports.any(report => report.says_some_stayed()),
     is_disputed: on_route.size < move.reports.size,
     is_origin_disputed: move.reports.any(report => report.from != from),
@@ -437,6 +431,17 @@ fn Stay.doubted_by(self, unexplained: [Leg], legs: [Leg]) -> Stay {
 
   has_strayed = unexplained.any(leg => @start < leg.gone_by() < @end)
   if has_strayed { Stay { ..self, doubt: :no_departure } } else { self }
+}
+
+// Either date of a move that takes too long may be a slip, so the flock is possible at both its
+// ends.
+pub fn in_transit(flock: Flock, move: Move, now: Moment) -> List<Stay> {
+  claim bridge(result, move, now)
+  claim every stay in result { stay.flock == flock and stay.doubt is not none }
+
+  (start, end) = move.overlong_journey(now) else return []
+  holdings = Set.of(move.reports.flat_map(report => [report.from, report.to]))
+  holdings.map(holding => Stay { flock, holding, start, end, doubt: :overlong })
 }
 
 // A register lists the flock on this holding. If no move puts it there, it may have been there at

@@ -46,11 +46,12 @@ pub fn History.new(flock: Flock, records: [Record], now: Moment) -> History {
   first_holdings = records.filter_map(record => record.first_holding)
   reported = stays.reconstruct(flock, first_holdings, joined, now)
   leftovers = counts.leftovers(flock, first_holdings, joined, reported, now)
+  in_transit = joined.flat_map(move => stays.in_transit(flock, move, now))
   History {
     flock,
     now,
     moves: joined,
-    stays: reported + leftovers.stays,
+    stays: reported + leftovers.stays + in_transit,
     shortfalls: leftovers.shortfalls,
   }
 }
