@@ -73,6 +73,23 @@ data Tally {
   earlier_shortfalls: List<Shortfall> = [],
 }
 
+// This is above 0 if more than a tenth of the present count, and of the sheep to come, haven't
+// left.
+spec fn Tally.excess(self) -> Int {
+  9 * (@count.came + @expected.sum(arrival => arrival.animals)) - 10 * @count.left
+}
+
+spec fn Tally.hides_nothing(self) -> Bool {
+  @phase is not :uncounted and if @phase is :clear and @count.is_short() { @shortfall is not none }
+}
+
+// Sheep only drop out of the tally if they're few, or their shortfall is kept.
+spec fn Tally.carries_on(self, before: Tally, left: Int) -> Bool {
+  @hides_nothing()
+    and @earlier_shortfalls.size >= before.earlier_shortfalls.size
+    and (@earlier_shortfalls.size > 0 or @excess() >= before.excess() - 10 * left)
+}
+
 fn Tally.start_again(edit self) {
   if @shortfall.take() is some(shortfall) { @earlier_shortfalls.push(shortfall) }
   @count = Count {}
@@ -82,6 +99,9 @@ fn Tally.start_again(edit self) {
 // Counts the sheep that came before the departure. `is_tie_before` says what to make of those that
 // came at its very instant, if the times allow either order.
 fn Tally.receive(edit self, departure: Departure, is_tie_before: Bool) {
+  claim if (old self).hides_nothing() { @carries_on(old self, 0) }
+  claim every arrival in @expected { (old @expected).has(arrival) and departure.at <= arrival.at }
+
   come = @expected.filter(arrival => arrival.is_before(departure, is_tie_before))
   @expected.retain(arrival => not arrival.is_before(departure, is_tie_before))
   if @phase is :clear and (@shortfall is none or not come.is_empty()) { @start_again() }
@@ -101,6 +121,13 @@ fn Tally.has_sheep(self) -> Bool {
 }
 
 fn Tally.send(edit self, departure: Departure) {
+  claim if (old self).hides_nothing() {
+    @carries_on(old self, departure.animals)
+      and if @count.is_short() and departure.rest is not :some_stayed { @shortfall is not none }
+  }
+
+  claim every arrival in @expected { (old @expected).has(arrival) and departure.at <= arrival.at }
+
   // On a day trip with one time for both moves, the sheep left their home before they came to it,
   // and came to the market before they left it.
   @receive(departure, is_tie_before: false)
@@ -137,6 +164,12 @@ fn first_phase(holding: Holding, first_holdings: [Holding], reported: [Stay]) ->
 
 pub data Leftovers { stays: List<Stay> = [], shortfalls: List<Shortfall> = [] }
 
+spec fn ends_with_exit(arrivals: [Arrival], departures: [Departure]) -> Bool {
+  departures.last() is some(last)
+    and last.rest is not :some_stayed
+    and every arrival in arrivals { arrival.at < last.at }
+}
+
 // `reported` has the flock's stays on this holding, and the departures are in order.
 fn leftovers_on(
   flock: Flock,
@@ -146,9 +179,31 @@ fn leftovers_on(
   reported: [Stay],
   now: Moment,
 ) -> Leftovers {
+  claim every stay in result.stays { stay.flock == flock and stay.doubt is not none }
+
+  // A holding isn't dropped without a word. If the last move would take the flock off, but more
+  // than a tenth of all the sheep that ever came haven't left, there's a shortfall to show.
+  spec came = arrivals.sum(arrival => arrival.animals)
+  claim if phase is :counting | :partly_counted
+      and ends_with_exit(arrivals, departures)
+      and 10 * (came - departures.sum(departure => departure.animals)) > came {
+    result.shortfalls.size > 0
+  }
+
   var tally = Tally { phase, expected: arrivals }
   var added = List<Stay>(), open: Stay? = none
-  for departure in departures {
+  for done, departure in departures {
+    invariant if phase is :counting | :partly_counted {
+      tally.hides_nothing()
+        and (tally.earlier_shortfalls.size > 0
+          or tally.excess() >= 9 * came - 10 * departures[..done].sum(gone => gone.animals))
+        and if ends_with_exit(arrivals, departures[..done]) {
+          tally.expected.is_empty() and if tally.count.is_short() { tally.shortfall is not none }
+        }
+    }
+
+    invariant every arrival in tally.expected { arrivals.has(arrival) }
+
     tally.send(departure)
     if departure.rest is :some_stayed { continue }
 
@@ -180,6 +235,9 @@ pub fn leftovers(
   reported: [Stay],
   now: Moment,
 ) -> Leftovers {
+  claim every stay in result.stays { stay.flock == flock and stay.doubt is not none }
+  claim reported.size > 0 or result.stays.size == 0
+
   made = history.filter(move => move.reports.any(report => report.at <= now))
   arrivals = made.flat_map(move => arrivals_by(move, now)).group_by(arrival => arrival.holding)
 

@@ -162,6 +162,10 @@ fn discrepancy_lines(flock: Flock, move: Move, now: Moment) -> List<Text> {
 }
 
 fn shortfall_text(flock: Flock, shortfall: Shortfall) -> Text {
+  claim result.starts_with(
+    "{flock}, at {shortfall.holding}: a shortfall of {shortfall.sheep} sheep"
+  )
+
   Shortfall { holding, sheep, document, at } = shortfall
   "{flock}, at {holding}: a shortfall of {sheep} sheep after move {document}, {time_text(at)}"
 }
@@ -171,6 +175,10 @@ fn flock_discrepancies(found: Survey, flock: Flock) -> List<Text> {
     if is_miscounted(move) {
       every report in move.reports { result.has(indented(report_text(report))) }
     }
+  }
+
+  claim every shortfall in found.shortfalls_of(flock) {
+    result.has(shortfall_text(flock, shortfall))
   }
 
   found.moves_of(flock).flat_map(move => discrepancy_lines(flock, move, found.now))
@@ -189,6 +197,12 @@ fn missing_arrivals(flock: Flock, history: [Move], now: Moment) -> List<Text> {
     .map(move => missing_arrival_text(flock, move))
 }
 
+spec fn shows_shortfalls(lines: [Text], found: Survey, flock: Flock) -> Bool {
+  every shortfall in found.shortfalls_of(flock) {
+    lines.has(indented(shortfall_text(flock, shortfall)))
+  }
+}
+
 // What's wrong with these flocks' papers, for the veterinarian to ask about on the visit.
 fn paperwork_lines(found: Survey, flocks: [Flock]) -> List<Text> {
   claim every flock in flocks {
@@ -198,6 +212,8 @@ fn paperwork_lines(found: Survey, flocks: [Flock]) -> List<Text> {
       }
     }
   }
+
+  claim every flock in flocks { shows_shortfalls(result, found, flock) }
 
   discrepancies = flocks.flat_map(flock => flock_discrepancies(found, flock))
   prove every flock in flocks {
@@ -266,6 +282,11 @@ fn list_lines(found: Survey, list: [Visit]) -> List<Text> {
         }
       }
     }
+  }
+
+  // So has each of a listed flock's shortfalls.
+  claim every visit in list {
+    every finding in visit.findings { shows_shortfalls(result, found, finding.stay.flock) }
   }
 
   warnings: List<Text> = if found.is_complete() { [] } else { [warning, ""] }

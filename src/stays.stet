@@ -117,6 +117,17 @@ pub spec fn bridge(stays: [Stay], move: Move, now: Moment) -> Bool {
   }
 }
 
+pub proof fn still_bridge(some_stays: [Stay], all: [Stay], move: Move, now: Moment) {
+  require bridge(some_stays, move, now), every stay in some_stays { all.has(stay) }
+  claim bridge(all, move, now)
+}
+
+// Every stay is kept as it was, and any other is only possible.
+pub spec fn only_adds_to(stays: [Stay], before: [Stay]) -> Bool {
+  (every stay in before { stays.has(stay) })
+    and every stay in stays { before.has(stay) or stay.doubt is not none }
+}
+
 // A flock that has been anywhere is somewhere now.
 pub spec fn is_somewhere(stays: [Stay], now: Moment) -> Bool {
   stays.size == 0 or any stay in stays { stay.end == now }

@@ -41,19 +41,28 @@ pub fn History.new(flock: Flock, records: [Record], now: Moment) -> History {
   claim result.flock == flock and result.now == now
   claim every record in records { result.includes(record) }
 
+  // The counts and the slow moves only add possible time to what the reports show.
+  claim stays.only_adds_to(
+    result.stays,
+    stays.reconstruct(flock, records.filter_map(record => record.first_holding), result.moves, now),
+  )
+
   reports = records.flat_map(record => copy record.reports)
   joined = moves.join(reports)
   first_holdings = records.filter_map(record => record.first_holding)
   reported = stays.reconstruct(flock, first_holdings, joined, now)
   leftovers = counts.leftovers(flock, first_holdings, joined, reported, now)
   in_transit = joined.flat_map(move => stays.in_transit(flock, move, now))
-  History {
-    flock,
-    now,
-    moves: joined,
-    stays: reported + leftovers.stays + in_transit,
-    shortfalls: leftovers.shortfalls,
+  prove every move in joined {
+    every stay in stays.in_transit(flock, move, now) { in_transit.has(stay) }
   }
+
+  all = reported + leftovers.stays + in_transit
+  prove every move in joined { stays.bridge(all, move, now) } by {
+    stays.still_bridge(stays.in_transit(flock, move, now), all, move, now)
+  }
+
+  History { flock, now, moves: joined, stays: all, shortfalls: leftovers.shortfalls }
 }
 
 fn History.add_listing(edit self, holding: Holding) {

@@ -211,3 +211,35 @@ pub fn plan(inquiry: Inquiry, grazing: [Stay], now: Moment) -> List<Visit> {
   list = group(rank(found, inquiry.since))
   list
 }
+
+// Adding stays loses no flock or holding from the list, and leaves a recorded one recorded.
+pub proof fn more_stays_only_add(inquiry: Inquiry, before: [Stay], after: [Stay], now: Moment) {
+  require stays.only_adds_to(after, before)
+  claim if plan(inquiry, before, now) returns shorter and plan(inquiry, after, now) returns longer {
+    every visit in shorter {
+      every finding in visit.findings { lists(longer, finding.stay, finding.chain) }
+    }
+  }
+
+  prove every chain: List<Contact> {
+    every flock: Flock {
+      if contacts.is_chain(chain, inquiry, before, flock) {
+        contacts.is_chain(chain, inquiry, after, flock)
+      }
+    }
+  } by {
+    keeps_chain(chain, inquiry, before, after, flock)
+  }
+}
+
+proof fn keeps_chain(
+  chain: [Contact],
+  inquiry: Inquiry,
+  before: [Stay],
+  after: [Stay],
+  flock: Flock,
+) {
+  claim if stays.only_adds_to(after, before) and contacts.is_chain(chain, inquiry, before, flock) {
+    contacts.is_chain(chain, inquiry, after, flock)
+  }
+}

@@ -1,0 +1,37 @@
+import ./moves { Animals, Event, Report }
+import ./samples { arrival, day, flock, holding }
+
+type Place = croft | hill | mart
+type Small = Int where 0 <= it <= 5
+
+data Jumble {
+  register: Register,
+  number: Small,
+  event: Event,
+  from: Place,
+  to: Place,
+  when: Small,
+  animals: Animals,
+  some_stayed: Bool?,
+}
+
+fn Jumble.report(self) -> Report {
+  plain = arrival("M{@number} {@from.name} {@to.name}", day(4 * @when), @animals)
+  Report { ..plain, register: @register, event: @event, some_stayed: @some_stayed }
+}
+
+// A flock that's listed on a holding is possible there at all times if it has no stay there. So an
+// added stay on any other holding would shorten the list.
+test "however jumbled the reports, time is only added where the flock already has a stay" (
+  jumbles: List<Jumble>,
+  home: Place?,
+) {
+  now = day(16)
+  first = home.map(place => holding(place.name))
+  history = samples.history("A", first, jumbles.map(jumble => jumble.report()), now)
+  first_holdings: List<Holding> = if first is some(name) { [name] } else { [] }
+  reported = stays.reconstruct(flock("A"), first_holdings, history.moves, now)
+  for stay in history.stays {
+    expect stay.start <= stay.end <= now and reported.any(other => other.holding == stay.holding)
+  }
+}
