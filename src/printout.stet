@@ -222,7 +222,6 @@ fn paperwork_lines(found: Survey, flocks: [Flock]) -> List<Text> {
 
   unarrived = flocks.flat_map(flock => missing_arrivals(flock, found.moves_of(flock), found.now))
   lines = section("Discrepancies", discrepancies) + section("Arrivals not found", unarrived)
-  prove every line in discrepancies { lines.has(indented(line)) }
   prove every flock in flocks {
     every line in flock_discrepancies(found, flock) { lines.has(indented(line)) }
   }

@@ -227,19 +227,5 @@ pub proof fn more_stays_only_add(inquiry: Inquiry, before: [Stay], after: [Stay]
         contacts.is_chain(chain, inquiry, after, flock)
       }
     }
-  } by {
-    keeps_chain(chain, inquiry, before, after, flock)
-  }
-}
-
-proof fn keeps_chain(
-  chain: [Contact],
-  inquiry: Inquiry,
-  before: [Stay],
-  after: [Stay],
-  flock: Flock,
-) {
-  claim if stays.only_adds_to(after, before) and contacts.is_chain(chain, inquiry, before, flock) {
-    contacts.is_chain(chain, inquiry, after, flock)
   }
 }
