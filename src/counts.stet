@@ -62,6 +62,7 @@ data Count { came: i128 = 0, left: i128 = 0 }
 
 fn Count.remaining(self) -> i128 { @came - @left }
 
+// Whether more than a tenth of those that came haven't left.
 fn Count.is_short(self) -> Bool { 10 * @remaining() > @came }
 
 data Tally {
@@ -236,6 +237,8 @@ pub fn leftovers(
   now: Moment,
 ) -> Leftovers {
   claim every stay in result.stays { stay.flock == flock and stay.doubt is not none }
+
+  // A flock that's been nowhere gets no stay, which History needs to keep every flock somewhere.
   claim reported.size > 0 or result.stays.size == 0
 
   made = history.filter(move => move.reports.any(report => report.at <= now))
