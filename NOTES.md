@@ -2,8 +2,7 @@
 
 ## Open questions
 
-- **Should sheep that come and go again count each time?** They do, as the rule is worded. So if 20 ewes stay on a hill while other lots bring 180 sheep and take them off again, the ewes are only a tenth of those that came, and the hill can be dropped without a word. Judging by the most that were there at once would keep it, and would add visits where small miscounts add up.
-- **Does the rule for moves that only the market reports outlast a flock's first time at home?** We take it to end once the flock has been clear of its first holding. From then on the counts judge such a move, as they do anywhere else.
+- **Does a flock carry the complaint at home if it turns up there again, with no move, after it has been clear of it?** We take it that it does, as possible. The ticket excepts a named first holding, and we apply that for as long as some of the flock may have stayed there. But if a whole flock met the complaint at market and later leaves home again, those very sheep came back, and calling where they are now linked by name only would break rule 9.
 
 ## Rules that must always hold
 
@@ -15,6 +14,9 @@
 6. If a register didn't answer, the list is never passed off as complete.
 7. Where the counts leave more than a tenth of a listed flock's sheep on a holding, that holding is never dropped without a word.
 8. The three rules for papers that leave sheep behind, in README.md, only add to my list. They lose no flock or holding, and turn none from recorded to possible.
+9. If the stays and moves behind my list, recorded or possible, could have carried the complaint to sheep now on a holding, it's never called linked by name only.
+10. Every holding on my list is in the plan exactly once.
+11. Every chain in the plan, moves included, runs forward in time.
 
 ## Other rules
 
@@ -38,3 +40,14 @@
 - Each flock is shown with its earliest recorded chain, or if it has none, its earliest possible one.
 - Names are compared exactly. One that's empty, has any kind of space or invisible character at either end, or has a control character makes the whole answer count as not given.
 - A call gets up to three tries of 10 seconds. After three unanswered questions in a row, a register is asked nothing more.
+
+In a plan:
+
+- The affected flock carries the complaint wherever it is. Another carries it from a contact, on that holding alone, where its lots mix. A move that leaves while it's carried there takes it along, and a flock that turns up with no move carries it once any of its sheep do.
+- Each listed holding goes under the first that fits of Seen already, Linked by flock name only, Off the island, Visits and No time for.
+- A move may have gone from any origin that its reports name to any destination that they name, at any time from its first report to its last departure. One of over 7 days may have left as late as it arrived, which is only possible.
+- A move with no departure is taken to leave when it arrived, and is recorded if the stays at both ends are. Unless it took the last of the flock off, it may also have left during any earlier stay there, which is only possible.
+- Sheep that may have been left behind by a lot that came with no move count as having come with none.
+- Lots that mix, and sheep that turn up with no move, have no line in a chain and don't count as contacts. If no line of a chain gives one of its reasons for being possible, the flock's own line does. Grazing after the flock's own sheep counts as a contact.
+- A chain is the earliest to each stay on its way. Of two that get there together, it's the one with the earlier last contact, and then the one with fewer contacts.
+- Names are put in order by their characters' codes, so "H10" comes before "H2", and "Z" before "a". A `--seen` or `--off-island` name that no register could give, such as an empty one, is a wrong option.
