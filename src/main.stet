@@ -43,15 +43,15 @@ fn main() -> u8 {
     survey.no_question_failed() or text.starts_with("INCOMPLETE")
   }
 
-  // What's printed is the whole plan, for all that was fetched.
+  // What's printed is the whole list, for all that was fetched.
   claim before Console.print(text) {
     any survey.conduct(_, inquiry, now) returned found {
-      text == printout.visit_list(found, visits.plan(inquiry, found.grazing(), now))
+      text == printout.visit_list(found, visits.make_list(inquiry, found.grazing(), now))
     }
   }
 
   claim after survey.conduct(_, inquiry, now) returned found {
-    visits.plan(inquiry, found.grazing(), now).is_empty() or Console.print called
+    visits.make_list(inquiry, found.grazing(), now).is_empty() or Console.print called
   }
 
   options = cli.read<Options>("flock-visits") catch e { return cli.report(e) }
@@ -62,7 +62,7 @@ fn main() -> u8 {
   sources = registers.from_settings() catch e { return stop(:bad_request, "{e}") }
   inquiry = Inquiry { flock: options.flock, since, window: 24h * options.window }
   found = survey.conduct(sources, inquiry, now)
-  list = visits.plan(inquiry, found.grazing(), now)
+  list = visits.make_list(inquiry, found.grazing(), now)
 
   // A flock that's known is always somewhere.
   if list.is_empty() {

@@ -202,7 +202,7 @@ fn group(ranked: [Finding]) -> List<Visit> {
   by_holding.map((holding, found) => Visit { holding, findings: first_of_each_flock(found) })
 }
 
-pub fn plan(inquiry: Inquiry, grazing: [Stay], now: Moment) -> List<Visit> {
+pub fn make_list(inquiry: Inquiry, grazing: [Stay], now: Moment) -> List<Visit> {
   claim misses_nobody(result, inquiry, grazing, now)
   claim is_justified(result, inquiry, grazing, now)
   claim has_each_holding_once(result)
@@ -215,7 +215,8 @@ pub fn plan(inquiry: Inquiry, grazing: [Stay], now: Moment) -> List<Visit> {
 // Adding stays loses no flock or holding from the list, and leaves a recorded one recorded.
 pub proof fn more_stays_only_add(inquiry: Inquiry, before: [Stay], after: [Stay], now: Moment) {
   require stays.only_adds_to(after, before)
-  claim if plan(inquiry, before, now) returns shorter and plan(inquiry, after, now) returns longer {
+  claim if make_list(inquiry, before, now) returns shorter
+      and make_list(inquiry, after, now) returns longer {
     every visit in shorter {
       every finding in visit.findings { lists(longer, finding.stay, finding.chain) }
     }

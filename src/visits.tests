@@ -8,10 +8,11 @@ fn stay(name: Str, place: Str, start: Int, end: Int, doubt: Doubt? = none) -> St
 
 // Flock A has been affected since day 0, and it's now day 99.
 fn visits_for(grazing: [Stay]) -> List<Text> {
-  plan(Inquiry { flock: flock("A"), since: day(0), window: 0s }, grazing, day(99)).map(visit => {
-    names = visit.findings.map(finding => "{finding.stay.flock}").join(" ")
-    "{visit.holding}{if visit.is_recorded() { "" } else { "?" }}: {names}"
-  })
+  make_list(Inquiry { flock: flock("A"), since: day(0), window: 0s }, grazing, day(99))
+    .map(visit => {
+      names = visit.findings.map(finding => "{finding.stay.flock}").join(" ")
+      "{visit.holding}{if visit.is_recorded() { "" } else { "?" }}: {names}"
+    })
 }
 
 test "a holding is listed once, and only if the sheep may still be there" {
@@ -50,7 +51,7 @@ test "an earlier possible contact doesn't hide a recorded one" {
   expect visits_for(grazing) == ["hill: A", "park: B"]
 }
 
-fn Island.plan(self, loses_reports: Bool) -> List<Visit> {
+fn Island.list(self, loses_reports: Bool) -> List<Visit> {
   now = day(island.today)
   var grazing = List<Stay>()
   for number in 0..island.flock_count {
@@ -59,11 +60,11 @@ fn Island.plan(self, loses_reports: Bool) -> List<Visit> {
   }
 
   inquiry = Inquiry { flock: flock("F0"), since: day(@since), window: 24h * @window }
-  plan(inquiry, grazing, now)
+  make_list(inquiry, grazing, now)
 }
 
 fn Island.findings(self, loses_reports: Bool) -> List<Finding> {
-  @plan(loses_reports).flat_map(visit => copy visit.findings)
+  @list(loses_reports).flat_map(visit => copy visit.findings)
 }
 
 fn lines(found: [Finding]) -> Set<Text> {
@@ -83,7 +84,7 @@ test "lost reports clear nobody, and make nobody a recorded contact" (world: Isl
 }
 
 test "the visits are in the order of their best findings" (world: Island) {
-  list = world.plan(loses_reports: true)
+  list = world.list(loses_reports: true)
   expect list.map(visit => urgency(visit.findings[0])).is_sorted()
   expect list.all(visit => visit.findings.map(finding => urgency(finding)).is_sorted())
 }
