@@ -209,8 +209,14 @@ fn leftovers_on(
     if departure.rest is :some_stayed { continue }
 
     if tally.doubt_after(departure) is some(doubt) {
-      open = open
-        else Stay { flock, holding: departure.holding, start: departure.at, end: now, doubt }
+      open = open else Stay {
+        flock,
+        holding: departure.holding,
+        start: departure.at,
+        end: now,
+        doubt,
+        basis: :left_behind,
+      }
     } else {
       if open.take() is some(stay) and stay.start < departure.at {
         added.push(Stay { ..stay, end: departure.at })

@@ -15,8 +15,22 @@ pub type Doubt =
   | market_only
   | overlong
 
+// What puts the flock on the holding.
+pub type Basis =
+  | first_holding
+  | move(Document)
+  | left_behind  // Some may not have gone by a move off it.
+  | turned_up    // No move brought it.
+
 // Both ends are included. A stay that hasn't ended has `now` as its end.
-pub data Stay { flock: Flock, holding: Holding, start: Moment, end: Moment, doubt: Doubt? = none }
+pub data Stay {
+  flock: Flock,
+  holding: Holding,
+  start: Moment,
+  end: Moment,
+  doubt: Doubt? = none,
+  basis: Basis = :turned_up,
+}
 
 // ## What the stays have to say, in terms of the reports alone
 
@@ -245,8 +259,8 @@ fn exit_after(span: Span, holding: Holding, legs: [Leg]) -> Leg? {
 // How a flock came to be on a holding, and the leg that seems to have taken it off again.
 data Entrance {
   holding: Holding,
-  document: Document?,      // This is none if no move shows the sheep coming.
-  sent_by: Moment? = none,  // The latest that such a move can have set out.
+  basis: Basis,
+  sent_by: Moment? = none,  // The latest that the move that brought it can have set out.
   span: Span,
   start: Moment,
   doubt: Doubt?,
@@ -257,7 +271,7 @@ fn first_kept(holding: Holding, is_disputed: Bool, legs: [Leg]) -> Entrance {
   span = Span { earliest: dawn, latest: dawn }
   doubt: Doubt? = if is_disputed { :disputed } else { none }
   exit = exit_after(span, holding, legs)
-  Entrance { holding, document: none, span, start: dawn, doubt, exit }
+  Entrance { holding, basis: :first_holding, span, start: dawn, doubt, exit }
 }
 
 fn Leg.entrance(self, legs: [Leg]) -> Entrance {
@@ -272,13 +286,18 @@ fn Leg.entrance(self, legs: [Leg]) -> Entrance {
   exit = exit_after(@span, @to, legs)
   Entrance {
     holding: @to,
-    document: @document,
+    basis: :move(@document),
     sent_by: @gone_by(),
     span: @span,
     start: @there_from(),
     doubt,
     exit,
   }
+}
+
+// This is none if no move shows the sheep coming.
+fn Entrance.document(self) -> read Document? {
+  if @basis is :move(document) { document } else { none }
 }
 
 fn Entrance.could_leave_by(self, leg: Leg) -> Bool {
@@ -290,12 +309,12 @@ fn Entrance.could_leave_by(self, leg: Leg) -> Bool {
 // Whether another lot of the flock could account for this one's exit.
 fn Entrance.shares_exit(self, entrances: [Entrance]) -> Bool {
   @exit is some(exit)
-    and entrances.any(other => other.document != @document and other.could_leave_by(exit))
+    and entrances.any(other => other.document() != @document() and other.could_leave_by(exit))
 }
 
 // Whether the leg could have set out before these sheep came, for all that its reports say.
 fn Entrance.may_have_missed(self, leg: Leg) -> Bool {
-  @document is not none and (leg.departed is none or leg.span.earliest == @span.latest)
+  @basis is :move(_) and (leg.departed is none or leg.span.earliest == @span.latest)
 }
 
 // While each exit has just one lot to take, it must have taken that one. Once two lots have shared
@@ -312,11 +331,11 @@ fn Entrance.allow_for_crossing(self, shared_exits: [Leg], legs: [Leg]) -> Entran
 }
 
 fn Entrance.stay(self, flock: Flock, entrances: [Entrance], now: Moment) -> Stay {
-  open = Stay { flock, holding: @holding, start: @start, end: now, doubt: @doubt }
+  open = Stay { flock, holding: @holding, start: @start, end: now, doubt: @doubt, basis: @basis }
   exit = @exit else return open
 
   // Sheep whose arrival is missing may have come after another lot of their flock had left.
-  if @doubt is :no_arrival and @document is not none and @shares_exit(entrances) { return open }
+  if @doubt is :no_arrival and @basis is :move(_) and @shares_exit(entrances) { return open }
 
   doubt: Doubt? = if exit.departed is none {
     :no_departure
@@ -344,7 +363,7 @@ fn Leg.entrance_before(self, legs: [Leg]) -> Entrance {
   earlier_exits = legs.filter(leg => leg.span.precedes(@span) and leg.empties(@from))
   start = earlier_exits.map(leg => leg.gone_by()).max() else dawn
   exit: Leg? = if @some_stayed { exit_after(@span, @from, legs) } else { self }
-  Entrance { holding: @from, document: none, span: @span, start, doubt: :no_arrival, exit }
+  Entrance { holding: @from, basis: :turned_up, span: @span, start, doubt: :no_arrival, exit }
 }
 
 // `first_holdings` has where each register says that the flock was first kept.
@@ -452,7 +471,11 @@ pub fn in_transit(flock: Flock, move: Move, now: Moment) -> List<Stay> {
 
   (start, end) = move.overlong_journey(now) else return []
   holdings = Set.of(move.reports.flat_map(report => [report.from, report.to]))
-  holdings.map(holding => Stay { flock, holding, start, end, doubt: :overlong })
+  holdings.map(holding => {
+    is_destination = move.reports.any(report => report.to == holding)
+    basis: Basis = if is_destination { :move(move.document) } else { :left_behind }
+    Stay { flock, holding, start, end, doubt: :overlong, basis }
+  })
 }
 
 // A register lists the flock on this holding. If no move puts it there, it may have been there at
@@ -466,6 +489,13 @@ pub fn add_listing(edit stays: List<Stay>, flock: Flock, holding: Holding, now: 
   }
 
   if not stays.any(stay => stay.holding == holding) {
-    stays.push(Stay { flock, holding, start: dawn, end: now, doubt: :no_arrival })
+    stays.push(Stay {
+      flock,
+      holding,
+      start: dawn,
+      end: now,
+      doubt: :no_arrival,
+      basis: :turned_up,
+    })
   }
 }

@@ -220,6 +220,17 @@ test "a flock is possible at both ends of a move of over 7 days, between its nea
   expect transit_of(trip("M1 croft hill", 1, 100)) == ""
 }
 
+test "each stay says what puts the flock there" {
+  few = [departure("M2 hill park", day(20), 5), arrival("M2 hill park", day(21), 5)]
+  reports = trip("M1 croft hill", 1, 10) + few + trip("M3 shore mart", 30, 31)
+  found = samples.history("A", holding("croft"), reports, day(99)).stays
+  by_basis = found.group_by(stay => stay.basis)
+  expect describe(by_basis[:first_holding]) == "croft ..1"
+  expect describe(by_basis[:move(samples.document("M1"))]) == "hill 1..10 overlong, hill 10..20"
+  expect describe(by_basis[:left_behind]) == "croft 1..10 overlong, hill 20..99 shortfall"
+  expect describe(by_basis[:turned_up]) == "shore ..30 no_arrival"
+}
+
 type Place = croft | hill | mart
 type Small = Int where 0 <= it <= 5
 
