@@ -32,6 +32,11 @@ pub data Stay {
   basis: Basis = :turned_up,
 }
 
+// Whether these sheep were on the holding at that moment, and didn't leave then.
+pub fn Stay.goes_on_after(self, holding: Holding, at: Moment) -> Bool {
+  @holding == holding and @start <= at < @end
+}
+
 // ## What the stays have to say, in terms of the reports alone
 
 pub spec fn never_arrived(move: Move, now: Moment) -> Bool {

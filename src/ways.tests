@@ -1,0 +1,71 @@
+import ./moves { Report }
+import ./samples { arrival, day, departure, from_market, holding }
+
+fn day_of(at: Moment) -> Text {
+  if at == stays.dawn { "" } else { "{(at - day(0)).seconds() / 86_400}" }
+}
+
+fn describe(way: Way) -> Text {
+  :move(Passage { document, from, left, doubt }) = way else return "unreported"
+  why = if doubt is some(reason) { " {reason.name}" } else { "" }
+  "{document} {from} {day_of(left.earliest)}..{day_of(left.latest)}{why}"
+}
+
+// The ways into a flock's stays on one holding, as of day 99.
+fn ways_to(place: Str, reports: [Report], is_home_named: Bool = true) -> Text {
+  home: Holding? = if is_home_named { holding("croft") } else { none }
+  own = samples.history("A", home, reports, day(99)).stays
+  found = lots_of(own, moves.join(reports), day(99))
+    .filter(lot => lot.stay.holding == holding(place))
+    .flat_map(lot => lot.ways_in.map(way => describe(way)))
+  Set.of(found).keys().join(", ")
+}
+
+fn trip(route: Str, from_day: Int, to_day: Int) -> List<Report> {
+  [departure(route, day(from_day)), arrival(route, day(to_day))]
+}
+
+test "a move is a way to its destination, and not back" {
+  reports = each(trip("M1 croft hill", 1, 2), [departure("M1 croft hill", day(1))])
+  expect ways_to("hill", reports) == "M1 croft 1..1"
+  expect ways_to("croft", reports) == ""
+}
+
+test "where reports disagree, it may have left any of its origins at any of its times" {
+  reports = trip("M1 croft hill", 1, 4) + trip("M1 shore park", 3, 4)
+  expect ways_to(each("hill", "park"), reports) == "M1 croft 1..3, M1 shore 1..3"
+  expect ways_to("hill", trip("M1 croft hill", 5, 3)) == "M1 croft 3..5"
+}
+
+test "with no departure it may have left at any time before, unless it took the last sheep" {
+  came = arrival("M1 croft hill", day(4))
+  expect ways_to("hill", [came]) == "M1 croft 4..4"
+  expect ways_to("hill", [Report { ..came, some_stayed: true }])
+    == "M1 croft 4..4, M1 croft ..4 no_departure"
+}
+
+test "a move of over 7 days may have left as late as it arrived" {
+  expect ways_to("hill", trip("M1 croft hill", 1, 9)) == "M1 croft 1..1, M1 croft 1..9 overlong"
+}
+
+test "one that's dated wholly in the future may have left at any time" {
+  expect ways_to("hill", trip("M1 croft hill", 900, 901)) == "M1 croft ..99"
+}
+
+test "a flock that turns up came unreported, and so did one whose home isn't named" {
+  expect ways_to("hill", trip("M1 hill mart", 1, 2)) == "unreported"
+  expect ways_to("croft", trip("M1 croft mart", 1, 2), is_home_named: false) == "unreported"
+}
+
+test "so did those that it may have left behind" {
+  sale = [from_market(arrival("M1 croft mart", day(2)))]
+  own = samples.history("A", none, sale, day(99)).stays
+  lots = lots_of(own, moves.join(sale), day(99))
+  expect (try lots.first_where(lot => lot.stay.doubt == :market_only)).ways_in == [:unreported]
+}
+
+test "a second sale from home only shows that sheep came back if the first took them all" {
+  sales = trip("M1 croft mart", 1, 2) + trip("M2 croft mart", 5, 6)
+  expect ways_to("croft", sales) == "unreported"
+  expect ways_to("croft", sales.map(report => from_market(report))) == ""
+}
