@@ -11,7 +11,7 @@ pub data Contact { source: Stay, target: Stay, at: Moment }
 // What it means to share ground, for a source flock that may have had the complaint from `exposed`.
 // It has to be exposed before it leaves. One stay can end at the instant that the next begins, and
 // what it meets on the new ground mustn't go back to the old.
-spec fn shares_ground(
+pub spec fn shares_ground(
   source: Stay,
   exposed: Moment,
   target: Stay,
@@ -26,7 +26,7 @@ spec fn shares_ground(
 }
 
 // Returns the first moment at which the two stays share ground.
-fn first_meeting(source: Stay, exposed: Moment, target: Stay, window: Duration) -> Moment? {
+pub fn first_meeting(source: Stay, exposed: Moment, target: Stay, window: Duration) -> Moment? {
   claim if result is some(first) { shares_ground(source, exposed, target, window, first) }
   claim every at: Moment {
     if shares_ground(source, exposed, target, window, at) { result is some(first) and first <= at }

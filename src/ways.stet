@@ -14,6 +14,10 @@ pub type Way =
   | move(Passage)
   | unreported  // The flock turned up with no move to bring it.
 
+pub fn Way.doubt(self) -> Doubt? {
+  if self is :move(passage) { passage.doubt } else { none }
+}
+
 // The sheep of one stay. Contact and mixing can reach any lot, so `ways_in` leaves them out.
 pub data Lot { stay: Stay, ways_in: List<Way> = [] }
 

@@ -1,0 +1,112 @@
+import ./moves { Report }
+import ./samples { arrival, day, departure, flock, from_market, holding }
+
+fn trip(route: Str, from_day: Int, to_day: Int, some_stayed: Bool = false) -> List<Report> {
+  [departure(route, day(from_day)), arrival(route, day(to_day))].map(report => Report {
+    ..report,
+    some_stayed,
+  })
+}
+
+fn link_text(link: Link) -> Text? {
+  on = (link.onset.at - day(0)).seconds() / 86_400
+  match link.way {
+    :contact => "{link.source.stay.flock}>{link.target.stay.flock} {on}"
+    :move(passage) => "{passage.document} {on}"
+    :unreported => "unreported {on}"
+    :mixing => none
+  }
+}
+
+// Flock A has been affected since day 0, and it's now day 99. The reports are those of A, B and so
+// on, which are first kept at HA, HB and so on. A possible chain ends with "?".
+fn chain_at(name: Str, place: Str, reports: [List<Report>], window: Int = 0) -> Text? {
+  var lots = List<Lot>()
+  for number, own in reports {
+    letter = "ABCD"[number..number + 1]
+    grazing = samples.history(letter, holding("H{letter}"), own, day(99)).stays
+    lots.append(ways.lots_of(grazing, moves.join(own), day(99)))
+  }
+
+  found =
+    carriers(Inquiry { flock: flock("A"), since: day(0), window: 24h * window }, lots, day(99))
+  carrier = try found.first_where(carrier => {
+    carrier.lot.stay.flock == flock(name) and carrier.lot.stay.holding == holding(place)
+  })
+
+  doubt = if carrier.is_recorded() { "" } else { "?" }
+  carrier.chain.filter_map(link => link_text(link)).join(", ") + doubt
+}
+
+// A comes to B's home on this day, and stays.
+fn visit_on(on: Int) -> List<Report> { trip("A1 HA HB", on, on) }
+
+test "a move carries it from the first instant, and no sooner" {
+  expect chain_at("B", "hill", [visit_on(5), trip("B1 HB hill", 5, 6)]) == "A>B 5, B1 6"
+  expect chain_at("B", "hill", [visit_on(5), trip("B1 HB hill", 4, 6, some_stayed: true)]) == none
+}
+
+test "a flock stops carrying it on a holding once it's off it" {
+  first = trip("B1 HB HA", 1, 1, some_stayed: true) + trip("B2 HA park", 2, 2)
+  second = trip("B3 park hill", 3, 3) + trip("B4 HB park", 6, 6)
+  expect chain_at("B", "park", [[], first + second], window: 2) == none
+  expect chain_at("B", "park", [[], first + second], window: 3) == "A>B 1, B2 2, B>B 6"
+}
+
+test "sheep that bring it pass it on, even if they leave at once" {
+  through = trip("B1 HB HA", 1, 1) + trip("B2 HA HC", 2, 3) + trip("B3 HC hill", 3, 4)
+  expect chain_at("C", "HC", [[], through, []]) == "A>B 1, B2 3, B>C 3"
+}
+
+test "sheep that only catch it as they leave don't renew the ground's risk" {
+  grazed = trip("A1 HA park", 1, 1) + trip("A2 park HA", 2, 2)
+  through = trip("B1 HB park", 3, 4) + trip("B2 park hill", 4, 5)
+  reports = [grazed, through, trip("C1 HC park", 5, 5)]
+  expect chain_at("B", "hill", reports, window: 2) == "A>B 4, B2 5"
+  expect chain_at("C", "park", reports, window: 2) == none
+}
+
+test "the earliest chain is given, though a later one is shorter" {
+  outings = trip("B1 HB HC", 3, 3) + trip("B2 HC HA", 5, 5) + trip("B3 HA hill", 7, 7)
+  reports = [[], outings, trip("C1 HC HA", 1, 1) + trip("C2 HA HC", 2, 2)]
+  expect chain_at("B", "hill", reports) == "A>C 1, C2 2, C>B 3, B2 5, B3 7"
+}
+
+test "an earlier possible chain doesn't hide a recorded one" {
+  lost = [Report { ..departure("A1 HA HB", day(1)), some_stayed: true }]
+  expect chain_at("B", "HB", [lost, []]) == "A>B 1?"
+  expect chain_at("B", "HB", [lost + trip("A2 HA HB", 5, 5), []]) == "A>B 5"
+}
+
+test "if either report of its departure is late enough, a move carries it" {
+  late = from_market(departure("B1 HB hill", day(6)))
+  expect chain_at("B", "hill", [visit_on(5), trip("B1 HB hill", 4, 7) + [late]]) == "A>B 5, B1 7"
+}
+
+test "a move that arrives before it departs is timed no sooner than the contact" {
+  expect chain_at("B", "hill", [visit_on(5), trip("B1 HB hill", 6, 3)]) == "A>B 5, B1 5?"
+}
+
+test "a slow move may carry what its flock caught after it's said to have left" {
+  slow = trip("B1 HB hill", 2, 20, some_stayed: each(true, false))
+  expect chain_at("B", "hill", [visit_on(1), slow]) == "A>B 1, B1 20"
+  expect chain_at("B", "hill", [visit_on(5), slow]) == "A>B 5, B1 5?"
+  expect chain_at("B", "hill", [visit_on(21), slow]) == none
+}
+
+test "sheep that may have been left behind go on carrying it" {
+  few = [departure("B3 hill shore", day(4), 5), arrival("B3 hill shore", day(4), 5)]
+  reports = [[], trip("B1 HB HA", 1, 1) + trip("B2 HA hill", 2, 2) + few]
+  expect chain_at("B", "hill", reports) == "A>B 1, B2 2?"
+}
+
+test "but those that were left behind before the contact don't" {
+  expect chain_at("B", "HB", [[], [from_market(arrival("B1 HB HA", day(1)))]]) == none
+}
+
+test "a flock that turns up with no move carries it there once any of its sheep do" {
+  strays = trip("B9 HC shore", 8, 9)
+  expect chain_at("C", "HC", [visit_on(5), strays, []]) == "A>B 5, unreported 5, B>C 5?"
+  expect chain_at("B", "shore", [visit_on(5), strays, []]) == "A>B 5, unreported 5, B9 9?"
+  expect chain_at("B", "shore", [visit_on(9), strays, []]) == none
+}
