@@ -1,3 +1,4 @@
+import ./island { Island }
 import ./moves { Report }
 import ./samples { arrival, day, departure, flock, from_market, holding }
 
@@ -24,8 +25,7 @@ fn chain_at(name: Str, place: Str, reports: [List<Report>], window: Int = 0) -> 
   var lots = List<Lot>()
   for number, own in reports {
     letter = "ABCD"[number..number + 1]
-    grazing = samples.history(letter, holding("H{letter}"), own, day(99)).stays
-    lots.append(ways.lots_of(grazing, moves.join(own), day(99)))
+    lots.append(samples.history(letter, holding("H{letter}"), own, day(99)).lots())
   }
 
   found =
@@ -109,4 +109,35 @@ test "a flock that turns up with no move carries it there once any of its sheep 
   expect chain_at("C", "HC", [visit_on(5), strays, []]) == "A>B 5, unreported 5, B>C 5?"
   expect chain_at("B", "shore", [visit_on(5), strays, []]) == "A>B 5, unreported 5, B9 9?"
   expect chain_at("B", "shore", [visit_on(9), strays, []]) == none
+}
+
+// ## Generated islands
+
+fn Island.carriers(self, loses_reports: Bool) -> List<Carrier> {
+  now = day(island.today)
+  var lots = List<Lot>()
+  for number in 0..island.flock_count {
+    first = holding("H{island.first_holding(number)}")
+    lots.append(samples.history("F{number}", first, @reports(number, loses_reports), now).lots())
+  }
+
+  carriers(Inquiry { flock: flock("F0"), since: day(@since), window: 24h * @window }, lots, now)
+}
+
+fn place_of(carrier: Carrier) -> Text { "{carrier.lot.stay.holding} {carrier.lot.stay.flock}" }
+
+test "with every report in, it's carried just where and when the sheep took it" (world: Island) {
+  found = world.carriers(loses_reports: false)
+  lines = found.map(carrier => {
+    since = carrier.chain.last()?.onset.at else day(world.since)
+    "{place_of(carrier)} {(since - day(0)).seconds() / 86_400}"
+  })
+
+  expect Set.of(lines) == world.carried()
+  expect found.all(carrier => carrier.is_recorded())
+}
+
+test "lost reports hide no sheep that carry it" (world: Island) {
+  found = world.carriers(loses_reports: true).map(carrier => place_of(carrier))
+  expect world.carried().all(line => found.has(line.cut_last(' ').0))
 }

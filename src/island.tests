@@ -55,7 +55,7 @@ fn Island.journeys(self, flock: Int) -> List<Journey> {
 }
 
 // The days that one lot spent on a holding, and the number of the journey that took it away.
-data Spell { place: Int, arrives: Int, leaves: Int, journey: Int }
+data Spell { lot: Lot, place: Int, arrives: Int, leaves: Int, journey: Int }
 
 fn Island.spells(self, flock: Int) -> List<Spell> {
   journeys = @journeys(flock)
@@ -64,11 +64,11 @@ fn Island.spells(self, flock: Int) -> List<Spell> {
     var place = first_holding(flock), arrives = 0
     for number, journey in journeys {
       if not journey.lots.has(lot) { continue }
-      spells.push(Spell { place, arrives, leaves: journey.leaves, journey: number })
+      spells.push(Spell { lot, place, arrives, leaves: journey.leaves, journey: number })
       (place, arrives) = (journey.trip.to, journey.arrives)
     }
 
-    spells.push(Spell { place, arrives, leaves: today + 1, journey: journeys.size })
+    spells.push(Spell { lot, place, arrives, leaves: today + 1, journey: journeys.size })
   }
 
   spells
@@ -104,6 +104,37 @@ pub fn Island.at_risk(self) -> Set<Text> {
   Set.of(exposed.keys().flat_map(flock => {
     places_on(today, spells[flock]).map(((place, _)) => "H{place} F{flock}")
   }))
+}
+
+// Follows each lot by itself. Returns a line such as "H2 F1 9" for each flock that carries the
+// complaint on a holding today, with the day since which it has done so there.
+pub fn Island.carried(self) -> Set<Text> {
+  spells = List.filled_by(flock_count, flock => @spells(flock))
+  var caught = Map.of(Lot.all, lot => ((0, lot), Int(@since))), risky_until = List.filled(5, -1)
+  var carried_since = Map<(Int, Int), Int>()
+  for on in @since..=today {
+    present = spells.map(own => own.filter(spell => spell.arrives <= on <= spell.leaves))
+    for _ in 0..2 * flock_count {
+      for flock, own in present {
+        for Spell { lot, place, leaves, .. } in own {
+          if on <= risky_until[place] {
+            _ = caught.get_or_insert((flock, lot), on)
+            _ = carried_since.get_or_insert((flock, place), if flock == 0 { @since } else { on })
+          }
+
+          if caught.get((flock, lot)) is some(first) and first < leaves {
+            risky_until[place] = on + @window
+          }
+        }
+      }
+    }
+
+    carried_since.retain(((flock, place), _) => {
+      present[flock].any(spell => spell.place == place and on < spell.leaves)
+    })
+  }
+
+  Set.of(carried_since.map(((flock, place), since) => "H{place} F{flock} {since}"))
 }
 
 fn as_told_by(witness: Witness, report: Report) -> List<Report> {

@@ -2,20 +2,27 @@
 // counts the sheep on each holding, and the stays have to cover every moment at which any were
 // there.
 import random
+import ./carrying
+import ./contacts { Inquiry }
 import ./moves { Event, Holding, Report }
 import ./samples { arrival, day, departure, from_market, holding }
 import ./stays { Stay }
 import ./survey { History }
+import ./ways
 
 type Lost = nothing | departure | arrival
 
+// The sightings of these sheep, and the earlier ones of any that they've mixed with.
+type Trail = Set<(Int, Moment)>
+
 // Sheep on the road, who are to be reported when they arrive unless that report is lost.
-data Lot { route: Text, to: Int, animals: Int, some_stayed: Bool, lost: Lost }
+data Lot { route: Text, to: Int, animals: Int, some_stayed: Bool, lost: Lost, trail: Trail }
 
 data Wandering {
   today: Int = 0,
   sheep: List<Int>,    // How many are on each holding.
   brought: List<Int>,  // How many have ever come to each.
+  trails: List<Trail>,
   sent: Int = 0,
   on_the_road: List<Lot> = [],
   reports: List<Report> = [],
@@ -30,6 +37,7 @@ fn Wandering.occupied(self) -> List<Int> {
 fn Wandering.look(edit self, at: Moment) {
   for place in @occupied() {
     @sightings.push((place, at))
+    @trails[place].add((place, at))
     if 10 * @sheep[place] > @brought[place] { @large_sightings.push((place, at)) }
   }
 }
@@ -45,14 +53,16 @@ fn Wandering.send(edit self, from: Int, to: Int, animals: Int, lost: Lost) {
   @sent += 1
   route = "M{@sent} H{from} H{to}"
   some_stayed = @sheep[from] > 0
-  @on_the_road.push(Lot { route, to, animals, some_stayed, lost })
+  @on_the_road.push(Lot { route, to, animals, some_stayed, lost, trail: @trails[from] })
+  if not some_stayed { @trails[from] = Set() }
   if lost is not :departure {
     @reports.push(Report { ..departure(route, day(@today), animals), some_stayed })
   }
 }
 
 fn Wandering.receive(edit self, which: Int) {
-  Lot { route, to, animals, some_stayed, lost } = @on_the_road.remove(which)
+  Lot { route, to, animals, some_stayed, lost, trail } = @on_the_road.remove(which)
+  @trails[to].add_all(trail)
   @sheep[to] += animals
   @brought[to] += animals
   @look(day(@today))
@@ -65,7 +75,12 @@ fn Wandering.receive(edit self, which: Int) {
 fn wander(edit rng: random.Rng, is_tidy: Bool) -> Wandering {
   places = 2 + rng.below(2)
   sheep = List.filled_by(places, place => if place == 0 { 4 } else { 0 })
-  var story = Wandering { sheep, brought: List.filled(places, 0) }
+  var story = Wandering {
+    sheep,
+    brought: List.filled(places, 0),
+    trails: List.filled(places, Set()),
+  }
+
   move_count = 1 + rng.below(8)
   while story.sent < move_count or not story.on_the_road.is_empty() {
     if is_tidy or rng.below(5) > 0 { story.wait() }
@@ -148,13 +163,17 @@ fn covers(found: [Stay], place: Int, at: Moment) -> Bool {
 fn Wandering.oversight(self, sightings: [(Int, Moment)], is_home_known: Bool) -> Text? {
   found = @stays(is_home_known)
   (place, at) = try sightings.first_where(((place, at)) => not covers(found, place, at))
+  "H{place} at {at}, after {@told()}"
+}
+
+fn Wandering.told(self) -> Text {
   told = @reports.sorted_by(report => report.at).map(report => {
     rest = if report.some_stayed is some(some_stayed) { " (part: {some_stayed})" } else { "" }
     route = "{report.document} {report.from} {report.to}"
     "{route} {report.animals}{rest} {report.event.name} {report.at}"
   })
 
-  "H{place} at {at}, after {told.join(", ")}"
+  told.join(", ")
 }
 
 // Lots that cross in a harmful way are rare, so each seed tells many stories.
@@ -282,6 +301,39 @@ test "if both ends are reported, the stays are recorded, and are just where the 
       at = day(0) + 12h * half_days
       expect covers(recorded, place, at) == story.sightings.has((place, at))
       expect covers(possible, place, at) == story.has_slow_lot(place, at)
+    }
+  }
+}
+
+// The holdings on which the flock carries a complaint now, if it met it at just this sighting.
+fn Wandering.carried_from(self, place: Int, at: Moment, is_home_known: Bool) -> Set<Holding> {
+  inquiry = Inquiry { flock: samples.flock("Z"), since: day(-1), window: 0s }
+  stay = Stay { flock: inquiry.flock, holding: holding("H{place}"), start: at, end: at }
+  found =
+    carrying.carriers(inquiry, @history(is_home_known).lots() + [ways.Lot { stay }], day(@today))
+  Set.of(
+    found.filter(carrier => carrier.lot.stay != stay).map(carrier => copy carrier.lot.stay.holding)
+  )
+}
+
+type Papers = tidy | lost | misreported
+
+test "a complaint is carried wherever the sheep took it, whatever the papers lose or garble" (
+  seed: u64,
+  is_home_known: Bool,
+  papers: Papers,
+) {
+  var rng = random.new(seed)
+  for _ in 0..stories_per_seed {
+    var story = wander(edit rng, is_tidy: papers is :tidy)
+    if papers is :misreported { story.misreport(edit rng) }
+    (met, at) = try rng.choice(story.sightings)
+    found = story.carried_from(met, at, is_home_known)
+    for place, trail in story.trails {
+      is_missed = trail.has((met, at)) and not found.has(holding("H{place}"))
+      if is_missed {
+        panic("from H{met} at {at} to H{place}, after {story.told()}")
+      }
     }
   }
 }

@@ -6,6 +6,7 @@ import ./counts { Shortfall }
 import ./moves { Flock, Holding, Move, Register }
 import ./registers { Listing, Record, Registers }
 import ./stays { Stay }
+import ./ways { Lot }
 
 const subjects_at_once = 4
 
@@ -64,6 +65,8 @@ pub fn History.new(flock: Flock, records: [Record], now: Moment) -> History {
 
   History { flock, now, moves: joined, stays: all, shortfalls: leftovers.shortfalls }
 }
+
+pub fn History.lots(self) -> List<Lot> { ways.lots_of(@stays, @moves, @now) }
 
 fn History.add_listing(edit self, holding: Holding) {
   claim @flock == old @flock and @now == old @now and @moves == old @moves

@@ -14,8 +14,8 @@ fn describe(way: Way) -> Text {
 // The ways into a flock's stays on one holding, as of day 99.
 fn ways_to(place: Str, reports: [Report], is_home_named: Bool = true) -> Text {
   home: Holding? = if is_home_named { holding("croft") } else { none }
-  own = samples.history("A", home, reports, day(99)).stays
-  found = lots_of(own, moves.join(reports), day(99))
+  found = samples.history("A", home, reports, day(99))
+    .lots()
     .filter(lot => lot.stay.holding == holding(place))
     .flat_map(lot => lot.ways_in.map(way => describe(way)))
   Set.of(found).keys().join(", ")
@@ -59,8 +59,7 @@ test "a flock that turns up came unreported, and so did one whose home isn't nam
 
 test "so did those that it may have left behind" {
   sale = [from_market(arrival("M1 croft mart", day(2)))]
-  own = samples.history("A", none, sale, day(99)).stays
-  lots = lots_of(own, moves.join(sale), day(99))
+  lots = samples.history("A", none, sale, day(99)).lots()
   expect (try lots.first_where(lot => lot.stay.doubt == :market_only)).ways_in == [:unreported]
 }
 
