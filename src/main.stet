@@ -1,26 +1,43 @@
 // flock-visits FLOCK --since DATE --window DAYS
+//   [--visits N [--seen HOLDING]... [--off-island HOLDING]...]
 //
 // FARM_URL and MARKET_URL say where the two registers are. FARM_TOKEN and MARKET_TOKEN are sent to
 // them if they're set.
 import cli
 import io
 import time
+import ./carrying
 import ./contacts { Inquiry }
-import ./moves { Flock }
+import ./moves { Flock, Holding }
+import ./plans { Limits, Plan, VisitCount }
 import ./printout
 import ./registers
-import ./survey
-import ./visits
+import ./survey { Survey }
+import ./visits { Visit }
 
 // Lists the holdings to visit after a complaint is found in one flock.
 data Options {
-  flock: Flock,      // the affected flock
-  since: time.Date,  // the first day on which it may have had the complaint
-  window: Days,      // how many days ground stays a risk after a flock has left it
+  flock: Flock,                    // the affected flock
+  since: time.Date,                // the first day on which it may have had the complaint
+  window: Days,                    // how many days ground stays a risk after a flock has left it
+  visits: VisitCount?,             // print a plan for this many visits, in place of the list
+  seen: List<Holding> = [],        // a holding that you've visited already
+  off_island: List<Holding> = [],  // a holding that you can't get to
 }
+  where visits is not none or (seen.is_empty() and off_island.is_empty()),
+    "--seen and --off-island need --visits"
 
 Options is cli.Cli {
-  flock as "FLOCK", since as "--since DATE", window as "--window DAYS"
+  flock as "FLOCK",
+  since as "--since DATE",
+  window as "--window DAYS",
+  visits as "--visits N",
+  seen as "--seen HOLDING",
+  off_island as "--off-island HOLDING"
+}
+
+fn Options.limits(self) -> Limits? {
+  Limits { visits: try @visits, seen: @seen, off_island: @off_island }
 }
 
 type Days = Int where it >= 0
@@ -36,6 +53,16 @@ fn stop(outcome: Outcome, message: LogLine) -> u8 {
   io.report(outcome.exit_code, "flock-visits: {message}")
 }
 
+// The list, or its plan if there are limits.
+fn answer(found: Survey, list: [Visit], limits: Limits?) -> Text {
+  claim if limits is none { result == printout.visit_list(found, list) }
+  claim found.is_complete() or result.starts_with("INCOMPLETE")
+
+  given = limits else return printout.visit_list(found, list)
+  carriers = carrying.carriers(found.inquiry, found.lots(), found.now)
+  printout.visit_plan(found, list, Plan(list, carriers, given))
+}
+
 fn main() -> u8 {
   // If a register didn't answer, the exit code says so, and so does the top of any list.
   claim survey.no_question_failed() or result == 3
@@ -43,10 +70,12 @@ fn main() -> u8 {
     survey.no_question_failed() or text.starts_with("INCOMPLETE")
   }
 
-  // What's printed is the whole list, for all that was fetched.
+  // What's printed is the whole list or its plan, for all that was fetched.
   claim before Console.print(text) {
     any survey.conduct(_, inquiry, now) returned found {
-      text == printout.visit_list(found, visits.make_list(inquiry, found.grazing(), now))
+      any Options.limits(_) returned limits {
+        text == answer(found, visits.make_list(inquiry, found.grazing(), now), limits)
+      }
     }
   }
 
@@ -74,7 +103,7 @@ fn main() -> u8 {
     return stop(:incomplete, "couldn't get the moves of flock {options.flock}")
   }
 
-  Console.print(printout.visit_list(found, list))
+  Console.print(answer(found, list, options.limits()))
   if not found.is_complete() { return stop(:incomplete, "the list is incomplete") }
   Outcome.complete.exit_code
 }

@@ -304,10 +304,10 @@ fn none_stayed(reports: [Report]) -> List<Report> {
 fn kept(name: Str, reports: [Report]) -> FakeFlock { FakeFlock { name, home: "H{name}", reports } }
 
 // Returns what's printed about flock A.
-fn list_for(flocks: [FakeFlock]) -> Text {
+fn list_for(flocks: [FakeFlock], options: Str = "--window 0") -> Text {
   var printed = ""
   with_registers(flocks, scene: () => {
-    run = run_command("A --since 2026-10-01 --window 0")
+    run = run_command("A --since 2026-10-01 {options}")
     expect run.exit_code == 0
     printed = run.stdout
   })
@@ -435,6 +435,198 @@ test "a move that's dated as taking over 7 days leaves the flock possible in bet
 test "a move may take exactly 7 days" {
   printed = list_for(slow_move(october(13, 9)))
   expect holdings_in(printed) == "Hill (recorded)" and not printed.contains("Discrepancies")
+}
+
+// ## Plans
+
+// Sheep stay behind on B's moves off HB, and on no others.
+fn sent(route: Str, date: Int) -> List<Report> {
+  went(route, date).map(report => Report { ..report, some_stayed: "{report.from}" == "HB" })
+}
+
+fn to_mart_and_home(name: Str) -> FakeFlock {
+  kept(name, sent("{name}1 H{name} Mart", 2) + sent("{name}2 Mart H{name}", 3))
+}
+
+// B's lambs meet A at the mart. N shares B's home, and never moves.
+fn autumn_sale(onward: [Report]) -> List<FakeFlock> {
+  [
+    to_mart_and_home("A"),
+    kept("B", sent("B1 HB Mart", 2) + onward),
+    FakeFlock { name: "N", home: "HB" },
+  ]
+}
+
+fn sold() -> List<Report> { sent("B2 Mart Buyer", 3) }
+
+const nine_visits = "--window 0 --visits 9"
+
+// The plan's headings and holdings, without its flocks and chains.
+fn outline(printed: Str) -> Text {
+  printed.cut_text("\nMoves of").0
+    .lines()[2..]
+    .filter(line => not line.is_empty() and (not line.starts_with(" ") or line.starts_with("  H")))
+    .map(line => line.trim())
+    .join(" / ")
+}
+
+test "a croft whose lambs never came home is linked by flock name only" {
+  expect list_for(autumn_sale(sold()), nine_visits) == """
+    Contacts of A from 2026-10-01 00:00 to 2027-03-01 09:00 UTC, with a window of 0 days.
+    Holdings to visit: 2 recorded, 0 possible.
+
+    Visits
+
+    1. HA (recorded)
+      A, the affected flock, here since 2026-10-03 09:00
+
+    2. Buyer (recorded)
+      B, recorded contact, here since 2026-10-03 09:00
+        2026-10-02 09:00 at Mart: B was with A
+        2026-10-03 09:00 at Buyer: B came from Mart on move B2
+
+    Linked by flock name only
+      HB: B, N
+
+    Moves of A
+      A1: HA to Mart, 40 animals, departure 2026-10-02 08:00, arrival 2026-10-02 09:00
+      A2: Mart to HA, 40 animals, departure 2026-10-03 08:00, arrival 2026-10-03 09:00
+
+    """
+}
+
+test "without --visits, it's on the list like the others" {
+  expect holdings_in(list_for(autumn_sale(sold())))
+    == "HA (recorded), HB (recorded), Buyer (recorded)"
+}
+
+test "lambs that come home bring it to the others from then" {
+  printed = list_for(autumn_sale(sold() + sent("B3 Buyer HB", 10)), nine_visits)
+  expect outline(printed) == "Visits / 1. HA (recorded) / 2. HB (recorded)"
+  expect visits_in(printed).cut_text("2. HB (recorded)\n").1 == """
+      B, recorded contact
+        2026-10-02 09:00 at Mart: B was with A
+        2026-10-03 09:00 at Buyer: B came from Mart on move B2
+        2026-10-10 09:00 at HB: B came from Buyer on move B3
+      N, recorded contact
+        2026-10-02 09:00 at Mart: B was with A
+        2026-10-03 09:00 at Buyer: B came from Mart on move B2
+        2026-10-10 09:00 at HB: B came from Buyer on move B3
+        2026-10-10 09:00 at HB: N was with B
+    """
+}
+
+test "a lot that left home before they came doesn't carry it" {
+  onward = sold() + sent("B3 Buyer HB", 10) + sent("B4 HB Hill", 8)
+  expect outline(list_for(autumn_sale(onward), nine_visits))
+    == "Visits / 1. HA (recorded) / 2. HB (recorded) / Linked by flock name only / Hill: B"
+}
+
+test "one that left afterward does" {
+  onward = sold() + sent("B3 Buyer HB", 10) + sent("B4 HB Hill", 12)
+  expect visits_in(list_for(autumn_sale(onward), nine_visits)).cut_text("3. ").1 == """
+    Hill (recorded)
+      B, recorded contact, here since 2026-10-12 09:00
+        2026-10-02 09:00 at Mart: B was with A
+        2026-10-03 09:00 at Buyer: B came from Mart on move B2
+        2026-10-10 09:00 at HB: B came from Buyer on move B3
+        2026-10-12 09:00 at Hill: B came from HB on move B4
+    """
+}
+
+fn shared_park() -> List<FakeFlock> {
+  lambs = sent("B2 Mart Park", 3) + sent("B3 Park Buyer", 5)
+  autumn_sale(lambs + sent("B4 HB Park", 7) + sent("B5 Park HB", 9))
+}
+
+test "a flock can pick it up from ground that its own sheep have left" {
+  printed = list_for(shared_park(), "--window 3 --visits 9")
+  expect outline(printed) == "Visits / 1. HA (recorded) / 2. Buyer (recorded) / 3. HB (recorded)"
+  expect visits_in(printed).cut_text("3. HB (recorded)\n").1?.cut_text("\n  N").0 == """
+      B, recorded contact
+        2026-10-02 09:00 at Mart: B was with A
+        2026-10-03 09:00 at Park: B came from Mart on move B2
+        2026-10-07 09:00 at Park: B grazed after B, which left 2026-10-05 08:00
+        2026-10-09 09:00 at HB: B came from Park on move B5
+    """
+}
+
+test "but only within the window" {
+  expect outline(list_for(shared_park(), "--window 2 --visits 9"))
+    == "Visits / 1. HA (recorded) / 2. Buyer (recorded) / Linked by flock name only / HB: B, N"
+}
+
+test "lambs whose arrival is missing may have brought it home, from when they set out" {
+  printed = list_for(autumn_sale(sent("B2 Mart HB", 3)[..1]), nine_visits)
+  expect outline(printed) == "Visits / 1. HA (recorded) / 2. HB (possible)"
+  expect visits_in(printed).cut_text("2. HB (possible)\n").1 == """
+      B, possible contact
+        2026-10-02 09:00 at Mart: B was with A
+        2026-10-03 08:00 at HB: B came from Mart on move B2 [possible: no arrival found for B]
+      N, possible contact
+        2026-10-02 09:00 at Mart: B was with A
+        2026-10-03 08:00 at HB: B came from Mart on move B2 [possible: no arrival found for B]
+        2026-10-03 08:00 at HB: N was with B [possible: no arrival found for B]
+    """
+  expect printed.contains("Arrivals not found\n  B, move B2: ")
+}
+
+fn busy_sale() -> List<FakeFlock> {
+  visitor = kept("E", sent("E1 HE HC", 5) + sent("E2 HC HE", 6))
+  autumn_sale(sold()) + [to_mart_and_home("C"), to_mart_and_home("D"), visitor]
+}
+
+test "a plan with all five headings" {
+  printed =
+    list_for(busy_sale(), "--window 0 --visits 2 --seen HA --off-island Buyer --off-island Oban")
+  expect printed.contains("Holdings to visit: 2 recorded, 0 possible.\nNot on the list: Oban\n")
+  expect outline(printed)
+    == "Not on the list: Oban / Visits / 1. HC (recorded) / 2. HD (recorded) / "
+      + "No time for / 3. HE (recorded) / Off the island / 4. Buyer (recorded) / "
+      + "Seen already / HA: A / Linked by flock name only / HB: B, N"
+}
+
+test "chains run through holdings that have been seen" {
+  options = "--window 0 --visits 2 --seen HA --seen HC --off-island Buyer --off-island HB"
+  printed = list_for(busy_sale(), options)
+  expect outline(printed)
+    == "Visits / 1. HD (recorded) / 2. HE (recorded) / Off the island / 3. Buyer (recorded) / "
+      + "Seen already / HA: A / HC: C / Linked by flock name only / HB: B, N"
+  expect printed.contains("2026-10-05 09:00 at HC: E was with C\n")
+}
+
+test "a plan needs a visit, and its other options need a plan" {
+  with_registers(autumn_sale(sold()), scene: () => {
+    for options in ["--visits 0", "--visits -1", "--seen HA", "--off-island Buyer"] {
+      expect run_command("A --since 2026-10-01 --window 0 {options}").exit_code == 2
+    }
+  })
+}
+
+test "a plan is marked as incomplete, as a list is" {
+  with_registers(autumn_sale(sold()), scene: () => {
+    set_peer("market", :status(503))
+    run = run_command("A --since 2026-10-01 {nine_visits}")
+    expect run.exit_code == 3 and run.stdout.starts_with("INCOMPLETE: ")
+    expect run.stdout.contains("Linked by flock name only\n  HB: B, N\n")
+  })
+}
+
+test "a chain that's only possible through sheep that were left behind says so" {
+  onward = sent("B2 Mart Hill", 3) + went("B3 Hill Buyer", 5, 5) + sent("B4 HB Hill", 7)
+  expect visits_in(list_for(autumn_sale(onward), nine_visits)).cut_text("3. ").1 == """
+    Hill (possible)
+      B, possible contact, here since 2026-10-07 09:00 [possible: fewer of B left than came]
+        2026-10-02 09:00 at Mart: B was with A
+        2026-10-03 09:00 at Hill: B came from Mart on move B2
+    """
+}
+
+test "so does one through a move that may have left later than it's dated" {
+  slow = [sent("B4 HB Hill", 5)[0], sent("B4 HB Hill", 20)[1]]
+  expect list_for(autumn_sale(sent("B2 Mart HB", 10) + slow), nine_visits).contains(
+    "2026-10-10 09:00 at Hill: B came from HB on move B4 [possible: a move of B is dated as taking over 7 days]\n"
+  )
 }
 
 // ## Generated islands

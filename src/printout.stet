@@ -1,12 +1,15 @@
 // Words the results for the veterinarian.
 import printf
 import zone
+import ./carrying { Carrier, Link }
 import ./contacts { Contact, Inquiry }
 import ./counts { Shortfall }
-import ./moves { Discrepancy, Event, Flock, Move, Register, Report }
+import ./moves { Discrepancy, Event, Flock, Holding, Move, Register, Report }
+import ./plans { Plan, Stop }
 import ./stays { Doubt, Stay }
 import ./survey { Survey }
 import ./visits { Finding, Visit }
+import ./ways { Passage }
 
 fn time_text(at: Moment) -> Text { zone.format("%Y-%m-%d %H:%M", at) }
 
@@ -52,9 +55,11 @@ fn doubt_text(doubt: Doubt, flock: Flock) -> Text {
   }
 }
 
-fn caveat(stay: Stay) -> Text {
-  if stay.doubt is some(doubt) { " [possible: {doubt_text(doubt, stay.flock)}]" } else { "" }
+fn caveat_for(doubt: Doubt?, flock: Flock) -> Text {
+  if doubt is some(reason) { " [possible: {doubt_text(reason, flock)}]" } else { "" }
 }
+
+fn caveat(stay: Stay) -> Text { caveat_for(stay.doubt, stay.flock) }
 
 fn contact_text(contact: Contact) -> Text {
   Contact { source, target, at } = contact
@@ -80,13 +85,11 @@ fn finding_text(finding: Finding) -> Text {
     result.starts_with("{finding.stay.flock}, possible contact")
   }
 
-  Finding { stay, chain } = finding
-  role = if chain.is_empty() {
-    "the affected flock"
-  } else {
-    "{certainty(finding.is_recorded())} contact"
-  }
+  flock_text(finding.stay, finding.chain.is_empty(), finding.is_recorded())
+}
 
+fn flock_text(stay: Stay, is_affected: Bool, is_recorded: Bool) -> Text {
+  role = if is_affected { "the affected flock" } else { "{certainty(is_recorded)} contact" }
   here = if stay.doubt is none { "here" } else { "possibly here" }
   since = if stay.start == stays.dawn { "" } else { ", {here} since {time_text(stay.start)}" }
   "{stay.flock}, {role}{since}{caveat(stay)}"
@@ -106,7 +109,11 @@ fn visit_heading(index: Size, visit: Visit) -> Text {
     result.ends_with(". {visit.holding} (possible)")
   }
 
-  "{index + 1}. {visit.holding} ({certainty(visit.is_recorded())})"
+  holding_heading(index, visit.holding, visit.is_recorded())
+}
+
+fn holding_heading(index: Size, holding: Holding, is_recorded: Bool) -> Text {
+  "{index + 1}. {holding} ({certainty(is_recorded)})"
 }
 
 fn visit_lines(index: Size, visit: Visit) -> List<Text> {
@@ -229,14 +236,14 @@ fn paperwork_lines(found: Survey, flocks: [Flock]) -> List<Text> {
   lines
 }
 
-fn summary(inquiry: Inquiry, now: Moment, list: [Visit]) -> List<Text> {
+fn title(inquiry: Inquiry, now: Moment) -> Text {
   days = (inquiry.window.seconds() / 86_400).with_noun("day", "days")
-  recorded = list.count(visit => visit.is_recorded())
   period = "from {time_text(inquiry.since)} to {time_text(now)} UTC"
-  [
-    "Contacts of {inquiry.flock} {period}, with a window of {days}.",
-    "Holdings to visit: {recorded} recorded, {list.size - recorded} possible.",
-  ]
+  "Contacts of {inquiry.flock} {period}, with a window of {days}."
+}
+
+fn count_text(recorded: Size, total: Size) -> Text {
+  "Holdings to visit: {recorded} recorded, {total - recorded} possible."
 }
 
 // Says what the registers didn't answer.
@@ -264,6 +271,35 @@ fn holding_lines(list: [Visit]) -> List<Text> {
   lines
 }
 
+// If the counts of a listed flock's move differ, each report of it has a line. So has each of a
+// listed flock's shortfalls.
+spec fn shows_paperwork(lines: [Text], found: Survey, list: [Visit]) -> Bool {
+  every visit in list {
+    every finding in visit.findings {
+      shows_shortfalls(lines, found, finding.stay.flock)
+        and every move in found.moves_of(finding.stay.flock) {
+          if is_miscounted(move) {
+            every report in move.reports { lines.has(indented(indented(report_text(report)))) }
+          }
+        }
+    }
+  }
+}
+
+// Puts all that a list and a plan have in common around the body of either.
+fn framed(found: Survey, list: [Visit], body: [Text]) -> List<Text> {
+  claim result.size > 0 and (result[0] == warning) == not found.is_complete()
+  claim every line in body { result.has(line) }
+  claim shows_paperwork(result, found, list)
+
+  warnings: List<Text> = if found.is_complete() { [] } else { [warning, ""] }
+  head = warnings + [title(found.inquiry, found.now)]
+  flocks = flocks_in(list)
+  lines = head + body + moves_lines(found) + paperwork_lines(found, flocks) + gap_lines(found)
+  prove every line in paperwork_lines(found, flocks) { lines.has(line) }
+  lines
+}
+
 fn list_lines(found: Survey, list: [Visit]) -> List<Text> {
   claim result.size > 0 and (result[0] == warning) == not found.is_complete()
 
@@ -272,33 +308,10 @@ fn list_lines(found: Survey, list: [Visit]) -> List<Text> {
     every line in visit_lines(index, visit) { result.has(line) }
   }
 
-  // If the counts of a listed flock's move differ, each report of it has a line.
-  claim every visit in list {
-    every finding in visit.findings {
-      every move in found.moves_of(finding.stay.flock) {
-        if is_miscounted(move) {
-          every report in move.reports { result.has(indented(indented(report_text(report)))) }
-        }
-      }
-    }
-  }
+  claim shows_paperwork(result, found, list)
 
-  // So has each of a listed flock's shortfalls.
-  claim every visit in list {
-    every finding in visit.findings { shows_shortfalls(result, found, finding.stay.flock) }
-  }
-
-  warnings: List<Text> = if found.is_complete() { [] } else { [warning, ""] }
-  head = warnings + summary(found.inquiry, found.now, list)
-  flocks = flocks_in(list)
-  lines = head
-    + holding_lines(list)
-    + moves_lines(found)
-    + paperwork_lines(found, flocks)
-    + gap_lines(found)
-  prove every line in holding_lines(list) { lines.has(line) }
-  prove every line in paperwork_lines(found, flocks) { lines.has(line) }
-  lines
+  total = count_text(list.count(visit => visit.is_recorded()), list.size)
+  framed(found, list, [total] + holding_lines(list))
 }
 
 fn flocks_in(list: [Visit]) -> List<Flock> {
@@ -315,4 +328,82 @@ pub fn visit_list(found: Survey, list: [Visit]) -> Text {
   claim found.is_complete() or result.starts_with("INCOMPLETE")
 
   list_lines(found, list).join("\n")
+}
+
+// ## The plan
+
+// Lots that mix, and sheep that came with no move, have no line.
+fn link_text(link: Link) -> Text? {
+  Link { source, way, target, onset } = link
+  match way {
+    :contact => contact_text(Contact { source: source.stay, target: target.stay, at: onset.at })
+    :move(Passage { from, document, .. }) => {
+      came = "{target.stay.flock} came from {from} on move {document}"
+      "{time_text(onset.at)} at {target.stay.holding}: {came}{caveats(link).join("")}"
+    }
+    :mixing | :unreported => none
+  }
+}
+
+fn caveats(link: Link) -> List<Text> {
+  Link { source, way, target, .. } = link
+  reasons = [caveat(source.stay), caveat_for(way.doubt(), target.stay.flock), caveat(target.stay)]
+  Set.of(reasons).keys()
+}
+
+fn carrier_text(carrier: Carrier) -> Text {
+  Carrier { lot, chain } = carrier
+
+  // A doubt that none of the chain's lines gives is added to this one.
+  shown = chain.filter(link => link.way is :contact | :move(_))
+  given = Set.of(shown.flat_map(link => caveats(link)) + [caveat(lot.stay)])
+  others = Set.of(chain.flat_map(link => caveats(link))).difference(given)
+  flock_text(lot.stay, chain.is_empty(), carrier.is_recorded()) + others.keys().join("")
+}
+
+fn carrier_lines(carrier: Carrier) -> List<Text> {
+  links = carrier.chain.filter_map(link => link_text(link))
+  [carrier_text(carrier)] + links.map(line => indented(line))
+}
+
+fn stop_lines(index: Size, stop: Stop) -> List<Text> {
+  lines = stop.carriers.flat_map(carrier => carrier_lines(carrier))
+  section(holding_heading(index, stop.holding, stop.is_recorded()), lines)
+}
+
+// `before` is how many stops come under earlier headings.
+fn stops_section(heading: Text, before: Size, stops: [Stop]) -> List<Text> {
+  if stops.is_empty() { return [] }
+
+  var lines: List<Text> = ["", heading]
+  for index, stop in stops { lines.append(stop_lines(before + index, stop)) }
+
+  lines
+}
+
+fn brief_text(visit: Visit) -> Text {
+  flocks = visit.findings.map(finding => Text(finding.stay.flock)).sorted()
+  "{visit.holding}: {flocks.join(", ")}"
+}
+
+fn plan_summary(plan: Plan) -> List<Text> {
+  total = count_text(plan.visits.count(stop => stop.is_recorded()), plan.visits.size)
+  if plan.not_listed.is_empty() { return [total] }
+  [total, "Not on the list: {plan.not_listed.map(name => Text(name)).join(", ")}"]
+}
+
+fn plan_lines(plan: Plan) -> List<Text> {
+  plan_summary(plan)
+    + stops_section("Visits", 0, plan.visits)
+    + stops_section("No time for", plan.visits.size, plan.no_time_for)
+    + stops_section("Off the island", plan.visits.size + plan.no_time_for.size, plan.off_island)
+    + section("Seen already", plan.seen.map(visit => brief_text(visit)))
+    + section("Linked by flock name only", plan.name_only.map(visit => brief_text(visit)))
+}
+
+pub fn visit_plan(found: Survey, list: [Visit], plan: Plan) -> Text {
+  claim result == framed(found, list, plan_lines(plan)).join("\n")
+  claim found.is_complete() or result.starts_with("INCOMPLETE")
+
+  framed(found, list, plan_lines(plan)).join("\n")
 }

@@ -107,6 +107,12 @@ pub fn Survey.grazing(self) -> List<Stay> {
   grazing
 }
 
+pub fn Survey.lots(self) -> List<Lot> {
+  var lots = List<Lot>()
+  for _, history in @histories { lots.append(history.lots()) }
+  lots
+}
+
 // The flock has to be one that was fetched, as every flock with a stay was.
 pub fn Survey.moves_of(self, flock: Flock) -> [Move] { @histories[flock].moves }
 
