@@ -647,6 +647,10 @@ fn flocks_listed(printed: Str) -> Set<Text> {
   listed
 }
 
+fn question(world: Island) -> Text {
+  "F0 --since {time.date(day(world.since))} --window {world.window}"
+}
+
 fn with_list_for(world: Island, loses_reports: Bool, check: fn(Str)) {
   flocks = List.filled_by(island.flock_count, number => FakeFlock {
     name: "F{number}",
@@ -655,7 +659,7 @@ fn with_list_for(world: Island, loses_reports: Bool, check: fn(Str)) {
   })
 
   with_registers(flocks, scene: () => {
-    run = run_command("F0 --since {time.date(day(world.since))} --window {world.window}")
+    run = run_command(question(world))
     expect run.exit_code == 0
     check(run.stdout)
   })
@@ -709,6 +713,64 @@ test "each chain that it prints runs forward, from the affected flock to the lis
       }
 
       expect carrier == "F{entry.cut(',').0}"
+    }
+  })
+}
+
+// The holdings of a list or a plan, in order of name.
+fn holdings_named(printed: Str) -> List<Text> {
+  names: List<Text> = printed.lines().filter_map(line => match line.words().list() {
+    [_, name, "(recorded)" | "(possible)"] => Text(name)
+    [name, ..] if line.starts_with("  H") => Text(name.trim_suffix(":"))
+    else => none
+  })
+
+  names.sorted()
+}
+
+fn paperwork_in(printed: Str) -> List<Str> {
+  headings = ["Moves of", "Discrepancies", "Arrivals not found"]
+  printed.split_text("\n\n")
+    .filter(section => headings.any(heading => section.starts_with(heading)))
+}
+
+test "a plan has the list's holdings and paperwork, and hides no sheep that carry it" (
+  world: Island,
+  loses_reports: Bool,
+) {
+  with_list_for(world, loses_reports, list => {
+    plan = run_command("{question(world)} --visits 2 --seen H1 --off-island H2").stdout
+    expect holdings_named(plan) == holdings_named(list)
+    expect paperwork_in(plan) == paperwork_in(list)
+
+    name_only = holdings_named(plan.cut_text("Linked by flock name only\n").1 else "")
+    carried = world.carried().map(line => Text(line.cut(' ').0))
+    for place in holdings_named(list).filter(place => place != "H1") {
+      if carried.has(place) { expect not name_only.has(place) }
+      expect loses_reports or carried.has(place) or name_only.has(place)
+    }
+  })
+}
+
+test "each chain of a plan runs forward to its sheep, and says why if it's only possible" (
+  world: Island,
+  loses_reports: Bool,
+) {
+  with_list_for(world, loses_reports, list => {
+    plan = run_command("{question(world)} --visits 2").stdout
+    expect flocks_listed(list).has_all(flocks_listed(plan))
+    for entry in visits_in(plan).split_text("\n  F").list()[1..] {
+      var carrier = "F0", date = "{time.date(day(world.since))}"
+      for line in entry.lines().filter(line => line.starts_with("    ")) {
+        [on, _, "at", _, target, verb, _, source, ..] = line.words().list() else panic("not a link")
+        expect carrier == if verb == "came" { target } else { source.trim_suffix(",") }
+        expect on >= date
+        carrier = target
+        date = on
+      }
+
+      expect carrier == "F{entry.cut(',').0}"
+      expect carrier == "F0" or entry.contains("possible contact") == entry.contains("[possible: ")
     }
   })
 }

@@ -26,11 +26,11 @@ def history(flock, home, trips):
         home = to
 
 
-def listed_flocks(name, rows):
+def listed_flocks(name, rows, *options):
     with open(f"{name}.csv", "w", newline="") as file:
         csv.writer(file).writerows([["register", "flock", "event", "document", "from", "to", "at", "animals"], *rows])
     began = time.monotonic()
-    command = [os.environ["PROGRAM"], "F0", "--since", "2020-01-01", "--window", "14"]
+    command = [os.environ["PROGRAM"], "F0", "--since", "2020-01-01", "--window", "14", *options]
     printed = subprocess.check_output([sys.executable, registers, f"{name}.csv", *command], text=True, timeout=300)
     print(f"{name}: {time.monotonic() - began:.1f} s")
     return re.findall(r"^  (F\d+), ", printed, re.MULTILINE), printed
@@ -47,6 +47,9 @@ for n in range(size):
     rows += history(f"F{n}", f"H{n}", trips + [(168 * 42, f"Common{n % 20}"), (168 * 46, f"H{n}")])
 flocks, _ = listed_flocks("year", rows)
 assert sorted(flocks) == sorted(f"F{n}" for n in range(size))
+planned, printed = listed_flocks("year-plan", rows, "--visits", "20")
+assert sorted(planned) == sorted(flocks)
+assert "Holdings to visit: 20 recorded, 0 possible." in printed
 
 # Each flock moves in with the next, which moves on a few hours later.
 links = 300
@@ -54,6 +57,9 @@ rows = [row for n in range(links + 1) for row in history(f"F{n}", f"H{n}", [(4 *
 flocks, printed = listed_flocks("chain", rows)
 assert flocks == [f"F{n}" for n in range(links + 1)]
 assert printed.count(" was with ") == links * (links + 1) // 2
+planned, printed = listed_flocks("chain-plan", rows, "--visits", "20")
+assert planned == flocks
+assert printed.count(" was with ") == printed.count(" came from ") == links * (links + 1) // 2
 
 
 def cpu_seconds_with_past(name, old_ground):

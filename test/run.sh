@@ -26,6 +26,12 @@ expect_text out 'Holdings to visit: 3 recorded, 1 possible.'
 expect_text out 'at Common: DUN grazed after BAL'
 expect_text out 'ARD, move M1: the animal counts differ'
 
+expect_exit 0 python3 "$demo/registers.py" "$demo/sale.csv" "$PROGRAM" ARD --since 2026-10-01 \
+  --window 14 --visits 1 --seen Ardmore --off-island Stirling
+expect_text out '1. Culaig (recorded)'
+expect_text out 'at Stirling: BAL came from Mart on move M4'
+expect_text out '  Balnahard: BAL, EAS'
+
 # The name has to survive the query string, or the register would answer about another flock.
 expect_exit 1 with_demo 'Àird & co+/?' --since 2026-10-01 --window 14
 
