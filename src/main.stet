@@ -6,10 +6,9 @@
 import cli
 import io
 import time
-import ./carrying
 import ./contacts { Inquiry }
 import ./moves { Flock, Holding }
-import ./plans { Limits, Plan, VisitCount }
+import ./plans { Limits, VisitCount }
 import ./printout
 import ./registers
 import ./survey { Survey }
@@ -55,12 +54,22 @@ fn stop(outcome: Outcome, message: LogLine) -> u8 {
 
 // The list, or its plan if there are limits.
 fn answer(found: Survey, list: [Visit], limits: Limits?) -> Text {
-  claim if limits is none { result == printout.visit_list(found, list) }
+  claim result
+    == if limits is some(given) {
+      printout.visit_plan(
+        found,
+        list,
+        plans.make_plan(found.inquiry, list, found.lots(), found.now, given),
+      )
+    } else {
+      printout.visit_list(found, list)
+    }
+
   claim found.is_complete() or result.starts_with("INCOMPLETE")
 
   given = limits else return printout.visit_list(found, list)
-  carriers = carrying.carriers(found.inquiry, found.lots(), found.now)
-  printout.visit_plan(found, list, Plan(list, carriers, given))
+  plan = plans.make_plan(found.inquiry, list, found.lots(), found.now, given)
+  printout.visit_plan(found, list, plan)
 }
 
 fn main() -> u8 {

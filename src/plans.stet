@@ -1,7 +1,9 @@
 // Sorts the list's holdings into a plan for a limited number of visits.
-import ./carrying { Carrier }
+import ./carrying { Carrier, Link }
+import ./contacts { Inquiry }
 import ./moves { Holding }
 import ./visits { Visit }
+import ./ways { Lot }
 import ./stays
 
 pub type VisitCount = Int where it >= 1
@@ -23,6 +25,37 @@ pub data Plan {
   not_listed: List<Holding>,  // The names in the limits that aren't on the list.
 }
 
+spec fn times_listed(list: [Visit], holding: Holding) -> Int {
+  list.count(visit => visit.holding == holding)
+}
+
+spec fn times_among(stops: [Stop], holding: Holding) -> Int {
+  stops.count(stop => stop.holding == holding)
+}
+
+spec fn Plan.times_given(self, holding: Holding) -> Int {
+  times_among(@visits, holding)
+    + times_among(@no_time_for, holding)
+    + times_among(@off_island, holding)
+    + times_listed(@seen, holding)
+    + times_listed(@name_only, holding)
+}
+
+// `here` has just the carriers that are on the holding, and there are some.
+spec fn are_all_on(here: [Carrier], holding: Holding, carriers: [Carrier]) -> Bool {
+  here.size > 0
+    and (every carrier in here {
+      carriers.has(carrier) and carrier.lot.stay.holding == holding
+    })
+    and every carrier in carriers {
+      if carrier.lot.stay.holding == holding { here.has(carrier) }
+    }
+}
+
+spec fn show_carriers(stops: [Stop], carriers: [Carrier]) -> Bool {
+  every stop in stops { are_all_on(stop.carriers, stop.holding, carriers) }
+}
+
 // Recorded chains come first, then those with fewer contacts, and then the earlier last contact.
 fn urgency(carrier: Carrier) -> (Bool, Int, Moment) {
   (
@@ -34,6 +67,11 @@ fn urgency(carrier: Carrier) -> (Bool, Int, Moment) {
 
 // Each of the holdings has to have a carrier.
 fn best_first(list: [Visit], by_holding: Map<Holding, List<Carrier>>) -> List<Stop> {
+  claim every holding: Holding { times_among(result, holding) == times_listed(list, holding) }
+  claim every stop in result {
+    by_holding.get(stop.holding) is some(here) and is_permutation(stop.carriers, here)
+  }
+
   stops = list.map(visit => Stop {
     holding: visit.holding,
     carriers: by_holding[visit.holding].sorted_by(
@@ -44,7 +82,26 @@ fn best_first(list: [Visit], by_holding: Map<Holding, List<Carrier>>) -> List<St
   stops.sorted_by(stop => (urgency(stop.carriers[0]), Text(stop.holding)))
 }
 
-fn by_name(list: [Visit]) -> List<Visit> { list.sorted_by(visit => Text(visit.holding)) }
+fn by_name(list: [Visit]) -> List<Visit> {
+  claim every holding: Holding { times_listed(result, holding) == times_listed(list, holding) }
+  claim every visit in result { list.has(visit) }
+
+  list.sorted_by(visit => Text(visit.holding))
+}
+
+// Returns the visits to these holdings, and then the rest.
+fn partition(list: [Visit], holdings: Set<Holding>) -> (List<Visit>, List<Visit>) {
+  claim every holding: Holding {
+    times_listed(result.0, holding) + times_listed(result.1, holding) == times_listed(list, holding)
+  }
+
+  claim every visit in result.1 { not holdings.has(visit.holding) }
+
+  (
+    list.filter(visit => holdings.has(visit.holding)),
+    list.filter(visit => not holdings.has(visit.holding)),
+  )
+}
 
 fn not_listed(list: [Visit], limits: Limits) -> List<Holding> {
   Set.of(limits.seen + limits.off_island)
@@ -53,17 +110,36 @@ fn not_listed(list: [Visit], limits: Limits) -> List<Holding> {
     .sorted_by(name => Text(name))
 }
 
-pub fn Plan.new(list: [Visit], carriers: [Carrier], limits: Limits) -> Plan {
+fn Plan.new(list: [Visit], carriers: [Carrier], limits: Limits) -> Plan {
+  claim every holding: Holding { result.times_given(holding) == times_listed(list, holding) }
+  claim every visit in result.name_only {
+    every carrier in carriers { carrier.lot.stay.holding != visit.holding }
+  }
+
+  claim show_carriers(result.visits, carriers)
+    and show_carriers(result.no_time_for, carriers)
+    and show_carriers(result.off_island, carriers)
+
+  // No visit is wasted.
+  claim result.visits.size == min(limits.visits, result.visits.size + result.no_time_for.size)
+
   by_holding = carriers.group_by(carrier => carrier.lot.stay.holding)
-  seen = list.filter(visit => limits.seen.has(visit.holding))
-  unseen = list.filter(visit => not limits.seen.has(visit.holding))
-  name_only = unseen.filter(visit => not by_holding.has(visit.holding))
-  carried = unseen.filter(visit => by_holding.has(visit.holding))
-  far = carried.filter(visit => limits.off_island.has(visit.holding))
-  near = carried.filter(visit => not limits.off_island.has(visit.holding))
+  prove every carrier in carriers { by_holding[carrier.lot.stay.holding].has(carrier) }
+  prove every holding, here in by_holding { are_all_on(here, holding, carriers) }
+
+  (seen, unseen) = partition(list, Set.of(limits.seen))
+  (carried, name_only) = partition(unseen, Set.of(by_holding.keys()))
+  (far, near) = partition(carried, Set.of(limits.off_island))
 
   var ranked = best_first(near, by_holding)
+  spec all = ranked
+  prove show_carriers(all, carriers)
   no_time_for = ranked.split_off(min(limits.visits, ranked.size))
+  prove all == ranked + no_time_for
+  prove every holding: Holding {
+    times_among(ranked, holding) + times_among(no_time_for, holding) == times_among(all, holding)
+  }
+
   Plan {
     visits: ranked,
     no_time_for,
@@ -72,4 +148,34 @@ pub fn Plan.new(list: [Visit], carriers: [Carrier], limits: Limits) -> Plan {
     name_only: by_name(name_only),
     not_listed: not_listed(list, limits),
   }
+}
+
+// `list` and `lots` have to be made from the same stays.
+pub fn make_plan(
+  inquiry: Inquiry,
+  list: [Visit],
+  lots: [Lot],
+  now: Moment,
+  limits: Limits,
+) -> Plan {
+  // A holding is in the plan just as often as it's on the list, which has none twice.
+  claim every holding: Holding { result.times_given(holding) == times_listed(list, holding) }
+
+  // If any chain leads to sheep that may be on a holding now, it isn't linked by name only.
+  claim every lot in lots {
+    every chain: List<Link> {
+      if lot.stay.end == now and carrying.is_chain(chain, inquiry, :possible, lots, lot) {
+        every visit in result.name_only { visit.holding != lot.stay.holding }
+      }
+    }
+  }
+
+  // Every chain runs forward, from the affected flock to sheep that may be on its holding now.
+  claim every stop in result.visits + result.no_time_for + result.off_island {
+    every carrier in stop.carriers {
+      carrier.lot.stay.holding == stop.holding and carrier.is_founded(inquiry, lots, now)
+    }
+  }
+
+  Plan(list, carrying.carriers(inquiry, lots, now), limits)
 }

@@ -476,11 +476,15 @@ pub fn in_transit(flock: Flock, move: Move, now: Moment) -> List<Stay> {
 
   (start, end) = move.overlong_journey(now) else return []
   holdings = Set.of(move.reports.flat_map(report => [report.from, report.to]))
-  holdings.map(holding => {
+  bridging = holdings.map(holding => {
     is_destination = move.reports.any(report => report.to == holding)
     basis: Basis = if is_destination { :move(move.document) } else { :left_behind }
     Stay { flock, holding, start, end, doubt: :overlong, basis }
   })
+
+  prove every report in move.reports { holdings.has(report.from) and holdings.has(report.to) }
+  prove every holding in holdings { spans(bridging, holding, start, end) }
+  bridging
 }
 
 // A register lists the flock on this holding. If no move puts it there, it may have been there at

@@ -108,6 +108,12 @@ pub fn Survey.grazing(self) -> List<Stay> {
 }
 
 pub fn Survey.lots(self) -> List<Lot> {
+  claim every _, history in @histories {
+    every stay in history.stays {
+      any lot in result { lot.stay == stay }
+    }
+  }
+
   var lots = List<Lot>()
   for _, history in @histories { lots.append(history.lots()) }
   lots

@@ -1,6 +1,6 @@
 // Works out how the sheep of each stay could have brought the complaint from the rest of their
 // flock. Where reports are missing or disagree, every reading is kept.
-import ./moves { Document, Holding, Move }
+import ./moves { Document, Flock, Holding, Move }
 import ./stays { Doubt, Span, Stay }
 
 // One reading of a move: it set out from this holding, at some time within `left`. It has a doubt
@@ -20,6 +20,8 @@ pub fn Way.doubt(self) -> Doubt? {
 
 // The sheep of one stay. Contact and mixing can reach any lot, so `ways_in` leaves them out.
 pub data Lot { stay: Stay, ways_in: List<Way> = [] }
+
+pub fn Lot.place(self) -> (Flock, Holding) { (@stay.flock, @stay.holding) }
 
 // `own` has all the stays of the move's flock.
 fn passages_from(from: Holding, move: Move, own: [Stay], now: Moment) -> List<Passage> {
@@ -78,5 +80,9 @@ fn ways_into(stay: Stay, own: [Stay], history: [Move], now: Moment) -> List<Way>
 
 // `own` has all of one flock's stays, and `history` the moves that they were made from.
 pub fn lots_of(own: [Stay], history: [Move], now: Moment) -> List<Lot> {
+  claim every stay in own {
+    any lot in result { lot.stay == stay }
+  }
+
   own.map(stay => Lot { stay, ways_in: ways_into(stay, own, history, now) })
 }
