@@ -275,7 +275,6 @@ fn Search.follow_flock(edit self, earlier: Size, own: [Size]) {
   }
 
   for at, target in own {
-    invariant @extends(old self)
     invariant every done in own[..at] {
       every way: Way { way is :contact or @has_tried(@steps[earlier], way, done) }
     }
@@ -289,12 +288,7 @@ fn Search.follow_ground(edit self, earlier: Size, neighbors: [Size]) {
   claim @extends(old self)
   claim every target in neighbors { @has_tried(@steps[earlier], :contact, target) }
 
-  for at, target in neighbors {
-    invariant @extends(old self)
-    invariant every done in neighbors[..at] { @has_tried(@steps[earlier], :contact, done) }
-
-    @try_way(earlier, :contact, target)
-  }
+  for target in neighbors { @try_way(earlier, :contact, target) }
 }
 
 // `own` has the lots of the step's flock, and `neighbors` those on its holding.
@@ -348,9 +342,6 @@ proof fn follows_link(search: Search, source: Size, before: Onset, link: Link, t
     leads_on(search.lots[source], before, link, search.inquiry.window)
   require link.target == search.lots[target], is_way_into(link.target, link.way, search.scope)
   claim search.has_reached(target, link.onset)
-
-  prove search.best[source] is some(position)
-    and search.has_tried(search.steps[position], link.way, target)
 }
 
 proof fn follows_chain(search: Search, chain: [Link], lot: Size) {
