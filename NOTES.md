@@ -2,12 +2,12 @@
 
 ## Open questions
 
-- **Does a flock carry the complaint at home if it turns up there again, with no move, after it has been clear of it?** We take it that it does, as possible. The ticket excepts a named first holding, and we apply that for as long as some of the flock may have stayed there. But if a whole flock met the complaint at market and later leaves home again, those very sheep came back, and calling where they are now linked by name only would break rule 9.
+- **Are sheep slaughtered if they were sent to an abattoir, but their arrival there can't be found?** We take it that they aren't. The ticket slaughters them when they get there, nothing shows that they did, and rule 5 says that a missing arrival leaves the contact possible and never clears the flock. So they stay possible at the abattoir, and can be a possible contact there with other sheep that don't count as slaughtered. The same goes for a flock that a register lists there with no move.
 
 ## Rules that must always hold
 
 1. Every chain of contacts starts at the affected flock and runs forward in time.
-2. No flock that shared ground within my window is left off the list, however long its chain.
+2. No flock that shared ground within my window is left off the list, however long its chain, unless it has no sheep left alive.
 3. A move that both registers report counts once.
 4. If the reports of a listed flock's move give different animal counts, I'm shown them all.
 5. An arrival that can't be found leaves the contact possible, and never clears the flock.
@@ -17,6 +17,9 @@
 9. If the stays and moves behind my list, recorded or possible, could have carried the complaint to sheep now on a holding, it's never called linked by name only.
 10. Every holding on my list is in the plan exactly once.
 11. Every chain in the plan, moves included, runs forward in time.
+12. No chain has a contact with slaughtered sheep.
+13. Naming an abattoir never adds a flock or a holding to my list.
+14. Without `--abattoir`, no sheep count as slaughtered, so no answer changes.
 
 ## Other rules
 
@@ -41,9 +44,17 @@
 - Names are compared exactly. One that's empty, has any kind of space or invisible character at either end, or has a control character makes the whole answer count as not given.
 - A call gets up to three tries of 10 seconds. After three unanswered questions in a row, a register is asked nothing more.
 
+At an abattoir:
+
+- A move's sheep are slaughtered if any of its reports has them arriving there, and isn't dated in the future. They're still possible on any other destination that its reports name. If it took over 7 days, they're possible in between at its origin, but not at the abattoir.
+- A flock has a move off an abattoir if any report names it as an origin, even one that's disputed or dated in the future. It was first kept there if either register says so.
+- A flock with no sheep left alive has its discrepancies and missing arrivals shown if any chain leads to it, even if none goes on from it. They come after those of the listed flocks.
+- The registers are only asked who else has been there if sheep of an exposed flock may have been there alive.
+
 In a plan:
 
 - The affected flock carries the complaint wherever it is. Another carries it from a contact, on that holding alone, where its lots mix. A move that leaves while it's carried there takes it along, and a flock that turns up with no move carries it once any of its sheep do.
+- A flock that turns up at home again with no move, after it has been clear of it, carries the complaint there as possible.
 - Each listed holding goes under the first that fits of Seen already, Linked by flock name only, Off the island, Visits and No time for.
 - A move may have gone from any origin that its reports name to any destination that they name, at any time from its first report to its last departure. One of over 7 days may have left as late as it arrived, which is only possible.
 - A move with no departure is taken to leave when it arrived, and is recorded if the stays at both ends are. Unless it took the last of the flock off, it may also have left during any earlier stay there, which is only possible.
