@@ -5,6 +5,7 @@ import ./contacts { Inquiry }
 import ./counts { Shortfall }
 import ./moves { Flock, Holding, Move, Register }
 import ./registers { Listing, Record, Registers }
+import ./slaughter
 import ./stays { Stay }
 import ./ways { Lot }
 
@@ -20,6 +21,7 @@ pub data Gap { register: Register, subject: Text, reason: Text }
 pub type History {
   flock: Flock,
   now: Moment,
+  first_holdings: List<Holding>,
   moves: List<Move>,
   pub readonly stays: List<Stay>,
   pub readonly shortfalls: List<Shortfall>,
@@ -63,7 +65,23 @@ pub fn History.new(flock: Flock, records: [Record], now: Moment) -> History {
     stays.still_bridge(stays.in_transit(flock, move, now), all, move, now)
   }
 
-  History { flock, now, moves: joined, stays: all, shortfalls: leftovers.shortfalls }
+  History {
+    flock,
+    now,
+    first_holdings,
+    moves: joined,
+    stays: all,
+    shortfalls: leftovers.shortfalls,
+  }
+}
+
+fn History.is_slaughtered(self, stay: Stay, abattoirs: [Holding]) -> Bool {
+  slaughter.is_slaughtered(stay, abattoirs, @first_holdings, @moves, @now)
+}
+
+// The stays that its sheep were alive for.
+pub fn History.living(self, abattoirs: [Holding]) -> List<Stay> {
+  @stays.filter(stay => not @is_slaughtered(stay, abattoirs))
 }
 
 pub fn History.lots(self) -> List<Lot> { ways.lots_of(@stays, @moves, @now) }
