@@ -1,4 +1,4 @@
-// flock-visits FLOCK --since DATE --window DAYS
+// flock-visits FLOCK --since DATE --window DAYS [--abattoir HOLDING]...
 //   [--visits N [--seen HOLDING]... [--off-island HOLDING]...]
 //
 // FARM_URL and MARKET_URL say where the two registers are. FARM_TOKEN and MARKET_TOKEN are sent to
@@ -19,6 +19,7 @@ data Options {
   flock: Flock,                    // the affected flock
   since: time.Date,                // the first day on which it may have had the complaint
   window: Days,                    // how many days ground stays a risk after a flock has left it
+  abattoirs: List<Holding> = [],   // a holding where sheep are slaughtered as they arrive
   visits: VisitCount?,             // print a plan for this many visits, in place of the list
   seen: List<Holding> = [],        // a holding that you've visited already
   off_island: List<Holding> = [],  // a holding that you can't get to
@@ -30,6 +31,7 @@ Options is cli.Cli {
   flock as "FLOCK",
   since as "--since DATE",
   window as "--window DAYS",
+  abattoirs as "--abattoir HOLDING",
   visits as "--visits N",
   seen as "--seen HOLDING",
   off_island as "--off-island HOLDING"
@@ -81,15 +83,16 @@ fn main() -> u8 {
 
   // What's printed is the whole list or its plan, for all that was fetched.
   claim before Console.print(text) {
-    any survey.conduct(_, inquiry, now) returned found {
+    any survey.conduct(_, inquiry, _, now) returned found {
       any Options.limits(_) returned limits {
         text == answer(found, visits.make_list(inquiry, found.grazing(), now), limits)
       }
     }
   }
 
-  claim after survey.conduct(_, inquiry, now) returned found {
-    visits.make_list(inquiry, found.grazing(), now).is_empty() or Console.print called
+  claim after survey.conduct(_, inquiry, _, now) returned found {
+    (visits.make_list(inquiry, found.grazing(), now).is_empty() and not found.knows_flock())
+      or Console.print called
   }
 
   options = cli.read<Options>("flock-visits") catch e { return cli.report(e) }
@@ -99,11 +102,11 @@ fn main() -> u8 {
 
   sources = registers.from_settings() catch e { return stop(:bad_request, "{e}") }
   inquiry = Inquiry { flock: options.flock, since, window: 24h * options.window }
-  found = survey.conduct(sources, inquiry, now)
+  found = survey.conduct(sources, inquiry, options.abattoirs, now)
   list = visits.make_list(inquiry, found.grazing(), now)
 
-  // A flock that's known is always somewhere.
-  if list.is_empty() {
+  // The list is also empty if all the sheep that would be on it were slaughtered.
+  if list.is_empty() and not found.knows_flock() {
     if found.is_complete() {
       return stop(:unknown_flock, "neither register knows flock {options.flock}")
     }

@@ -629,6 +629,134 @@ test "so does one through a move that may have left later than it's dated" {
   )
 }
 
+// ## Abattoirs
+
+fn all_go(route: Str, date: Int) -> List<Report> { none_stayed(went(route, date)) }
+
+fn some_go(route: Str, date: Int) -> List<Report> {
+  went(route, date).map(report => Report { ..report, some_stayed: true })
+}
+
+const at_works = "--window 0 --abattoir Works"
+
+// Part of B goes to Works on 10 September, and part of A on 2 October.
+fn lambs_to_works() -> List<FakeFlock> {
+  [kept("A", some_go("A1 HA Works", 2)), kept("B", some_go("B1 HB Works", -20))]
+}
+
+test "two lots that went to one abattoir are only a contact if it isn't named" {
+  (options, expected) = each(
+    (at_works, "HA (recorded)"),
+    ("--window 0", "HA (recorded), Works (recorded), HB (recorded)"),
+  )
+  expect holdings_in(list_for(lambs_to_works(), options)) == expected
+}
+
+test "slaughtered sheep leave nothing for those that come within the window" {
+  flocks = lambs_to_works() + [kept("C", some_go("C1 HC Works", 5))]
+  expect holdings_in(list_for(flocks, "--window 30 --abattoir Works")) == "HA (recorded)"
+}
+
+test "nor are they in a plan" {
+  flocks = lambs_to_works() + [kept("C", some_go("C1 HC Works", 5))]
+  expect outline(list_for(flocks, "--window 30 --abattoir Works --visits 9 --off-island Works"))
+    == "Not on the list: Works / Visits / 1. HA (recorded)"
+}
+
+fn sold_for_slaughter() -> List<FakeFlock> {
+  [to_mart_and_home("A"), kept("B", some_go("B1 HB Mart", 2) + all_go("B2 Mart Works", 3))]
+}
+
+test "what they met on the way still counts" {
+  expect holdings_in(list_for(sold_for_slaughter(), at_works)) == "HA (recorded), HB (recorded)"
+}
+
+test "though it links their home by flock name only" {
+  expect outline(list_for(sold_for_slaughter(), "{at_works} --visits 9"))
+    == "Visits / 1. HA (recorded) / Linked by flock name only / HB: B"
+}
+
+test "if all of the affected flock was slaughtered, there may be nothing to visit" {
+  options = at_works + each("", " --visits 9")
+  expect list_for([kept("A", all_go("A1 HA Works", 2))], options) == """
+    Contacts of A from 2026-10-01 00:00 to 2027-03-01 09:00 UTC, with a window of 0 days.
+    Holdings to visit: 0 recorded, 0 possible.
+
+    Moves of A
+      A1: HA to Works, 40 animals, departure 2026-10-02 08:00, arrival 2026-10-02 09:00
+
+    """
+}
+
+test "an empty list is marked as incomplete like any other, and an unknown flock gets none" {
+  with_registers([kept("A", all_go("A1 HA Works", 2))], scene: () => {
+    expect run_command("Z --since 2026-10-01 {at_works}").exit_code == 1
+
+    set_peer("market", :status(503))
+    run = run_command("A --since 2026-10-01 {at_works}")
+    expect run.exit_code == 3 and run.stdout.starts_with("INCOMPLETE: ")
+    expect run.stdout.contains("Holdings to visit: 0 recorded, 0 possible.")
+  })
+}
+
+fn turned_away(name: Str) -> FakeFlock {
+  kept(name, all_go("{name}1 H{name} Works", 2) + all_go("{name}2 Works H{name}", 3))
+}
+
+test "lots that are turned away meet each other, but not the slaughtered" {
+  flocks = [turned_away("A"), turned_away("B"), kept("C", some_go("C1 HC Works", 2))]
+  printed = list_for(flocks, at_works + each("", " --visits 9"))
+  expect holdings_in(printed) == "HA (recorded), HB (recorded)" and not printed.contains("HC")
+  expect printed.contains("    2026-10-02 09:00 at Works: B was with A\n")
+}
+
+test "several abattoirs may be named, and their names are compared exactly" {
+  (name, expected) =
+    each(("Works", "HA (recorded)"), ("works", "HA (recorded), Works (recorded), HB (recorded)"))
+  var flocks = lambs_to_works()
+  flocks[0].reports.append(some_go("A2 HA Yard", 4))
+  expect holdings_in(list_for(flocks, "--window 0 --abattoir {name} --abattoir Yard")) == expected
+}
+
+test "an abattoir that the registers don't have changes nothing" {
+  command = trace_ard + each("", " --visits 2")
+  with_registers(market_day(), scene: () => {
+    expect run_command("{command} --abattoir Works") == run_command(command)
+  })
+}
+
+test "one that no register could give is a wrong option" {
+  with_registers(lambs_to_works(), scene: () => {
+    for name in [`""`, `"Works "`] {
+      expect run_command("A --since 2026-10-01 --window 0 --abattoir {name}").exit_code == 2
+    }
+  })
+}
+
+test "an arrival at an abattoir that can't be found doesn't clear the flock" {
+  lost = kept("B", all_go("B1 HB Mart", 2) + all_go("B2 Mart Works", 3)[..1])
+  printed = list_for([to_mart_and_home("A"), lost], at_works + each("", " --visits 9"))
+  expect holdings_in(printed) == "HA (recorded), Works (possible)"
+  expect printed.contains("Arrivals not found\n  B, move B2: ")
+}
+
+test "a flock that's listed at an abattoir with no move may have met a lot that was turned away" {
+  with_registers([turned_away("A")], scene: () => {
+    body = `{"holding":"Works","flocks":["G"]}`
+    set_peer_behavior("market", Behavior { path: "/flocks?holding=Works", body })
+    printed = run_command("A --since 2026-10-01 {at_works}").stdout
+    expect printed.contains("G, possible contact [possible: no arrival found for G]")
+  })
+}
+
+test "the registers aren't asked who else was slaughtered" {
+  with_registers(lambs_to_works(), scene: () => {
+    since = checkpoint()
+    expect run_command("A --since 2026-10-01 {at_works}").exit_code == 0
+    expect since.outgoing_calls("GET /flocks?holding=Works").is_empty()
+  })
+}
+
 // ## Generated islands
 
 // The printed visits, without the sections that follow them.

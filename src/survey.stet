@@ -86,6 +86,10 @@ pub fn History.living(self, abattoirs: [Holding]) -> List<Stay> {
 
 pub fn History.lots(self) -> List<Lot> { ways.lots_of(@stays, @moves, @now) }
 
+fn History.living_lots(self, abattoirs: [Holding]) -> List<Lot> {
+  @lots().filter(lot => not @is_slaughtered(lot.stay, abattoirs))
+}
+
 fn History.add_listing(edit self, holding: Holding) {
   claim @flock == old @flock and @now == old @now and @moves == old @moves
   claim any stay in @stays { stay.holding == holding }
@@ -96,6 +100,7 @@ fn History.add_listing(edit self, holding: Holding) {
 
 pub type Survey {
   pub readonly inquiry: Inquiry,
+  abattoirs: List<Holding>,
   pub readonly now: Moment,
   pub readonly gaps: List<Gap> = [],
   failures_in_a_row: Map<Register, Int> = Map(),
@@ -106,35 +111,47 @@ pub type Survey {
   claim every _, failures in @failures_in_a_row { failures == 0 or @gaps.size > 0 }
   claim every flock, history in @histories { history.flock == flock and history.now == @now }
 
+// Slaughtered sheep are left out here and in `lots`, but kept in their history. Otherwise the
+// abattoir's listing would find the flock with no stay there, and make it possible at all times.
 pub fn Survey.grazing(self) -> List<Stay> {
   claim every _, history in @histories {
-    every stay in history.stays { result.has(stay) }
+    every stay in history.stays { result.has(stay) or history.is_slaughtered(stay, @abattoirs) }
   }
 
   claim every stay in result {
     @histories.has(stay.flock) and @histories[stay.flock].stays.has(stay)
   }
 
-  // Every flock that has been anywhere is somewhere now, so it has a holding to be listed under.
+  // Every flock that has been anywhere has a holding to be listed under, or ended at an abattoir.
   claim every stay in result {
-    any latest in result { latest.flock == stay.flock and latest.end == @now }
+    history = @histories[stay.flock]
+    any latest in history.stays {
+      latest.flock == stay.flock
+        and latest.end == @now
+        and (result.has(latest) or history.is_slaughtered(latest, @abattoirs))
+    }
   }
 
   var grazing = List<Stay>()
-  for _, history in @histories { grazing.extend(history.stays) }
+  for _, history in @histories { grazing.append(history.living(@abattoirs)) }
   grazing
 }
 
 pub fn Survey.lots(self) -> List<Lot> {
   claim every _, history in @histories {
     every stay in history.stays {
-      any lot in result { lot.stay == stay }
+      history.is_slaughtered(stay, @abattoirs) or any lot in result { lot.stay == stay }
     }
   }
 
   var lots = List<Lot>()
-  for _, history in @histories { lots.append(history.lots()) }
+  for _, history in @histories { lots.append(history.living_lots(@abattoirs)) }
   lots
+}
+
+// Whether the registers put the affected flock anywhere, alive or not.
+pub fn Survey.knows_flock(self) -> Bool {
+  @histories.get(@inquiry.flock) is some(history) and not history.stays.is_empty()
 }
 
 // The flock has to be one that was fetched, as every flock with a stay was.
@@ -300,14 +317,14 @@ fn Survey.leads(self) -> List<Holding> {
   leads.keys()
 }
 
-pub fn conduct(sources: Registers, inquiry: Inquiry, now: Moment) -> Survey {
+pub fn conduct(sources: Registers, inquiry: Inquiry, abattoirs: [Holding], now: Moment) -> Survey {
   claim result.inquiry == inquiry and result.now == now
   claim result.is_complete() == no_question_failed()
 
   // It only stops once it has searched all the ground that an exposed flock has been on.
   claim result.leads().is_empty()
 
-  var survey = Survey { inquiry, now }
+  var survey = Survey { inquiry, abattoirs, now }
   survey.fetch_flocks(sources, [inquiry.flock])
   loop {
     leads = survey.leads()
