@@ -676,6 +676,47 @@ test "though it links their home by flock name only" {
     == "Visits / 1. HA (recorded) / Linked by flock name only / HB: B"
 }
 
+test "a flock with no sheep left drops off, but keeps its place in chains and its discrepancies" {
+  miscounted = none_stayed(went("B1 HB HA", 2, 38)).map(report => from_market(report))
+  reports = all_go("B1 HB HA", 2) + miscounted + all_go("B2 HA HC", 4) + all_go("B3 HC Works", 6)
+  (plan, move) =
+    each(("", ""), (" --visits 9", "\n    2026-10-04 09:00 at HC: B came from HA on move B2"))
+  printed = list_for([kept("A", []), kept("B", reports), kept("C", [])], at_works + plan)
+  expect visits_in(printed) == """
+    1. HA (recorded)
+      A, the affected flock
+    2. HC (recorded)
+      C, recorded contact
+        2026-10-02 09:00 at HA: B was with A{move}
+        2026-10-04 09:00 at HC: C was with B
+    """
+  expect printed.cut_text("C was with B\n\n").1 == """
+    Discrepancies
+      B, move B1: the animal counts differ
+        farm register: HB to HA, 40 animals, departure 2026-10-02 08:00
+        farm register: HB to HA, 40 animals, arrival 2026-10-02 09:00
+        market register: HB to HA, 38 animals, departure 2026-10-02 08:00
+        market register: HB to HA, 38 animals, arrival 2026-10-02 09:00
+
+    """
+}
+
+test "its shortfalls and missing arrivals are shown too, but only if a chain leads to it" {
+  (date, is_contact) = each((3, true), (6, false))
+  lost = all_go("B1 HB Hill", date)[..1] + none_stayed(went("B2 Hill Works", 7, 30))
+  grazed = all_go("A1 HA Hill", 2) + all_go("A2 Hill HA", 5)
+  printed = list_for([kept("A", grazed), kept("B", lost)], at_works)
+  expect holdings_in(printed) == "HA (recorded)"
+  expect printed.contains("B, at Hill: a shortfall of 10 sheep") == is_contact
+  expect printed.contains("Arrivals not found\n  B, move B1: ") == is_contact
+}
+
+test "the affected flock's discrepancies are shown, however long ago it was slaughtered" {
+  miscounted = from_market(arrival("A1 HA Works", october(-20, 9), 38))
+  printed = list_for([kept("A", all_go("A1 HA Works", -20) + [miscounted])], at_works)
+  expect holdings_in(printed) == "" and printed.count("A, move A1: the animal counts differ") == 1
+}
+
 test "if all of the affected flock was slaughtered, there may be nothing to visit" {
   options = at_works + each("", " --visits 9")
   expect list_for([kept("A", all_go("A1 HA Works", 2))], options) == """

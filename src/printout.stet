@@ -294,7 +294,7 @@ fn framed(found: Survey, list: [Visit], body: [Text]) -> List<Text> {
 
   warnings: List<Text> = if found.is_complete() { [] } else { [warning, ""] }
   head = warnings + [title(found.inquiry, found.now)]
-  flocks = flocks_in(list)
+  flocks = flocks_in(list) + found.slaughtered_flocks()
   lines = head + body + moves_lines(found) + paperwork_lines(found, flocks) + gap_lines(found)
   prove every line in paperwork_lines(found, flocks) { lines.has(line) }
   lines

@@ -149,6 +149,17 @@ pub fn Survey.lots(self) -> List<Lot> {
   lots
 }
 
+// The flocks that a chain leads to, but that have no sheep left alive to be listed.
+pub fn Survey.slaughtered_flocks(self) -> List<Flock> {
+  grazing = @grazing()
+  alive = Set.of(grazing.filter(stay => stay.end == @now).map(stay => copy stay.flock))
+  gone = @histories.keys().filter(flock => not alive.has(flock))
+  if gone.is_empty() { return [] }  // This saves a search.
+
+  spread = contacts.follow(@inquiry, grazing)
+  gone.filter(flock => spread.exposed_at(flock) is not none)
+}
+
 // Whether the registers put the affected flock anywhere, alive or not.
 pub fn Survey.knows_flock(self) -> Bool {
   @histories.get(@inquiry.flock) is some(history) and not history.stays.is_empty()
