@@ -74,6 +74,13 @@ fn Island.spells(self, flock: Int) -> List<Spell> {
   spells
 }
 
+// A lot that goes to an abattoir spends no time there, unless its flock has a move off it or was
+// first kept there.
+fn Island.living_spells(self, flock: Int, abattoirs: [Int]) -> List<Spell> {
+  spared = @journeys(flock).map(journey => journey.from) + [first_holding(flock)]
+  @spells(flock).filter(spell => spared.has(spell.place) or not abattoirs.has(spell.place))
+}
+
 // Where each lot is, and whether it's leaving. If it moves at once, it's on both holdings.
 fn places_on(on: Int, spells: [Spell]) -> List<(Int, Bool)> {
   spells
@@ -82,8 +89,8 @@ fn places_on(on: Int, spells: [Spell]) -> List<(Int, Bool)> {
 }
 
 // Returns a line such as "H2 F1" for each flock at risk, for each holding that it's on today.
-pub fn Island.at_risk(self) -> Set<Text> {
-  spells = List.filled_by(flock_count, flock => @spells(flock))
+pub fn Island.at_risk(self, abattoirs: [Int] = []) -> Set<Text> {
+  spells = List.filled_by(flock_count, flock => @living_spells(flock, abattoirs))
   var exposed = Set.of([0]), risky_until = List.filled(5, -1)
   for on in @since..=today {
     places = spells.map(own => places_on(on, own))
@@ -108,8 +115,8 @@ pub fn Island.at_risk(self) -> Set<Text> {
 
 // Follows each lot by itself. Returns a line such as "H2 F1 9" for each flock that carries the
 // complaint on a holding today, with the day since which it has done so there.
-pub fn Island.carried(self) -> Set<Text> {
-  spells = List.filled_by(flock_count, flock => @spells(flock))
+pub fn Island.carried(self, abattoirs: [Int] = []) -> Set<Text> {
+  spells = List.filled_by(flock_count, flock => @living_spells(flock, abattoirs))
   var caught = Map.of(Lot.all, lot => ((0, lot), Int(@since))), risky_until = List.filled(5, -1)
   var carried_since = Map<(Int, Int), Int>()
   for on in @since..=today {

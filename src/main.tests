@@ -4,7 +4,7 @@ import server/scenarios {
   Behavior, CommandResult, FakeResponse, PeerRequest, Peers, checkpoint, peer_address, run_command,
   set_peer, set_peer_behavior,
 }
-import ./island { Island }
+import ./island { HoldingNumber, Island }
 import ./moves { Animals, Report }
 import ./samples { arrival, day, departure, from_market }
 
@@ -820,14 +820,16 @@ fn question(world: Island) -> Text {
   "F0 --since {time.date(day(world.since))} --window {world.window}"
 }
 
-fn with_list_for(world: Island, loses_reports: Bool, check: fn(Str)) {
-  flocks = List.filled_by(island.flock_count, number => FakeFlock {
+fn flocks_of(world: Island, loses_reports: Bool) -> List<FakeFlock> {
+  List.filled_by(island.flock_count, number => FakeFlock {
     name: "F{number}",
     home: "H{island.first_holding(number)}",
     reports: world.reports(number, loses_reports),
   })
+}
 
-  with_registers(flocks, scene: () => {
+fn with_list_for(world: Island, loses_reports: Bool, check: fn(Str)) {
+  with_registers(flocks_of(world, loses_reports), scene: () => {
     run = run_command(question(world))
     expect run.exit_code == 0
     check(run.stdout)
@@ -941,6 +943,48 @@ test "each chain of a plan runs forward to its sheep, and says why if it's only 
       expect carrier == "F{entry.cut(',').0}"
       expect carrier == "F0" or entry.contains("possible contact") == entry.contains("[possible: ")
     }
+  })
+}
+
+// No flock is first kept on H4, so it's the likeliest to slaughter any.
+fn question_with_abattoirs(world: Island, other: HoldingNumber) -> Text {
+  "{question(world)} --abattoir H4 --abattoir H{other}"
+}
+
+test "with abattoirs, the list has the live sheep at risk, and each name only shortens it" (
+  world: Island,
+  other: HoldingNumber,
+  loses_reports: Bool,
+) {
+  with_list_for(world, loses_reports, with_none => {
+    with_one = run_command("{question(world)} --abattoir H4").stdout
+    with_both = run_command(question_with_abattoirs(world, other))
+    listed = flocks_listed(with_both.stdout)
+    expect with_both.exit_code == 0
+    expect flocks_listed(with_none).has_all(flocks_listed(with_one))
+    expect flocks_listed(with_one).has_all(listed)
+
+    at_risk = world.at_risk([4, other])
+    expect listed.has_all(at_risk)
+    expect loses_reports or (listed == at_risk and not with_both.stdout.contains("(possible)"))
+  })
+}
+
+test "and the plan goes by where live sheep carried it" (
+  world: Island,
+  other: HoldingNumber,
+  loses_reports: Bool,
+) {
+  with_registers(flocks_of(world, loses_reports), scene: () => {
+    command = question_with_abattoirs(world, other)
+    list = run_command(command).stdout
+    plan = run_command("{command} --visits 9").stdout
+    expect holdings_named(plan) == holdings_named(list)
+    expect paperwork_in(plan) == paperwork_in(list)
+
+    carried = Set.of(world.carried([4, other]).map(line => Text(line.cut_last(' ').0)))
+    expect flocks_listed(plan).has_all(carried)
+    expect loses_reports or flocks_listed(plan) == carried
   })
 }
 

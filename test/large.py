@@ -51,6 +51,14 @@ planned, printed = listed_flocks("year-plan", rows, "--visits", "20")
 assert sorted(planned) == sorted(flocks)
 assert "Holdings to visit: 20 recorded, 0 possible." in printed
 
+# Then every second flock is slaughtered.
+for n in range(1, size, 2):
+    for event, hour in [("departure", "08"), ("arrival", "09")]:
+        rows.append(["farm", f"F{n}", event, "Last", f"H{n}", "Works", f"2020-12-01T{hour}:00:00Z", 40])
+planned, printed = listed_flocks("year-abattoir", rows, "--visits", "20", "--abattoir", "Works")
+assert sorted(planned) == sorted(f"F{n}" for n in range(0, size, 2))
+assert "at Works" not in printed
+
 # Each flock moves in with the next, which moves on a few hours later.
 links = 300
 rows = [row for n in range(links + 1) for row in history(f"F{n}", f"H{n}", [(4 * n + 1, f"H{n + 1}")])]
