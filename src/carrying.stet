@@ -76,6 +76,16 @@ pub spec fn is_chain(chain: [Link], inquiry: Inquiry, scope: Scope, lots: [Lot],
     and every link in chain { is_among(link, inquiry, scope, lots) }
 }
 
+pub proof fn chains_keep_to(lots: [Lot], inquiry: Inquiry) {
+  claim every chain: List<Link> {
+    every lot in lots {
+      if is_chain(chain, inquiry, :possible, lots, lot) {
+        every link in chain { lots.has(link.source) and lots.has(link.target) }
+      }
+    }
+  }
+}
+
 // Whatever the other onset would carry on, this one does too. At one instant, sheep that have only
 // just caught it can do less than those that brought it with them.
 spec fn Onset.is_as_early_as(self, other: Onset) -> Bool {

@@ -63,6 +63,16 @@ spec fn is_among(contact: Contact, grazing: [Stay]) -> Bool {
   grazing.has(contact.source) and grazing.has(contact.target)
 }
 
+pub proof fn chains_keep_to(grazing: [Stay], inquiry: Inquiry) {
+  claim every chain: List<Contact> {
+    every flock: Flock {
+      if is_chain(chain, inquiry, grazing, flock) {
+        every contact in chain { is_among(contact, grazing) }
+      }
+    }
+  }
+}
+
 // A flock may have had the complaint from `at`. `cause` is none only for the affected flock.
 data Exposure { flock: Flock, at: Moment, cause: Cause? }
 

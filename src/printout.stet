@@ -271,18 +271,19 @@ fn holding_lines(list: [Visit]) -> List<Text> {
   lines
 }
 
-// If the counts of a listed flock's move differ, each report of it has a line. So has each of a
-// listed flock's shortfalls.
+// If the counts of one of the flock's moves differ, each report of it has a line. So has each of
+// its shortfalls.
+spec fn shows_papers_of(lines: [Text], found: Survey, flock: Flock) -> Bool {
+  shows_shortfalls(lines, found, flock) and every move in found.moves_of(flock) {
+    if is_miscounted(move) {
+      every report in move.reports { lines.has(indented(indented(report_text(report)))) }
+    }
+  }
+}
+
 spec fn shows_paperwork(lines: [Text], found: Survey, list: [Visit]) -> Bool {
   every visit in list {
-    every finding in visit.findings {
-      shows_shortfalls(lines, found, finding.stay.flock)
-        and every move in found.moves_of(finding.stay.flock) {
-          if is_miscounted(move) {
-            every report in move.reports { lines.has(indented(indented(report_text(report)))) }
-          }
-        }
-    }
+    every finding in visit.findings { shows_papers_of(lines, found, finding.stay.flock) }
   }
 }
 
@@ -291,6 +292,7 @@ fn framed(found: Survey, list: [Visit], body: [Text]) -> List<Text> {
   claim result.size > 0 and (result[0] == warning) == not found.is_complete()
   claim every line in body { result.has(line) }
   claim shows_paperwork(result, found, list)
+  claim every flock in found.slaughtered_flocks() { shows_papers_of(result, found, flock) }
 
   warnings: List<Text> = if found.is_complete() { [] } else { [warning, ""] }
   head = warnings + [title(found.inquiry, found.now)]
@@ -309,6 +311,7 @@ fn list_lines(found: Survey, list: [Visit]) -> List<Text> {
   }
 
   claim shows_paperwork(result, found, list)
+  claim every flock in found.slaughtered_flocks() { shows_papers_of(result, found, flock) }
 
   total = count_text(list.count(visit => visit.is_recorded()), list.size)
   framed(found, list, [total] + holding_lines(list))

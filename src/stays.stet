@@ -57,8 +57,9 @@ spec fn is_no_sooner_than(move: Move, at: Moment) -> Bool {
 
 // The stay is where the sheep were sent, and lasts until now, or until a later move takes them
 // off again. It covers their arrival. With none it's only possible, and starts when they had left.
-spec fn receives(stay: Stay, move: Move, sent: Report, history: [Move], now: Moment) -> Bool {
+pub spec fn receives(stay: Stay, move: Move, sent: Report, history: [Move], now: Moment) -> Bool {
   stay.holding == sent.to
+    and stay.basis == :move(move.document)
     and (stay.end == now or any exit in history {
       takes_all_off(exit, sent.to, stay.end, now)
         and if sent.at <= now { is_no_sooner_than(exit, sent.at) }
@@ -211,6 +212,7 @@ fn leg_of(move: Move, from: Holding, to: Holding, now: Moment) -> Leg {
 
 spec fn follows(leg: Leg, move: Move, sent: Report, now: Moment) -> Bool {
   leg.to == sent.to
+    and leg.document == move.document
     and (if sent.at <= now { sent.at <= leg.span.latest })
     and (if sent.at <= now and sent.event is :arrival { leg.there_from() <= sent.at })
     and if never_arrived(move, now) {
@@ -442,6 +444,7 @@ proof fn some_leg_is_last(legs: [Leg]) {
 
 spec fn begins(leg: Leg, stay: Stay, legs: [Leg], now: Moment) -> Bool {
   stay.holding == leg.to
+    and stay.basis == :move(leg.document)
     and (stay.end == now or any exit in legs {
       leg.span.precedes(exit.span) and exit.empties(leg.to) and stay.end == exit.gone_by()
     })

@@ -1,12 +1,13 @@
 // Fetches as much of the registers as the contacts lead to: the holdings where an exposed flock has
 // been, the flocks that have been there too, and so on until nothing new turns up.
 import tasks
-import ./contacts { Inquiry }
+import ./contacts { Contact, Inquiry }
 import ./counts { Shortfall }
 import ./moves { Flock, Holding, Move, Register }
 import ./registers { Listing, Record, Registers }
 import ./slaughter
 import ./stays { Stay }
+import ./visits
 import ./ways { Lot }
 
 const subjects_at_once = 4
@@ -43,6 +44,7 @@ spec fn History.includes(self, record: Record) -> Bool {
 pub fn History.new(flock: Flock, records: [Record], now: Moment) -> History {
   claim result.flock == flock and result.now == now
   claim every record in records { result.includes(record) }
+  claim result.first_holdings == records.filter_map(record => record.first_holding)
 
   // The counts and the slow moves only add possible time to what the reports show.
   claim stays.only_adds_to(
@@ -75,12 +77,31 @@ pub fn History.new(flock: Flock, records: [Record], now: Moment) -> History {
   }
 }
 
+spec fn History.ends_in_slaughter(self, stay: Stay, abattoirs: [Holding]) -> Bool {
+  slaughter.ends_in_slaughter(stay, abattoirs, @first_holdings, @moves, @now)
+}
+
 fn History.is_slaughtered(self, stay: Stay, abattoirs: [Holding]) -> Bool {
+  claim result == @ends_in_slaughter(stay, abattoirs)
+
   slaughter.is_slaughtered(stay, abattoirs, @first_holdings, @moves, @now)
 }
 
 // The stays that its sheep were alive for.
 pub fn History.living(self, abattoirs: [Holding]) -> List<Stay> {
+  claim every stay in result { @stays.has(stay) and not @ends_in_slaughter(stay, abattoirs) }
+  claim every stay in @stays { result.has(stay) or @ends_in_slaughter(stay, abattoirs) }
+  claim if abattoirs.is_empty() { result == @stays }
+
+  // An arrival that can't be found clears nobody, even at an abattoir.
+  claim every move in @moves {
+    every sent in move.reports {
+      if stays.never_arrived(move, @now) {
+        any stay in result { stays.receives(stay, move, sent, @moves, @now) }
+      }
+    }
+  }
+
   @stays.filter(stay => not @is_slaughtered(stay, abattoirs))
 }
 
@@ -111,15 +132,21 @@ pub type Survey {
   claim every _, failures in @failures_in_a_row { failures == 0 or @gaps.size > 0 }
   claim every flock, history in @histories { history.flock == flock and history.now == @now }
 
+pub spec fn Survey.is_alive(self, stay: Stay) -> Bool {
+  @histories.get(stay.flock) is some(history) and not history.ends_in_slaughter(stay, @abattoirs)
+}
+
 // Slaughtered sheep are left out here and in `lots`, but kept in their history. Otherwise the
 // abattoir's listing would find the flock with no stay there, and make it possible at all times.
 pub fn Survey.grazing(self) -> List<Stay> {
   claim every _, history in @histories {
-    every stay in history.stays { result.has(stay) or history.is_slaughtered(stay, @abattoirs) }
+    every stay in history.stays {
+      result.has(stay) or history.ends_in_slaughter(stay, @abattoirs)
+    }
   }
 
   claim every stay in result {
-    @histories.has(stay.flock) and @histories[stay.flock].stays.has(stay)
+    @histories.has(stay.flock) and @histories[stay.flock].stays.has(stay) and @is_alive(stay)
   }
 
   // Every flock that has been anywhere has a holding to be listed under, or ended at an abattoir.
@@ -128,7 +155,7 @@ pub fn Survey.grazing(self) -> List<Stay> {
     any latest in history.stays {
       latest.flock == stay.flock
         and latest.end == @now
-        and (result.has(latest) or history.is_slaughtered(latest, @abattoirs))
+        and (result.has(latest) or history.ends_in_slaughter(latest, @abattoirs))
     }
   }
 
@@ -140,17 +167,29 @@ pub fn Survey.grazing(self) -> List<Stay> {
 pub fn Survey.lots(self) -> List<Lot> {
   claim every _, history in @histories {
     every stay in history.stays {
-      history.is_slaughtered(stay, @abattoirs) or any lot in result { lot.stay == stay }
+      history.ends_in_slaughter(stay, @abattoirs) or any lot in result { lot.stay == stay }
     }
   }
+
+  claim every lot in result { @is_alive(lot.stay) }
 
   var lots = List<Lot>()
   for _, history in @histories { lots.append(history.living_lots(@abattoirs)) }
   lots
 }
 
-// The flocks that a chain leads to, but that have no sheep left alive to be listed.
+// A chain leads to the flock, but it has no sheep left alive to be listed.
+pub spec fn Survey.drops(self, flock: Flock, grazing: [Stay]) -> Bool {
+  @histories.has(flock)
+    and (any chain: List<Contact> { contacts.is_chain(chain, @inquiry, grazing, flock) })
+    and every stay in grazing { stay.flock != flock or stay.end != @now }
+}
+
 pub fn Survey.slaughtered_flocks(self) -> List<Flock> {
+  claim every flock: Flock {
+    if @drops(flock, @grazing()) { result.has(flock) }
+  }
+
   grazing = @grazing()
   alive = Set.of(grazing.filter(stay => stay.end == @now).map(stay => copy stay.flock))
   gone = @histories.keys().filter(flock => not alive.has(flock))
@@ -329,7 +368,7 @@ fn Survey.leads(self) -> List<Holding> {
 }
 
 pub fn conduct(sources: Registers, inquiry: Inquiry, abattoirs: [Holding], now: Moment) -> Survey {
-  claim result.inquiry == inquiry and result.now == now
+  claim result.inquiry == inquiry and result.abattoirs == abattoirs and result.now == now
   claim result.is_complete() == no_question_failed()
 
   // It only stops once it has searched all the ground that an exposed flock has been on.
@@ -341,5 +380,21 @@ pub fn conduct(sources: Registers, inquiry: Inquiry, abattoirs: [Holding], now: 
     leads = survey.leads()
     if leads.is_empty() { return survey }
     survey.search_holdings(sources, leads)
+  }
+}
+
+// For the same fetched flocks, naming more abattoirs adds no flock or holding to the list.
+pub proof fn abattoirs_add_nothing(fewer: Survey, more: Survey) {
+  require identical(more.histories, fewer.histories)
+  require every name in fewer.abattoirs { more.abattoirs.has(name) }
+  claim if visits.make_list(fewer.inquiry, more.grazing(), fewer.now) returns shorter
+      and visits.make_list(fewer.inquiry, fewer.grazing(), fewer.now) returns longer {
+    every visit in shorter {
+      every finding in visit.findings { visits.lists(longer, finding.stay, finding.chain) }
+    }
+  }
+
+  if more.grazing() returns before and fewer.grazing() returns after {
+    visits.more_stays_only_add(fewer.inquiry, before, after, fewer.now)
   }
 }

@@ -47,7 +47,7 @@ spec fn stands_for(finding: Finding, stay: Stay, chain: [Contact]) -> Bool {
     and if is_beyond_doubt(stay, chain) { is_beyond_doubt(finding.stay, finding.chain) }
 }
 
-spec fn lists(list: [Visit], stay: Stay, chain: [Contact]) -> Bool {
+pub spec fn lists(list: [Visit], stay: Stay, chain: [Contact]) -> Bool {
   any visit in list {
     any finding in visit.findings { stands_for(finding, stay, chain) }
   }
@@ -214,7 +214,7 @@ pub fn make_list(inquiry: Inquiry, grazing: [Stay], now: Moment) -> List<Visit> 
 
 // Adding stays loses no flock or holding from the list, and leaves a recorded one recorded.
 pub proof fn more_stays_only_add(inquiry: Inquiry, before: [Stay], after: [Stay], now: Moment) {
-  require stays.only_adds_to(after, before)
+  require every stay in before { after.has(stay) }
   claim if make_list(inquiry, before, now) returns shorter
       and make_list(inquiry, after, now) returns longer {
     every visit in shorter {

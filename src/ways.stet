@@ -84,5 +84,7 @@ pub fn lots_of(own: [Stay], history: [Move], now: Moment) -> List<Lot> {
     any lot in result { lot.stay == stay }
   }
 
+  claim every lot in result { own.has(lot.stay) }
+
   own.map(stay => Lot { stay, ways_in: ways_into(stay, own, history, now) })
 }
