@@ -9,6 +9,7 @@ Unless a case says otherwise, it asks about A with `--since 2026-10-01 --window 
 All of it ran the built program against stand-in registers.
 
 - About 12,000 random islands were compared with a model that follows each sheep, as a list and as a plan, with an abattoir. They had split flocks, crossing lots, lost reports, and wrong repeats in the other register. Nine lost a holding. The five smallest were read, and all are question 4 below. Naming the abattoir never added anything, and shuffling the reports changed no holding or label.
+- In 14,000 more, departures could tie with arrivals. Shuffling changed a label on four, which led to bug 3. On two others it changed only the plan's order, which wasn't followed up.
 - Odd names, time zones, extreme dates, counts and windows, repeated options and tokens. Answers that were cut short, empty, redirected, refused or never came were all marked INCOMPLETE.
 - Abattoirs together with disputed, slow and market-only moves, and with a register that's down.
 - A dealer with 5,000 moves took about a second, and a year of 3,000 flocks at five markets took 5 to 10.
@@ -27,6 +28,11 @@ All of it ran the built program against stand-in registers.
 
       B, recorded contact, here since 2026-10-20 09:00
         2026-10-05 09:00 at Hill: B was with A
+
+**3. The order of a register's reports can decide whether a contact is recorded.** It takes two times that are equal, as they often would be if a register rounds them.
+- Input: 40 of A and 40 of B go to Mart on the 2nd, and B goes home on the 3rd. Those moves give `some_stayed` as false. On the 3rd, 20 of A go from Mart to HA on move X. The other 20 go to Hill on move Y, whose only report is an arrival at 08:00. Neither gives `some_stayed`.
+- Right: the same label for HB, whichever of X and Y the register sends first, since README.md asks for no order.
+- Seen: with X first, HB is recorded. With Y first, it's possible, with "no departure found for A". That goes for the list and the plan, which both put recorded holdings first.
 
 ### For the owner to decide
 
