@@ -300,6 +300,14 @@ fn none_stayed(reports: [Report]) -> List<Report> {
   reports.map(report => Report { ..report, some_stayed: false })
 }
 
+fn part_of_flock(reports: [Report]) -> List<Report> {
+  reports.map(report => Report { ..report, some_stayed: true })
+}
+
+fn years_ago(years: Int, reports: [Report]) -> List<Report> {
+  reports.map(report => Report { ..report, at: report.at - 24h * 365 * years })
+}
+
 // Flock A is first kept at HA, B at HB, and so on.
 fn kept(name: Str, reports: [Report]) -> FakeFlock { FakeFlock { name, home: "H{name}", reports } }
 
@@ -633,9 +641,7 @@ test "so does one through a move that may have left later than it's dated" {
 
 fn all_go(route: Str, date: Int) -> List<Report> { none_stayed(went(route, date)) }
 
-fn some_go(route: Str, date: Int) -> List<Report> {
-  went(route, date).map(report => Report { ..report, some_stayed: true })
-}
+fn some_go(route: Str, date: Int) -> List<Report> { part_of_flock(went(route, date)) }
 
 const at_works = "--window 0 --abattoir Works"
 
@@ -796,6 +802,51 @@ test "the registers aren't asked who else was slaughtered" {
     expect run_command("A --since 2026-10-01 {at_works}").exit_code == 0
     expect since.outgoing_calls("GET /flocks?holding=Works").is_empty()
   })
+}
+
+// ## Moves from home that don't say whether some stayed
+
+fn visitor_at_home() -> FakeFlock { kept("B", all_go("B1 HB HA", 10) + all_go("B2 HA HB", 11)) }
+
+fn ten_to_works() -> List<FakeFlock> { [kept("A", went("A1 HA Works", 2, 10)), visitor_at_home()] }
+
+test "lambs that go to an abattoir leave the ewes possible at home, and so is a later contact" {
+  expect visits_in(list_for(ten_to_works(), at_works)) == """
+    1. HA (possible)
+      A, the affected flock, possibly here since 2026-10-02 08:00 [possible: no report tells whether some of A stayed]
+    2. HB (possible)
+      B, possible contact, here since 2026-10-11 09:00
+        2026-10-10 09:00 at HA: B was with A [possible: no report tells whether some of A stayed]
+    """
+  expect outline(list_for(ten_to_works(), "{at_works} --visits 9"))
+    == "Visits / 1. HA (possible) / 2. HB (possible)"
+}
+
+test "that's so whether or not the abattoir is named" {
+  expect holdings_in(list_for(ten_to_works())) == "Works (recorded), HA (possible), HB (possible)"
+}
+
+test "but not if their move says that none stayed" {
+  flocks = [kept("A", none_stayed(went("A1 HA Works", 2, 10))), visitor_at_home()]
+  expect holdings_in(list_for(flocks, at_works)) == ""
+}
+
+test "a contact that sends lambs in that way stays on the list too" {
+  flocks = [
+    kept("A", all_go("A1 HA HB", 2) + all_go("A2 HB HA", 3)),
+    kept("B", went("B1 HB Works", 10, 10)),
+  ]
+  printed = list_for(flocks, at_works)
+  expect holdings_in(printed) == "HA (recorded), HB (possible)"
+  expect printed.contains("2. HB (possible)\n  B, possible contact")
+}
+
+test "an old sale doesn't let a later one clear the home" {
+  sales = years_ago(7, went("A1 HA X", -29, 10))
+    + part_of_flock(went("A2 HA X", -29, 10))
+    + went("A3 HA Mart", 2, 10).map(report => from_market(report))
+  expect holdings_in(list_for([kept("A", sales), visitor_at_home()]))
+    == "Mart (recorded), X (possible), HA (possible), HB (possible)"
 }
 
 // ## Generated islands
