@@ -43,8 +43,7 @@ fn Ledger.leave(edit self, place: Place, animals: Int, trip: Trip) {
   }
 
   page.is_recorded = false
-  page.is_possible =
-    trip.some_stayed is none and (is_short or (trip.is_market_only and not page.has_count))
+  page.is_possible = trip.some_stayed is none and (is_short or not page.has_count)
   if not page.is_possible {
     if page.missing is some(sheep) { @written_off.push((place, sheep)) }
     page = Page {}

@@ -115,15 +115,14 @@ fn Wandering.misreport(edit self, edit rng: random.Rng) {
   rng.shuffle(edit @reports)
 }
 
-// Most moves don't give `some_stayed`, and unless `may_deny`, none gives it as false. If such a
-// move is from the first holding, only the market reports it, since the farm would be believed
-// there.
+// Most moves don't give `some_stayed`, and unless `may_deny`, none gives it as false.
 fn Wandering.leave_unsaid(edit self, edit rng: random.Rng, may_deny: Bool) {
   unsaid = List.filled_by(@sent, index => "M{index + 1}").filter(_ => rng.below(4) > 0)
+  is_market_only = rng.below(2) == 0
   for edit report in @reports {
     is_unsaid = unsaid.has("{report.document}") or (report.some_stayed == false and not may_deny)
     if is_unsaid { report.some_stayed = none }
-    if is_unsaid and report.from == holding("H0") { report.register = :market }
+    if is_unsaid and is_market_only and report.from == holding("H0") { report.register = :market }
   }
 }
 

@@ -35,3 +35,20 @@ test "however jumbled the reports, time is only added where the flock already ha
     expect stay.start <= stay.end <= now and reported.any(other => other.holding == stay.holding)
   }
 }
+
+test "and it's on its first holding at all times, until a move off it says that none stayed" (
+  jumbles: List<Jumble>,
+  home: Place,
+) {
+  first = holding(home.name)
+  reports = jumbles.map(jumble => jumble.report())
+  emptying =
+    reports.filter(report => report.some_stayed == false).map(report => copy report.document)
+  cleared = reports.filter(report => report.from == first and emptying.has(report.document))
+  found = samples.history("A", first, reports, day(16)).stays
+  for on in -1..=16 {
+    if cleared.all(report => day(on) <= report.at) {
+      expect found.any(stay => stay.holding == first and stay.start <= day(on) <= stay.end)
+    }
+  }
+}
