@@ -20,6 +20,7 @@
 12. No chain has a contact with slaughtered sheep.
 13. Naming an abattoir never adds a flock or a holding to my list.
 14. Without `--abattoir`, no sheep count as slaughtered, so no answer changes.
+15. A flock with no count on its first holding is never cleared from it by a move that doesn't give `some_stayed`.
 
 ## Other rules
 
@@ -29,7 +30,7 @@
 - A flock only leaves a holding by a reported move out of it. If it turns up elsewhere without one, it's possible at both.
 - With no arrival, a flock is possible at the destination from when it set out until it's reported to leave. If another lot of the same flock could account for that departure, it's possible there still.
 - With no departure, a flock is possible at the old holding until it arrived at the new one.
-- Lots may cross, though sheep that only the counts or a market's report leave behind don't count as a lot. On a holding where two lots of a flock could have shared a move out, a departure that's missing, or is at the very instant that a lot came, doesn't take that lot off. It's possible there until a later departure is reported.
+- Lots may cross, though sheep that only the counts or a missing `some_stayed` leave behind don't count as a lot. On a holding where two lots of a flock could have shared a move out, a departure that's missing, or is at the very instant that a lot came, doesn't take that lot off. It's possible there until a later departure is reported.
 - A flock that leaves a holding where nothing shows it arriving is possible there since it last left, or else from the beginning. One that a register lists on a holding with no move to show for it is possible there at all times.
 - If reports give different times, a stay covers them all. If they name different holdings, each is followed as possible, with the times of all the move's reports, and a move that may have started on either of two holdings takes the flock off neither. If a move arrives before it departs, the stays at both ends are possible.
 - If the times don't show whether a move off a holding came before or after a move onto it, the flock is possible there until it next leaves.
@@ -38,7 +39,7 @@
 - Sheep count on every holding that they may have been sent to, even if their arrival is missing. A move whose origin is disputed counts as leaving neither holding, and one that's dated wholly in the future doesn't count.
 - A flock isn't clear of a holding while a lot that came may have missed the move out. Sheep that come at the very instant of a move out count after it, unless they were on the road first or the holding had no others.
 - Each count has at most one shortfall line, with the number still missing, however long before `--since` it arose. Later moves have made it up once they've taken off some of its sheep and left a tenth or less. After a move that says that none stayed, only moves out before more sheep come can do that.
-- If neither register names a first holding, any holding that the flock may have been on from the beginning is treated as one for moves that only the market reports. Sheep that moves bring there are counted all the same.
+- If neither register names a first holding, any holding that the flock may have been on from the beginning is treated as one for moves that don't give `some_stayed`. Sheep that moves bring there are counted all the same.
 - A move of over 7 days leaves the flock possible on every holding that its reports name.
 - Each flock is shown with its earliest recorded chain, or if it has none, its earliest possible one.
 - Names are compared exactly. One that's empty, has any kind of space or invisible character at either end, or has a control character makes the whole answer count as not given.

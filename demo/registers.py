@@ -24,7 +24,8 @@ def add(row):
         first_holdings[register, flock] = row["to"]
     else:
         flocks[register, row["from"]].add(flock)
-        reports[register, flock].append({**row, "animals": int(row["animals"])})
+        rest = {"some_stayed": json.loads(said)} if (said := row.pop("some_stayed")) else {}
+        reports[register, flock].append({**row, "animals": int(row["animals"]), **rest})
 
 
 class Registers(http.server.BaseHTTPRequestHandler):

@@ -1,20 +1,20 @@
-register,flock,event,document,from,to,at,animals
-farm,ARD,first_kept,,,Ardmore,,
-farm,BAL,first_kept,,,Balnahard,,
-farm,CUL,first_kept,,,Culaig,,
-farm,DUN,first_kept,,,Dunan,,
-farm,EAS,first_kept,,,Balnahard,,
-farm,ARD,departure,M1,Ardmore,Mart,2026-10-03T08:00:00Z,40
-market,ARD,arrival,M1,Ardmore,Mart,2026-10-03T09:00:00Z,40
-market,ARD,departure,M2,Mart,Ardmore,2026-10-03T15:00:00Z,40
-farm,ARD,arrival,M2,Mart,Ardmore,2026-10-03T16:00:00Z,40
-market,BAL,arrival,M3,Balnahard,Mart,2026-10-03T11:00:00Z,25
-market,BAL,departure,M4,Mart,Stirling,2026-10-03T14:00:00Z,25
-farm,BAL,arrival,M4,Mart,Stirling,2026-10-03T20:00:00Z,25
-farm,CUL,departure,M5,Culaig,Mart,2026-10-03T09:00:00Z,12
-market,CUL,arrival,M5,Culaig,Mart,2026-10-03T10:00:00Z,12
-market,CUL,departure,M6,Mart,Culaig,2026-10-03T12:00:00Z,12
-farm,CUL,arrival,M6,Mart,Culaig,2026-10-03T13:00:00Z,12
-farm,DUN,departure,M7,Dunan,Culaig,2026-10-12T09:00:00Z,60
-farm,DUN,arrival,M7,Dunan,Culaig,2026-10-12T10:00:00Z,60
-farm,DUN,departure,M8,Culaig,Dunan,2026-10-14T09:00:00Z,60
+register,flock,event,document,from,to,at,animals,some_stayed
+farm,ARD,first_kept,,,Ardmore,,,
+farm,BAL,first_kept,,,Balnahard,,,
+farm,CUL,first_kept,,,Culaig,,,
+farm,DUN,first_kept,,,Dunan,,,
+farm,EAS,first_kept,,,Balnahard,,,
+farm,ARD,departure,M1,Ardmore,Mart,2026-10-03T08:00:00Z,40,false
+market,ARD,arrival,M1,Ardmore,Mart,2026-10-03T09:00:00Z,40,false
+market,ARD,departure,M2,Mart,Ardmore,2026-10-03T15:00:00Z,40,false
+farm,ARD,arrival,M2,Mart,Ardmore,2026-10-03T16:00:00Z,40,false
+market,BAL,arrival,M3,Balnahard,Mart,2026-10-03T11:00:00Z,25,
+market,BAL,departure,M4,Mart,Stirling,2026-10-03T14:00:00Z,25,false
+farm,BAL,arrival,M4,Mart,Stirling,2026-10-03T20:00:00Z,25,false
+farm,CUL,departure,M5,Culaig,Mart,2026-10-03T09:00:00Z,12,false
+market,CUL,arrival,M5,Culaig,Mart,2026-10-03T10:00:00Z,12,false
+market,CUL,departure,M6,Mart,Culaig,2026-10-03T12:00:00Z,12,false
+farm,CUL,arrival,M6,Mart,Culaig,2026-10-03T13:00:00Z,12,false
+farm,DUN,departure,M7,Dunan,Culaig,2026-10-12T09:00:00Z,60,false
+farm,DUN,arrival,M7,Dunan,Culaig,2026-10-12T10:00:00Z,60,false
+farm,DUN,departure,M8,Culaig,Dunan,2026-10-14T09:00:00Z,60,false

@@ -20,7 +20,6 @@ data Departure {
   span: Span,
   animals: i128,
   rest: Rest,
-  is_market_only: Bool,
 }
 
 // If the reports name different destinations, the sheep count once on each.
@@ -46,7 +45,6 @@ fn departure_by(move: Move, now: Moment) -> Departure? {
     span: leg.span,
     animals: move.reports.map(report => report.animals).max() else panic("a move has reports"),
     rest: rest_after(move),
-    is_market_only: move.reports.all(report => report.register is :market),
   }
 }
 
@@ -152,8 +150,8 @@ fn Tally.send(edit self, departure: Departure) {
 // Why the flock may still be there after a move that would take it off.
 fn Tally.doubt_after(self, departure: Departure) -> stays.Doubt? {
   if departure.rest is not :unsaid { return none }
-  if @has_first_sheep() and departure.is_market_only { return :market_only }
-  if @phase is :counting | :partly_counted and @count.is_short() { :shortfall } else { none }
+  if @has_first_sheep() { return :rest_unsaid }
+  if @phase is :counting and @count.is_short() { :shortfall } else { none }
 }
 
 // `reported` has the flock's stays on this holding.

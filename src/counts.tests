@@ -22,7 +22,7 @@ fn trip(route: Str, on: Int, animals: Animals, some_stayed: Bool? = none) -> Lis
   })
 }
 
-fn to_the_hill() -> List<Report> { trip("M1 croft hill", 1, 200) }
+fn to_the_hill() -> List<Report> { trip("M1 croft hill", 1, 200, some_stayed: false) }
 
 test "a move counts once, in whatever order and however often it's reported" {
   reports = to_the_hill() + trip("M2 hill croft", 5, 100)
@@ -38,7 +38,8 @@ test "where the counts of a move in differ, the smallest is taken" {
 }
 
 test "lots that came apart are added up, and so are those that left" {
-  lots = trip("M1 croft hill", 1, 100, some_stayed: true) + trip("M2 croft hill", 2, 100)
+  lots = trip("M1 croft hill", 1, 100, some_stayed: true)
+    + trip("M2 croft hill", 2, 100, some_stayed: false)
   expect left_by(lots + trip("M4 hill croft", 5, 100)) == "hill 5..99, 100 on hill after M4"
   expect left_by(
     lots + trip("M3 hill mart", 4, 80, some_stayed: true) + trip("M4 hill croft", 5, 100)
@@ -86,7 +87,8 @@ test "a shortfall that was believed can be made up, but not by the sheep of a la
 
 test "a first holding has no count until the flock has been clear of it" {
   lambs = trip("M1 croft mart", 1, 50, some_stayed: true) + trip("M2 mart croft", 2, 50)
-  expect left_by(lambs + trip("M3 croft hill", 5, 10)) == ""
+  expect left_by(lambs + trip("M3 croft hill", 5, 10)) == "croft 5..99"
+  expect left_by(lambs + trip("M3 croft hill", 5, 10, some_stayed: false)) == ""
 
   back = to_the_hill() + trip("M2 hill croft", 3, 200)
   expect left_by(back + trip("M3 croft mart", 5, 10)) == "croft 5..99, 190 on croft after M3"
@@ -125,7 +127,8 @@ test "sheep count wherever they may have been sent, and against neither of two o
 
 test "the largest counts that a register can give are added exactly" {
   most = Int.max_value()
-  lots = trip("M1 croft hill", 1, most, some_stayed: true) + trip("M2 croft hill", 2, most)
+  lots = trip("M1 croft hill", 1, most, some_stayed: true)
+    + trip("M2 croft hill", 2, most, some_stayed: false)
   expect left_by(lots + trip("M3 hill croft", 5, 0))
     == "hill 5..99, 18446744073709551614 on hill after M3"
 }
@@ -134,18 +137,19 @@ fn sale(route: Str, on: Int, animals: Animals, some_stayed: Bool? = none) -> Lis
   trip(route, on, animals, some_stayed).map(report => from_market(report))
 }
 
-test "after a sale that only the market reports, a first holding is possible until a move takes it off" {
+test "after a sale that doesn't give some_stayed, a first holding is possible until a move takes it off" {
   lambs = sale("M1 croft mart", 1, 10)
   expect left_by(lambs) == "croft 1..99"
   expect left_by(lambs + sale("M2 croft mart", 3, 500)) == "croft 1..99"
   expect left_by(lambs + trip("M2 croft hill", 3, 10, some_stayed: true)) == "croft 1..99"
-  expect left_by(lambs + trip("M2 croft hill", 3, 10)) == "croft 1..3"
+  expect left_by(lambs + trip("M2 croft hill", 3, 10)) == "croft 1..99"
+  expect left_by(lambs + trip("M2 croft hill", 3, 10, some_stayed: false)) == "croft 1..3"
   expect left_by(lambs + sale("M2 croft mart", 3, 10, some_stayed: false)) == "croft 1..3"
 }
 
-test "one report from the farm register is enough, and so is one that gives some_stayed" {
+test "a report from the farm register changes nothing, but one that gives some_stayed is enough" {
   lambs = sale("M1 croft mart", 1, 10)
-  expect left_by(lambs + [arrival("M1 croft mart", day(1) + 1h, 10)]) == ""
+  expect left_by(lambs + [arrival("M1 croft mart", day(1) + 1h, 10)]) == "croft 1..99"
   expect left_by(lambs + sale("M1 croft mart", 1, 10, some_stayed: each(true, false))) == ""
 }
 
@@ -165,7 +169,8 @@ test "if the registers name different first holdings, the rule holds on each" {
 test "if neither names one, it holds wherever the flock may have been from the beginning" {
   expect left_by(sale("M1 croft mart", 1, 10) + sale("M2 mart hill", 2, 10), []) == "croft 1..99"
 
-  lambs = trip("M1 croft mart", 1, 5, some_stayed: true) + trip("M2 park croft", 2, 50)
+  lambs = trip("M1 croft mart", 1, 5, some_stayed: true)
+    + trip("M2 park croft", 2, 50, some_stayed: false)
   expect left_by(lambs + trip("M3 croft hill", 5, 10), []) == "croft 5..99, 35 on croft after M3"
 }
 

@@ -76,8 +76,9 @@ fn with_registers(flocks: [FakeFlock], tokens: [Str] = [], scene: fn()) {
 
 fn at_hour(hour: Int) -> Moment { day(2) + 1h * hour }
 
+// The whole flock goes.
 fn trip(route: Str, hour: Int) -> List<Report> {
-  [departure(route, at_hour(hour)), from_market(arrival(route, at_hour(hour + 1)))]
+  none_stayed([departure(route, at_hour(hour)), from_market(arrival(route, at_hour(hour + 1)))])
 }
 
 // ARD goes to the mart and back, and the registers disagree on how many got there. It meets BAL,
@@ -89,7 +90,7 @@ fn market_day() -> List<FakeFlock> {
       name: "ARD",
       home: "Ardmore",
       reports: [
-        departure("M1 Ardmore Mart", at_hour(8)),
+        Report { ..departure("M1 Ardmore Mart", at_hour(8)), some_stayed: false },
         arrival("M1 Ardmore Mart", at_hour(9)),
         from_market(arrival("M1 Ardmore Mart", at_hour(9), 38)),
         from_market(departure("M2 Mart Ardmore", at_hour(15))),
@@ -106,7 +107,7 @@ fn market_day() -> List<FakeFlock> {
     FakeFlock {
       name: "CUL",
       home: "Culaig",
-      reports: [departure("M6 Culaig Mart", at_hour(7))] + trip("M7 Mart Farr&Sons", 12),
+      reports: trip("M6 Culaig Mart", 7)[..1] + trip("M7 Mart Farr&Sons", 12),
     },
     FakeFlock { name: "DUN", home: "Dunan", reports: trip("M8 Dunan Common", 24 * 9) },
     FakeFlock { name: "EAS", home: "Balnahard" },
@@ -183,7 +184,7 @@ test "a contact's discrepancies are shown too, and sheep that stayed behind are 
 }
 
 test "a last arrival that can't be found leaves the destination on the list" {
-  sent = FakeFlock { name: "ARD", home: "Ardmore", reports: [departure("M1 Ardmore Hill", day(2))] }
+  sent = FakeFlock { name: "ARD", home: "Ardmore", reports: trip("M1 Ardmore Hill", 0)[..1] }
   with_registers([sent, FakeFlock { name: "BAL", home: "Hill" }], scene: () => {
     printed = run_command(trace_ard).stdout
     expect printed.contains("1. Hill (possible)\n  ARD, the affected flock, possibly here since")
@@ -300,6 +301,8 @@ fn none_stayed(reports: [Report]) -> List<Report> {
   reports.map(report => Report { ..report, some_stayed: false })
 }
 
+fn all_go(route: Str, date: Int) -> List<Report> { none_stayed(went(route, date)) }
+
 fn part_of_flock(reports: [Report]) -> List<Report> {
   reports.map(report => Report { ..report, some_stayed: true })
 }
@@ -332,7 +335,10 @@ fn holdings_in(printed: Str) -> Text {
 
 // 200 of A go to the hill, and B comes to it after they should have left.
 fn hill_grazing(returns: [Report]) -> List<FakeFlock> {
-  [kept("A", went("M1 HA Hill", 2, 200) + returns), kept("B", went("M1 HB Hill", 20))]
+  [
+    kept("A", none_stayed(went("M1 HA Hill", 2, 200)) + returns),
+    kept("B", all_go("M1 HB Hill", 20)),
+  ]
 }
 
 test "if most of a flock is left on the hill, it's possible there, and so is a later contact" {
@@ -364,8 +370,8 @@ test "a move that says that none stayed is believed, but its shortfall is shown"
 
 test "a later move can make up a shortfall, and take the flock off" {
   visitors = [
-    kept("C", went("M1 HC Hill", 3) + went("M2 Hill HC", 4)),
-    kept("D", went("M1 HD Hill", 7) + went("M2 Hill HD", 8)),
+    kept("C", all_go("M1 HC Hill", 3) + went("M2 Hill HC", 4)),
+    kept("D", all_go("M1 HD Hill", 7) + went("M2 Hill HD", 8)),
   ]
   returns = went("M2 Hill HA", 5, 5) + went("M3 Hill HA", 10, 190)
   printed = list_for(hill_grazing(returns) + visitors)
@@ -383,39 +389,41 @@ test "where the counts of a move out differ, the largest is taken" {
 
 test "a contact's shortfall is shown too, but not that of a flock that isn't listed" {
   (date, is_listed) = each((3, true), (6, false))
-  lost = went("M1 HB Hill", date) + none_stayed(went("M2 Hill HB", 7, 30))
-  printed = list_for([kept("A", went("M1 HA Hill", 2) + went("M2 Hill HA", 5)), kept("B", lost)])
+  lost = all_go("M1 HB Hill", date) + none_stayed(went("M2 Hill HB", 7, 30))
+  printed = list_for([kept("A", all_go("M1 HA Hill", 2) + went("M2 Hill HA", 5)), kept("B", lost)])
   expect printed.contains("B, at Hill: a shortfall of 10 sheep") == is_listed
 }
 
 // Ten of A's lambs are sold through the mart, and B comes to their home afterward.
 fn lamb_sale(to_mart: Report) -> List<FakeFlock> {
-  [kept("A", [to_mart] + went("M2 Mart Buyer", 3, 10)), kept("B", went("M1 HB HA", 20))]
+  [kept("A", [to_mart] + went("M2 Mart Buyer", 3, 10)), kept("B", all_go("M1 HB HA", 20))]
 }
 
 fn lambs_at_mart() -> Report { arrival("M1 HA Mart", october(2, 9), 10) }
 
-test "a sale that only the market reports leaves the flock possible at home" {
-  expect visits_in(list_for(lamb_sale(from_market(lambs_at_mart())))) == """
+test "a sale that doesn't give some_stayed leaves the flock possible at home" {
+  to_mart = each(from_market(lambs_at_mart()), lambs_at_mart())
+  expect visits_in(list_for(lamb_sale(to_mart))) == """
     1. Buyer (recorded)
       A, the affected flock, here since 2026-10-03 09:00
     2. HA (possible)
-      A, the affected flock, possibly here since 2026-10-02 09:00 [possible: only the market reported A leaving, so some may have stayed]
+      A, the affected flock, possibly here since 2026-10-02 09:00 [possible: no report tells whether some of A stayed]
       B, possible contact, here since 2026-10-20 09:00
-        2026-10-20 09:00 at HA: B was with A [possible: only the market reported A leaving, so some may have stayed]
+        2026-10-20 09:00 at HA: B was with A [possible: no report tells whether some of A stayed]
     """
 }
 
-test "but not if it says that none stayed, or if the farm register reports it" {
-  to_mart = each(from_market(Report { ..lambs_at_mart(), some_stayed: false }), lambs_at_mart())
+test "but not if it says that none stayed" {
+  whole = Report { ..lambs_at_mart(), some_stayed: false }
+  to_mart = each(from_market(whole), whole)
   expect holdings_in(list_for(lamb_sale(to_mart))) == "Buyer (recorded)"
 }
 
 // A reaches the hill on 20 October, and B has visited its home a few days before.
 fn slow_move(left: Moment) -> List<FakeFlock> {
   [
-    kept("A", [departure("M1 HA Hill", left), arrival("M1 HA Hill", october(20, 9))]),
-    kept("B", went("M1 HB HA", 15) + went("M2 HA HB", 16)),
+    kept("A", none_stayed([departure("M1 HA Hill", left), arrival("M1 HA Hill", october(20, 9))])),
+    kept("B", all_go("M1 HB HA", 15) + went("M2 HA HB", 16)),
   ]
 }
 
@@ -638,8 +646,6 @@ test "so does one through a move that may have left later than it's dated" {
 }
 
 // ## Abattoirs
-
-fn all_go(route: Str, date: Int) -> List<Report> { none_stayed(went(route, date)) }
 
 fn some_go(route: Str, date: Int) -> List<Report> { part_of_flock(went(route, date)) }
 

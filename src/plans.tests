@@ -3,7 +3,10 @@ import ./moves { Report }
 import ./samples { arrival, day, departure, flock, holding }
 
 fn trip(route: Str, on: Int) -> List<Report> {
-  [departure(route, day(on)), arrival(route, day(on))]
+  [departure(route, day(on)), arrival(route, day(on))].map(report => Report {
+    ..report,
+    some_stayed: false,
+  })
 }
 
 // Flock A stays at HA, and has been affected since day 0. B is first kept at HB, and so on.
@@ -29,7 +32,7 @@ fn describe(stops: [Stop]) -> List<Text> {
 
 test "recorded chains come first, then fewer contacts, the earlier last contact and the name" {
   flocks = [
-    ("B", [departure("M1 HB HA", day(1))] + trip("M2 HA bay", 2)),
+    ("B", trip("M1 HB HA", 1)[..1] + trip("M2 HA bay", 2)),
     outing("C", "shore", 4, "croft"),
     outing("D", "HA", 9, "park"),
     outing("E", "HA", 9, "hill"),

@@ -50,7 +50,7 @@ fn doubt_text(doubt: Doubt, flock: Flock) -> Text {
     :disputed => "reports disagree for {flock}"
     :unclear_order => "order of moves unclear for {flock}"
     :shortfall => "fewer of {flock} left than came"
-    :market_only => "only the market reported {flock} leaving, so some may have stayed"
+    :rest_unsaid => "no report tells whether some of {flock} stayed"
     :overlong => "a move of {flock} is dated as taking over {moves.most_days_on_the_road} days"
   }
 }

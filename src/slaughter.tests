@@ -1,8 +1,12 @@
 import ./moves { Report }
 import ./samples { arrival, day, departure, from_market, holding }
 
+fn whole(reports: [Report]) -> List<Report> {
+  reports.map(report => Report { ..report, some_stayed: false })
+}
+
 fn trip(route: Str, on: Int) -> List<Report> {
-  [departure(route, day(on)), arrival(route, day(on + 1))]
+  whole([departure(route, day(on)), arrival(route, day(on + 1))])
 }
 
 fn part(reports: [Report]) -> List<Report> {
@@ -25,13 +29,14 @@ test "sheep are slaughtered the moment that they arrive, and the rest of the flo
   expect alive_at(trip("M1 croft Works", 1)) == "Works"
 }
 
-test "an arrival is enough, though the market's alone leaves the flock possible at home" {
-  expect alive_at([arrival("M1 croft works", day(1))]) == ""
+test "an arrival is enough, though without some_stayed it leaves the flock possible at home" {
+  expect alive_at(whole([arrival("M1 croft works", day(1))])) == ""
+  expect alive_at([arrival("M1 croft works", day(1))]) == "croft"
   expect alive_at([from_market(arrival("M1 croft works", day(1)))]) == "croft"
 }
 
 test "sheep whose arrival can't be found aren't slaughtered, even if another lot was" {
-  lost = departure("M2 croft works", day(5))
+  lost = Report { ..departure("M2 croft works", day(5)), some_stayed: false }
   expect alive_at([lost]) == "works"
   expect alive_at([lost, arrival("M2 croft works", day(100))]) == "works"
   expect alive_at(part(trip("M1 croft works", 1)) + [lost]) == "works"
@@ -64,7 +69,7 @@ test "sheep whose destination is disputed are still followed to the other" {
 }
 
 test "an arrival elsewhere doesn't show that they got to the abattoir" {
-  expect alive_at([departure("M1 croft works", day(1)), arrival("M1 croft mart", day(2))])
+  expect alive_at(whole([departure("M1 croft works", day(1)), arrival("M1 croft mart", day(2))]))
     == "mart works"
 }
 

@@ -12,7 +12,7 @@ pub type Doubt =
   | disputed
   | unclear_order
   | shortfall
-  | market_only
+  | rest_unsaid
   | overlong
 
 // What puts the flock on the holding.

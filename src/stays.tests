@@ -227,7 +227,8 @@ test "each stay says what puts the flock there" {
   by_basis = found.group_by(stay => stay.basis)
   expect describe(by_basis[:first_holding]) == "croft ..1"
   expect describe(by_basis[:move(samples.document("M1"))]) == "hill 1..10 overlong, hill 10..20"
-  expect describe(by_basis[:left_behind]) == "croft 1..10 overlong, hill 20..99 shortfall"
+  expect describe(by_basis[:left_behind])
+    == "croft 1..10 overlong, croft 1..99 rest_unsaid, hill 20..99 shortfall"
   expect describe(by_basis[:turned_up]) == "shore ..30 no_arrival"
 }
 

@@ -38,7 +38,7 @@ test "where reports disagree, it may have left any of its origins at any of its 
 }
 
 test "with no departure it may have left at any time before, unless it took the last sheep" {
-  came = arrival("M1 croft hill", day(4))
+  came = Report { ..arrival("M1 croft hill", day(4)), some_stayed: false }
   expect ways_to("hill", [came]) == "M1 croft 4..4"
   expect ways_to("hill", [Report { ..came, some_stayed: true }])
     == "M1 croft 4..4, M1 croft ..4 no_departure"
@@ -60,11 +60,13 @@ test "a flock that turns up came unreported, and so did one whose home isn't nam
 test "so did those that it may have left behind" {
   sale = [from_market(arrival("M1 croft mart", day(2)))]
   lots = samples.history("A", none, sale, day(99)).lots()
-  expect (try lots.first_where(lot => lot.stay.doubt == :market_only)).ways_in == [:unreported]
+  expect (try lots.first_where(lot => lot.stay.doubt == :rest_unsaid)).ways_in == [:unreported]
 }
 
 test "a second sale from home only shows that sheep came back if the first took them all" {
   sales = trip("M1 croft mart", 1, 2) + trip("M2 croft mart", 5, 6)
-  expect ways_to("croft", sales) == "unreported"
+  expect ways_to("croft", sales.map(report => Report { ..report, some_stayed: false }))
+    == "unreported"
+  expect ways_to("croft", sales) == ""
   expect ways_to("croft", sales.map(report => from_market(report))) == ""
 }

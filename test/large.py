@@ -13,22 +13,23 @@ import time
 
 registers = pathlib.Path(__file__).resolve().parent.parent / "demo" / "registers.py"
 start = datetime.datetime(2020, 1, 1)
+columns = ["register", "flock", "event", "document", "from", "to", "at", "animals", "some_stayed"]
 
 
 def history(flock, home, trips):
     """Each trip is an hour of the year and a holding, and both registers report it."""
-    yield ["farm", flock, "first_kept", "", "", home, "", ""]
+    yield ["farm", flock, "first_kept", "", "", home, "", "", ""]
     for number, (hour, to) in enumerate(trips):
         for event, delay in [("departure", 0), ("arrival", 1)]:
             at = f"{start + datetime.timedelta(hours=hour + delay):%Y-%m-%dT%H:%M:%SZ}"
             for register in ["farm", "market"]:
-                yield [register, flock, event, f"M{number}", home, to, at, 40]
+                yield [register, flock, event, f"M{number}", home, to, at, 40, "false"]
         home = to
 
 
 def listed_flocks(name, rows, *options):
     with open(f"{name}.csv", "w", newline="") as file:
-        csv.writer(file).writerows([["register", "flock", "event", "document", "from", "to", "at", "animals"], *rows])
+        csv.writer(file).writerows([columns, *rows])
     began = time.monotonic()
     command = [os.environ["PROGRAM"], "F0", "--since", "2020-01-01", "--window", "14", *options]
     printed = subprocess.check_output([sys.executable, registers, f"{name}.csv", *command], text=True, timeout=300)
@@ -54,7 +55,7 @@ assert "Holdings to visit: 20 recorded, 0 possible." in printed
 # Then every second flock is slaughtered.
 for n in range(1, size, 2):
     for event, hour in [("departure", "08"), ("arrival", "09")]:
-        rows.append(["farm", f"F{n}", event, "Last", f"H{n}", "Works", f"2020-12-01T{hour}:00:00Z", 40])
+        rows.append(["farm", f"F{n}", event, "Last", f"H{n}", "Works", f"2020-12-01T{hour}:00:00Z", 40, "false"])
 planned, printed = listed_flocks("year-abattoir", rows, "--visits", "20", "--abattoir", "Works")
 assert sorted(planned) == sorted(f"F{n}" for n in range(0, size, 2))
 assert "at Works" not in printed
