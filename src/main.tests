@@ -855,6 +855,42 @@ test "an old sale doesn't let a later one clear the home" {
     == "Mart (recorded), X (possible), HA (possible), HB (possible)"
 }
 
+// ## Lots that only the counts show
+
+// Of 200 on the hill, some come home. The rest follow an hour after 20 more have set out for it.
+fn crossing_on_the_hill(first_lot: [Report], rest: Animals) -> List<FakeFlock> {
+  lost = part_of_flock(went("A3 HA Hill", 10, 20)[..1])
+  last = none_stayed([
+    departure("A4 Hill HA", october(10, 9), rest),
+    arrival("A4 Hill HA", october(10, 10), rest),
+  ])
+  [
+    kept("A", part_of_flock(went("A1 HA Hill", 2, 200)) + first_lot + lost + last),
+    kept("B", all_go("B1 HB Hill", 20)),
+  ]
+}
+
+test "a missing arrival doesn't clear a hill, whether the papers or the counts show an earlier lot" {
+  (first, rest) = each((150, 50), (185, 15))
+  unsaid = went("A2 Hill HA", 5, first)
+  first_lot = each(part_of_flock(unsaid), unsaid, none_stayed(unsaid))
+  printed = list_for(crossing_on_the_hill(first_lot, rest), each("--window 0", nine_visits))
+  expect visits_in(printed) == """
+    1. HA (recorded)
+      A, the affected flock
+    2. Hill (possible)
+      A, the affected flock, possibly here since 2026-10-10 08:00 [possible: no arrival found for A]
+      B, possible contact, here since 2026-10-20 09:00
+        2026-10-20 09:00 at Hill: B was with A [possible: no arrival found for A]
+    """
+  expect printed.contains("Arrivals not found\n  A, move A3: HA to Hill, 20 animals")
+}
+
+test "but if too few of the earlier lot were left to make up the move out, the others had come" {
+  flocks = crossing_on_the_hill(went("A2 Hill HA", 5, each(195, 200)), 20)
+  expect holdings_in(list_for(flocks)) == "HA (recorded)"
+}
+
 // ## Generated islands
 
 // The printed visits, without the sections that follow them.
