@@ -28,6 +28,7 @@ data Wandering {
   reports: List<Report> = [],
   sightings: List<(Int, Moment)> = [],
   large_sightings: List<(Int, Moment)> = [],  // Those of more than a tenth of all that have come.
+  lost_arrivals: List<(Int, Moment)> = [],    // Where and when they really were.
 }
 
 fn Wandering.occupied(self) -> List<Int> {
@@ -68,6 +69,8 @@ fn Wandering.receive(edit self, which: Int) {
   @look(day(@today))
   if lost is not :arrival {
     @reports.push(Report { ..arrival(route, day(@today), animals), some_stayed })
+  } else {
+    @lost_arrivals.push((to, day(@today)))
   }
 }
 
@@ -224,6 +227,18 @@ test "if moves don't say whether any stayed, no more than a tenth are overlooked
     var story = wander(edit rng, is_tidy: false)
     story.leave_unsaid(edit rng, may_deny: false)
     expect story.oversight(story.large_sightings, is_home_known) == none
+  }
+}
+
+test "sheep whose arrival is lost are never overlooked when they come, whatever the moves say" (
+  seed: u64,
+  is_home_known: Bool,
+) {
+  var rng = random.new(seed)
+  for _ in 0..stories_per_seed {
+    var story = wander(edit rng, is_tidy: false)
+    story.leave_unsaid(edit rng, may_deny: true)
+    expect story.oversight(story.lost_arrivals, is_home_known) == none
   }
 }
 
