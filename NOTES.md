@@ -2,7 +2,7 @@
 
 ## Open questions
 
-- **Are sheep slaughtered if they were sent to an abattoir, but their arrival there can't be found?** We take it that they aren't. The ticket slaughters them when they get there, nothing shows that they did, and rule 5 says that a missing arrival leaves the contact possible and never clears the flock. So they stay possible at the abattoir, and can be a possible contact there with other sheep that don't count as slaughtered. The same goes for a flock that a register lists there with no move.
+- **Should sheep that only the counts leave behind also count as a lot when a *departure* is missing?** We take it that they don't, since the owner asked for that only where an arrival is missing. If 20 come to a hill, and the last 50 of an earlier lot then turn up at home with no departure and `some_stayed` false, the hill is cleared, though the 50 may have left first. If the 20 are over a tenth of all that came, a shortfall is shown.
 
 ## Rules that must always hold
 
@@ -10,7 +10,7 @@
 2. No flock that shared ground within my window is left off the list, however long its chain, unless it has no sheep left alive.
 3. A move that both registers report counts once.
 4. If the reports of a listed flock's move give different animal counts, I'm shown them all.
-5. An arrival that can't be found leaves the contact possible, and never clears the flock.
+5. An arrival that can't be found leaves the contact possible, and never clears the flock, even where the only sign of an earlier lot is the counts.
 6. If a register didn't answer, the list is never passed off as complete.
 7. Where the counts leave more than a tenth of a listed flock's sheep on a holding, that holding is never dropped without a word.
 8. The three rules for papers that leave sheep behind, in README.md, only add to my list. They lose no flock or holding, and turn none from recorded to possible.
@@ -28,9 +28,9 @@
 - A flock can pass the complaint on from the moment that it's exposed, and never recovers. It passes nothing to ground that it leaves at that same instant.
 - The window runs from when the source flock left, and includes its last moment. It doesn't reach back to flocks that had already gone.
 - A flock only leaves a holding by a reported move out of it. If it turns up elsewhere without one, it's possible at both.
-- With no arrival, a flock is possible at the destination from when it set out until it's reported to leave. If another lot of the same flock could account for that departure, it's possible there still.
+- With no arrival, a flock is possible at the destination from when it set out until it's reported to leave. If another lot of the same flock could account for that departure, it's possible there still. Sheep that may have been left behind are such a lot. So are those that the counts left whenever the flock was taken off, however long ago, if they're enough for that departure. It also shows another lot if over a tenth more have left than came.
 - With no departure, a flock is possible at the old holding until it arrived at the new one.
-- Lots may cross, though sheep that only the counts or a missing `some_stayed` leave behind don't count as a lot. On a holding where two lots of a flock could have shared a move out, a departure that's missing, or is at the very instant that a lot came, doesn't take that lot off. It's possible there until a later departure is reported.
+- Lots may cross. On a holding where two lots of a flock could have shared a move out, a departure that's missing, or is at the very instant that a lot came, doesn't take that lot off. It's possible there until a later departure is reported. For this rule, sheep that only the counts or a missing `some_stayed` leave behind don't count as a lot.
 - A flock that leaves a holding where nothing shows it arriving is possible there since it last left, or else from the beginning. One that a register lists on a holding with no move to show for it is possible there at all times.
 - If reports give different times, a stay covers them all. If they name different holdings, each is followed as possible, with the times of all the move's reports, and a move that may have started on either of two holdings takes the flock off neither. If a move arrives before it departs, the stays at both ends are possible.
 - If the times don't show whether a move off a holding came before or after a move onto it, the flock is possible there until it next leaves.
@@ -47,6 +47,7 @@
 
 At an abattoir:
 
+- A flock that a register lists there with no move is possible there, like sheep whose arrival can't be found. Either can be a possible contact there with other sheep that don't count as slaughtered.
 - A move's sheep are slaughtered if any of its reports has them arriving there, and isn't dated in the future. They're still possible on any other destination that its reports name. If it took over 7 days, they're possible in between at its origin, but not at the abattoir.
 - A flock has a move off an abattoir if any report names it as an origin, even one that's disputed or dated in the future. It was first kept there if either register says so.
 - A flock with no sheep left alive has its discrepancies and missing arrivals shown if any chain leads to it, even if none goes on from it. They come after those of the listed flocks.

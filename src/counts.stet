@@ -63,6 +63,9 @@ fn Count.remaining(self) -> i128 { @came - @left }
 // Whether more than a tenth of those that came haven't left.
 fn Count.is_short(self) -> Bool { 10 * @remaining() > @came }
 
+// Whether over a tenth more have left than came.
+fn Count.is_overdrawn(self) -> Bool { -10 * @remaining() > @came }
+
 data Tally {
   phase: Phase,
   expected: List<Arrival>,         // The arrivals that are yet to be counted.
@@ -70,7 +73,10 @@ data Tally {
   count: Count = Count {},
   shortfall: Shortfall? = none,  // This belongs to the present count.
   earlier_shortfalls: List<Shortfall> = [],
+  written_off: i128 = 0,  // The sheep that earlier counts left, though the flock was clear.
 }
+
+fn Tally.never_left(self) -> i128 { max(@written_off + @count.remaining(), 0) }
 
 // This is above 0 if more than a tenth of the present count, and of the sheep to come, haven't
 // left.
@@ -91,6 +97,7 @@ spec fn Tally.carries_on(self, before: Tally, left: Int) -> Bool {
 
 fn Tally.start_again(edit self) {
   if @shortfall.take() is some(shortfall) { @earlier_shortfalls.push(shortfall) }
+  @written_off = @never_left()
   @count = Count {}
   @phase = :counting
 }
@@ -154,6 +161,36 @@ fn Tally.doubt_after(self, departure: Departure) -> stays.Doubt? {
   if @phase is :counting and @count.is_short() { :shortfall } else { none }
 }
 
+// Sheep that the counts left on the holding at a move that would take the flock off, less all that
+// have gone since. Even if they were too few to keep the flock there, they can make up a later
+// move.
+data Spare {
+  at: Moment = stays.dawn,  // When the latest departure was.
+  sheep: i128 = 0,
+  from_before: i128 = 0,  // Those that were left before that instant.
+}
+
+// Returns whether there were enough for the departure. `tally` has already counted it.
+fn Spare.send(edit self, departure: Departure, tally: Tally) -> Bool {
+  if @at < departure.at { (@at, @from_before) = (departure.at, @sheep) }
+  is_enough = 0 < @from_before and departure.animals <= @from_before
+  @from_before -= departure.animals
+  @sheep = if departure.rest is :some_stayed {
+    @sheep - departure.animals
+  } else {
+    tally.never_left()
+  }
+
+  is_enough
+}
+
+// Sheep whose arrival is missing may have come after an earlier lot left at `at`, so they go on.
+fn unarrived_after(at: Moment, flock: Flock, reported: [Stay], now: Moment) -> List<Stay> {
+  reported
+    .filter(stay => stay.doubt is some(:no_arrival) and stay.basis is :move(_) and stay.end == at)
+    .map(stay => Stay { ..stay, flock, end: now })
+}
+
 // `reported` has the flock's stays on this holding.
 fn first_phase(holding: Holding, first_holdings: [Holding], reported: [Stay]) -> Phase {
   if first_holdings.has(holding) { return :uncounted }
@@ -189,7 +226,7 @@ fn leftovers_on(
     result.shortfalls.size > 0
   }
 
-  var tally = Tally { phase, expected: arrivals }
+  var tally = Tally { phase, expected: arrivals }, spare = Spare {}
   var added = List<Stay>(), open: Stay? = none
   for done, departure in departures {
     invariant if phase is :counting | :partly_counted {
@@ -204,7 +241,13 @@ fn leftovers_on(
     invariant every arrival in tally.expected { arrivals.has(arrival) }
 
     tally.send(departure)
+    had_enough = spare.send(departure, tally)
     if departure.rest is :some_stayed { continue }
+
+    had_leftovers = open is some(stay) and stay.start < departure.at
+    if had_leftovers or had_enough or tally.count.is_overdrawn() {
+      added.append(unarrived_after(departure.at, flock, reported, now))
+    }
 
     if tally.doubt_after(departure) is some(doubt) {
       open = open else Stay {

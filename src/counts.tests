@@ -179,3 +179,38 @@ test "a move that says that none stayed is believed there, though a lot may have
   ewes = Report { ..arrival("M2 croft hill", day(5), 200), some_stayed: false }
   expect left_by(lambs + [ewes]) == "croft 1..5"
 }
+
+fn unarrived(route: Str, on: Int, animals: Animals) -> List<Report> {
+  trip(route, on, animals, some_stayed: true)[..1]
+}
+
+test "sheep that may have stayed at home could account for a move off, as an earlier lot" {
+  away = trip("M1 croft hill", 1, 50) + unarrived("M2 hill croft", 3, 10)
+  expect left_by(away + trip("M3 croft mart", 5, 10, some_stayed: false))
+    == "croft 3..99, croft 1..5"
+}
+
+test "a lot whose arrival is missing isn't its own earlier lot, if it leaves in two at once" {
+  both = trip("M2 hill mart", 5, 20) + trip("M3 hill park", 5, 20)
+  expect left_by(unarrived("M1 croft hill", 1, 40) + both) == ""
+}
+
+test "a move off that takes over a tenth more than were sent shows another lot too" {
+  sent = unarrived("M1 croft hill", 1, 20)
+  expect left_by(sent + trip("M2 hill mart", 5, 22)) == ""
+  expect left_by(sent + trip("M2 hill mart", 5, 23)) == "hill 1..99"
+
+  overtaken =
+    [arrival("M1 croft hill", day(6), 3)] + trip("M2 croft hill", 3, 1, some_stayed: false)
+  expect left_by(overtaken + unarrived("M3 hill croft", 5, 1)) == "croft 5..99"
+}
+
+test "so do sheep that an earlier visit left, if they're enough for it" {
+  visits = to_the_hill()
+    + trip("M2 hill croft", 3, 190)
+    + trip("M3 croft hill", 5, 190)
+    + trip("M4 hill croft", 7, 190)
+  (lot, expected) = each((10, "hill 9..99"), (11, ""))
+  expect left_by(visits + unarrived("M5 croft hill", 9, lot) + trip("M6 hill mart", 11, lot))
+    == expected
+}

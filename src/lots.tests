@@ -230,6 +230,14 @@ test "if moves don't say whether any stayed, no more than a tenth are overlooked
   }
 }
 
+// A move off the first holding tells neither when it left nor whether any stayed. With no count
+// there, its papers can be just those of a lot that came home later and then left again.
+fn Wandering.has_untraceable_lot(self) -> Bool {
+  @reports.any(out => {
+    out.from == holding("H0") and out.some_stayed is none and @time_of(:departure, out) is none
+  })
+}
+
 test "sheep whose arrival is lost are never overlooked when they come, whatever the moves say" (
   seed: u64,
   is_home_known: Bool,
@@ -238,7 +246,9 @@ test "sheep whose arrival is lost are never overlooked when they come, whatever 
   for _ in 0..stories_per_seed {
     var story = wander(edit rng, is_tidy: false)
     story.leave_unsaid(edit rng, may_deny: true)
-    expect story.oversight(story.lost_arrivals, is_home_known) == none
+    is_home_unclear = story.has_untraceable_lot() or story.may_cross_at_home()
+    traceable = story.lost_arrivals.filter(((place, _)) => place != 0 or not is_home_unclear)
+    expect story.oversight(traceable, is_home_known) == none
   }
 }
 
