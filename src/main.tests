@@ -891,6 +891,60 @@ test "but if too few of the earlier lot were left to make up the move out, the o
   expect holdings_in(list_for(flocks)) == "HA (recorded)"
 }
 
+// B sold 40 through the mart in 2019, in two lots. A grazes its home, and later C visits A's.
+fn old_sale(first_lot: Animals) -> List<FakeFlock> {
+  sale = some_go("B1 HB Mart", -28)
+    + went("B2 Mart X", -27, first_lot)
+    + none_stayed(went("B3 Mart Y", -26, 40 - first_lot))
+  [
+    kept("A", all_go("A1 HA HB", 2) + all_go("A2 HB HA", 9)),
+    kept("B", years_ago(7, sale)),
+    kept("C", all_go("C1 HC HA", 12) + all_go("C2 HA HC", 13)),
+  ]
+}
+
+test "a sale in two lots puts no other holding in doubt, however few were in the second" {
+  flocks = old_sale(each(20, 37))
+  expect holdings_in(list_for(flocks))
+    == "HA (recorded), HB (recorded), X (recorded), Y (recorded), HC (recorded)"
+  expect outline(list_for(flocks, "--window 0 --visits 1 --seen HA"))
+    .starts_with("Visits / 1. HB (recorded) / No time for / 2. HC (recorded) / Seen already")
+}
+
+test "nor does its second lot carry what the flock had caught elsewhere" {
+  sale = some_go("B1 HB Mart", 2) + went("B2 Mart X", 3, 20) + went("B3 Mart Y", 9, 20)
+  flocks = [kept("A", all_go("A1 HA HB", 5)), kept("B", sale)]
+  expect list_for(flocks, nine_visits).contains("Linked by flock name only\n  X: B\n  Y: B\n")
+}
+
+fn between_two_lots(first: Animals, second: Animals) -> List<FakeFlock> {
+  lots = went("A2 Hill HA", 5, first) + went("A3 Hill HA", 10, second)
+  [
+    kept("A", none_stayed(went("A1 HA Hill", 2, 200)) + lots),
+    kept("D", all_go("D1 HD Hill", 7) + all_go("D2 Hill HD", 8)),
+  ]
+}
+
+test "a contact between the two lots is possible because fewer left than came" {
+  (first, second) = each((5, 190), (185, 15))
+  printed = list_for(between_two_lots(first, second), each("--window 0", nine_visits))
+  expect holdings_in(printed) == "HA (recorded), HD (possible)" and not printed.contains("found")
+  expect printed.contains(
+    "2026-10-07 09:00 at Hill: D was with A [possible: fewer of A left than came]\n"
+  )
+}
+
+test "but if too few were left for the second, an arrival is missing" {
+  expect list_for(between_two_lots(185, 16))
+    .contains("at Hill: D was with A [possible: no arrival found for A]\n")
+}
+
+test "between two lots from home, the reason is that no report tells whether some stayed" {
+  flocks = [kept("A", went("A1 HA X", 2, 10) + went("A2 HA Y", 20, 10)), visitor_at_home()]
+  expect list_for(flocks, each("--window 0", nine_visits))
+    .contains("at HA: B was with A [possible: no report tells whether some of A stayed]\n")
+}
+
 // ## Generated islands
 
 // The printed visits, without the sections that follow them.
