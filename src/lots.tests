@@ -329,6 +329,27 @@ test "if both ends are reported, the stays are recorded, and are just where the 
   }
 }
 
+test "and if the counts alone tell who stayed away from home, no paper is called missing" (
+  seed: u64,
+) {
+  var rng = random.new(seed)
+  for _ in 0..stories_per_seed {
+    var story = wander(edit rng, is_tidy: true)
+    said = story.reports.filter(report => report.from == holding("H0"))
+    story.leave_unsaid(edit rng, may_deny: true)
+    story.reports = said + story.reports.filter(report => report.from != holding("H0"))
+
+    found = story.stays(is_home_known: true)
+    expect found.all(stay => stay.doubt is none | some(:overlong | :shortfall))
+    recorded = found.filter(stay => stay.doubt is none)
+    for came in story.reports.filter(report => report.event is :arrival) {
+      expect recorded.any(stay => stay.holding == came.to and stay.start == came.at)
+    }
+
+    expect story.oversight(story.large_sightings, is_home_known: true) == none
+  }
+}
+
 // The holdings on which the flock carries a complaint now, if it met it at just this sighting.
 fn Wandering.carried_from(self, place: Int, at: Moment, is_home_known: Bool) -> Set<Holding> {
   inquiry = Inquiry { flock: samples.flock("Z"), since: day(-1), window: 0s }
@@ -340,7 +361,7 @@ fn Wandering.carried_from(self, place: Int, at: Moment, is_home_known: Bool) -> 
   )
 }
 
-type Papers = tidy | lost | misreported
+type Papers = tidy | unsaid | lost | misreported
 
 test "a complaint is carried wherever the sheep took it, whatever the papers lose or garble" (
   seed: u64,
@@ -349,12 +370,14 @@ test "a complaint is carried wherever the sheep took it, whatever the papers los
 ) {
   var rng = random.new(seed)
   for _ in 0..stories_per_seed {
-    var story = wander(edit rng, is_tidy: papers is :tidy)
+    var story = wander(edit rng, is_tidy: papers is :tidy | :unsaid)
+    if papers is :unsaid { story.leave_unsaid(edit rng, may_deny: true) }
     if papers is :misreported { story.misreport(edit rng) }
     (met, at) = try rng.choice(story.sightings)
     found = story.carried_from(met, at, is_home_known)
     for place, trail in story.trails {
-      is_missed = trail.has((met, at)) and not found.has(holding("H{place}"))
+      is_counted = papers is not :unsaid or story.large_sightings.has((place, day(story.today)))
+      is_missed = is_counted and trail.has((met, at)) and not found.has(holding("H{place}"))
       if is_missed {
         panic("from H{met} at {at} to H{place}, after {story.told()}")
       }
