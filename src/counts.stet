@@ -1,7 +1,7 @@
 // Counts one flock's sheep on and off each holding, to find those that its papers leave behind.
-// This only adds possible stays to the reported ones, and never changes those.
+// It says which later moves they can make up, and adds possible stays to the reported ones.
 import ./moves { Document, Flock, Holding, Move }
-import ./stays { Span, Stay }
+import ./stays { LaterLots, Span, Stay }
 
 // Sheep that were still unaccounted for on a holding after a move off it.
 pub data Shortfall { holding: Holding, sheep: i128, document: Document, at: Moment }
@@ -48,6 +48,76 @@ fn departure_by(move: Move, now: Moment) -> Departure? {
   }
 }
 
+// Each holding's departures are in order.
+data Traffic { arrivals: Map<Holding, List<Arrival>>, departures: Map<Holding, List<Departure>> }
+
+fn traffic_of(history: [Move], now: Moment) -> Traffic {
+  made = history.filter(move => move.reports.any(report => report.at <= now))
+  arrivals = made.flat_map(move => arrivals_by(move, now)).group_by(arrival => arrival.holding)
+
+  // Of lots that leave together, one that says `some_stayed` wasn't the last.
+  departures = made
+    .filter_map(move => departure_by(move, now))
+    .sorted_by(departure => (departure.at, departure.rest is not :some_stayed))
+    .group_by(departure => departure.holding)
+  Traffic { arrivals, departures }
+}
+
+// ## Lots that leave later
+
+fn came_before(departure: Departure, arrivals: [Arrival], is_tie_before: Bool) -> i128 {
+  arrivals.sum(arrival => if arrival.is_before(departure, is_tie_before) {
+    arrival.animals
+  } else {
+    0
+  })
+}
+
+// Unlike a tally, this never starts again. Sheep that were too few to keep the flock on the
+// holding, or were said not to have stayed, can still make up a later move.
+fn add_later_lots(
+  edit found: LaterLots,
+  is_first: Bool,
+  arrivals: [Arrival],
+  departures: [Departure],
+) {
+  var left: i128 = 0   // How many of the sheep that moves brought have gone.
+  var spare: i128 = 0  // How many are still there, of those that the last exit left behind.
+  var is_uncounted = is_first, last_exit: Moment? = none
+  for together in departures.chunks_by(departure => departure.at) {
+    going = together.sum(departure => departure.animals)
+    for departure in together {
+      is_later = last_exit is some(exit) and exit < departure.span.earliest
+      if is_later and 0 < spare and going <= spare {
+        found[departure.document] = :shortfall
+      } else if is_later and is_uncounted {
+        found[departure.document] = :rest_unsaid
+      }
+    }
+
+    last = together[together.size - 1]
+    has_sheep = is_uncounted or came_before(last, arrivals, is_tie_before: false) > left
+    came = came_before(last, arrivals, is_tie_before: not has_sheep)
+    left = min(left + going, came)
+    spare = if last.rest is :some_stayed { spare - going } else { came - left }
+    if last.rest is not :some_stayed { last_exit = last.at }
+    if together.any(departure => departure.rest is :none_stayed) { is_uncounted = false }
+  }
+}
+
+pub fn later_lots(first_holdings: [Holding], history: [Move], now: Moment) -> LaterLots {
+  traffic = traffic_of(history, now)
+  var found: LaterLots = Map()
+  for holding, departures in traffic.departures {
+    arrivals = traffic.arrivals.get(holding) else []
+    is_first = first_holdings.has(holding)
+      or (first_holdings.is_empty() and arrivals.all(arrival => departures[0].at < arrival.at))
+    add_later_lots(edit found, is_first, arrivals, departures)
+  }
+
+  found
+}
+
 // ## The count on one holding
 
 type Phase =
@@ -73,10 +143,7 @@ data Tally {
   count: Count = Count {},
   shortfall: Shortfall? = none,  // This belongs to the present count.
   earlier_shortfalls: List<Shortfall> = [],
-  written_off: i128 = 0,  // The sheep that earlier counts left, though the flock was clear.
 }
-
-fn Tally.never_left(self) -> i128 { max(@written_off + @count.remaining(), 0) }
 
 // This is above 0 if more than a tenth of the present count, and of the sheep to come, haven't
 // left.
@@ -97,7 +164,6 @@ spec fn Tally.carries_on(self, before: Tally, left: Int) -> Bool {
 
 fn Tally.start_again(edit self) {
   if @shortfall.take() is some(shortfall) { @earlier_shortfalls.push(shortfall) }
-  @written_off = @never_left()
   @count = Count {}
   @phase = :counting
 }
@@ -161,29 +227,6 @@ fn Tally.doubt_after(self, departure: Departure) -> stays.Doubt? {
   if @phase is :counting and @count.is_short() { :shortfall } else { none }
 }
 
-// Sheep that the counts left on the holding at a move that would take the flock off, less all that
-// have gone since. Even if they were too few to keep the flock there, they can make up a later
-// move.
-data Spare {
-  at: Moment = stays.dawn,  // When the latest departure was.
-  sheep: i128 = 0,
-  from_before: i128 = 0,  // Those that were left before that instant.
-}
-
-// Returns whether there were enough for the departure. `tally` has already counted it.
-fn Spare.send(edit self, departure: Departure, tally: Tally) -> Bool {
-  if @at < departure.at { (@at, @from_before) = (departure.at, @sheep) }
-  is_enough = 0 < @from_before and departure.animals <= @from_before
-  @from_before -= departure.animals
-  @sheep = if departure.rest is :some_stayed {
-    @sheep - departure.animals
-  } else {
-    tally.never_left()
-  }
-
-  is_enough
-}
-
 // Sheep whose arrival is missing may have come after an earlier lot left at `at`, so they go on.
 fn unarrived_after(at: Moment, flock: Flock, reported: [Stay], now: Moment) -> List<Stay> {
   reported
@@ -212,6 +255,7 @@ fn leftovers_on(
   phase: Phase,
   arrivals: [Arrival],
   departures: [Departure],
+  later: LaterLots,
   reported: [Stay],
   now: Moment,
 ) -> Leftovers {
@@ -226,7 +270,7 @@ fn leftovers_on(
     result.shortfalls.size > 0
   }
 
-  var tally = Tally { phase, expected: arrivals }, spare = Spare {}
+  var tally = Tally { phase, expected: arrivals }
   var added = List<Stay>(), open: Stay? = none
   for done, departure in departures {
     invariant if phase is :counting | :partly_counted {
@@ -241,11 +285,11 @@ fn leftovers_on(
     invariant every arrival in tally.expected { arrivals.has(arrival) }
 
     tally.send(departure)
-    had_enough = spare.send(departure, tally)
     if departure.rest is :some_stayed { continue }
 
     had_leftovers = open is some(stay) and stay.start < departure.at
-    if had_leftovers or had_enough or tally.count.is_overdrawn() {
+    is_later_lot = later.has(departure.document)
+    if had_leftovers or is_later_lot or tally.count.is_overdrawn() {
       added.append(unarrived_after(departure.at, flock, reported, now))
     }
 
@@ -275,11 +319,12 @@ fn leftovers_on(
   Leftovers { stays: added, shortfalls: tally.earlier_shortfalls }
 }
 
-// `reported` has the stays that `stays.reconstruct` made of the same moves.
+// `reported` has the stays that `stays.reconstruct` made of the same moves and later lots.
 pub fn leftovers(
   flock: Flock,
   first_holdings: [Holding],
   history: [Move],
+  later: LaterLots,
   reported: [Stay],
   now: Moment,
 ) -> Leftovers {
@@ -288,15 +333,7 @@ pub fn leftovers(
   // A flock that's been nowhere gets no stay, which History needs to keep every flock somewhere.
   claim reported.size > 0 or result.stays.size == 0
 
-  made = history.filter(move => move.reports.any(report => report.at <= now))
-  arrivals = made.flat_map(move => arrivals_by(move, now)).group_by(arrival => arrival.holding)
-
-  // Of lots that leave together, one that says `some_stayed` wasn't the last.
-  departures = made
-    .filter_map(move => departure_by(move, now))
-    .sorted_by(departure => (departure.at, departure.rest is not :some_stayed))
-    .group_by(departure => departure.holding)
-
+  Traffic { arrivals, departures } = traffic_of(history, now)
   var found = Leftovers {}
   for holding, reported_here in reported.group_by(stay => stay.holding) {
     here = leftovers_on(
@@ -304,6 +341,7 @@ pub fn leftovers(
       first_phase(holding, first_holdings, reported_here),
       arrivals.get(holding) else [],
       departures.get(holding) else [],
+      later,
       reported_here,
       now,
     )

@@ -347,6 +347,13 @@ test "and if the counts alone tell who stayed away from home, no paper is called
     }
 
     expect story.oversight(story.large_sightings, is_home_known: true) == none
+    for place in 0..story.sheep.size {
+      short = found.filter(stay => stay.doubt == :shortfall)
+      for on in 0..story.today {
+        noon = day(on) + 12h
+        expect story.sightings.has((place, noon)) or not covers(short, place, noon)
+      }
+    }
   }
 }
 

@@ -373,12 +373,26 @@ fn Leg.entrance_before(self, legs: [Leg]) -> Entrance {
   Entrance { holding: @from, basis: :turned_up, span: @span, start, doubt: :no_arrival, exit }
 }
 
+// The moves whose sheep an earlier move off the same holding may have left behind, and why. With
+// `shortfall` the counts leave enough for the move, so no report is missing.
+pub type LaterLots = Map<Document, Doubt>
+
+// For a leg that takes such sheep. They've been there since the move that left them.
+fn Leg.entrance_of_rest(self, doubt: Doubt, legs: [Leg]) -> Entrance {
+  exits = legs.filter(leg => leg.empties(@from))
+  start = exits.map(leg => leg.gone_by()).filter(at => at < @gone_by()).max() else dawn
+  next = exits.filter(leg => @gone_by() <= leg.gone_by()).min_by(leg => leg.gone_by())
+  exit: Leg? = if @some_stayed { next } else { self }
+  Entrance { holding: @from, basis: :left_behind, span: @span, start, doubt, exit }
+}
+
 // `first_holdings` has where each register says that the flock was first kept.
 pub fn reconstruct(
   flock: Flock,
   first_holdings: [Holding],
   history: [Move],
   now: Moment,
+  later_lots: LaterLots = Map(),
 ) -> List<Stay> {
   claim every stay in result { stay.flock == flock }
 
@@ -413,7 +427,10 @@ pub fn reconstruct(
   reported = first_holdings.map(holding => first_kept(holding, is_disputed, legs))
     + legs.map(leg => leg.entrance(legs))
   unexplained = legs.filter(leg => not reported.any(entrance => entrance.explains(leg)))
-  apparent = reported + unexplained.map(leg => leg.entrance_before(legs))
+  apparent = reported + unexplained.map(leg => match later_lots.get(leg.document) {
+    some(doubt) => leg.entrance_of_rest(doubt, legs)
+    none => leg.entrance_before(legs)
+  })
 
   shared_exits = apparent.filter(lot => lot.shares_exit(apparent)).filter_map(lot => lot.exit)
   entrances = apparent.map(entrance => entrance.allow_for_crossing(shared_exits, legs))
@@ -421,8 +438,8 @@ pub fn reconstruct(
     if entrance.exit is some(exit) { legs.has(exit) and exit.from == entrance.holding }
   }
 
-  stays =
-    entrances.map(entrance => entrance.stay(flock, entrances, now).doubted_by(unexplained, legs))
+  strays = unexplained.filter(leg => later_lots.get(leg.document) != :shortfall)
+  stays = entrances.map(entrance => entrance.stay(flock, entrances, now).doubted_by(strays, legs))
   prove every at, leg in legs { begins(leg, stays[first_holdings.size + at], legs, now) }
   prove every at, first in first_holdings { stays[at].holding == first and stays[at].start == dawn }
   proof some_leg_is_last(legs)
@@ -454,7 +471,7 @@ spec fn begins(leg: Leg, stay: Stay, legs: [Leg], now: Moment) -> Bool {
 
 // The flock may have left during a stay: by a move that can't be put before or after its coming,
 // by one whose origin is disputed, or without a report if it turned up elsewhere.
-fn Stay.doubted_by(self, unexplained: [Leg], legs: [Leg]) -> Stay {
+fn Stay.doubted_by(self, strays: [Leg], legs: [Leg]) -> Stay {
   claim result == Stay { ..self, doubt: @doubt else result.doubt }
 
   if @doubt is not none { return self }
@@ -467,7 +484,7 @@ fn Stay.doubted_by(self, unexplained: [Leg], legs: [Leg]) -> Stay {
   )
   if may_have_left { return Stay { ..self, doubt: :disputed } }
 
-  has_strayed = unexplained.any(leg => @start < leg.gone_by() < @end)
+  has_strayed = strays.any(leg => @start < leg.gone_by() < @end)
   if has_strayed { Stay { ..self, doubt: :no_departure } } else { self }
 }
 

@@ -263,3 +263,20 @@ test "however jumbled the reports, the flock is somewhere now, and wherever it w
     expect stays.any(stay => stay.holding == place and stay.start <= report.at <= stay.end)
   }
 }
+
+fn ten(reports: [Report], some_stayed: Bool? = none) -> List<Report> {
+  reports.map(report => Report { ..report, animals: 10, some_stayed })
+}
+
+test "lots that overtake each other on the road are only possible between their departures" {
+  sale = part_trip("M1 croft mart", 1, 1)
+    + ten(trip("M2 mart hill", 2, 8))
+    + ten(trip("M3 mart hill", 3, 7), some_stayed: true)
+    + ten(trip("M4 mart hill", 4, 6))
+    + ten(trip("M5 mart hill", 5, 5))
+  found = samples.history("A", holding("croft"), sale, day(99)).stays
+  possible = found.filter(stay => stay.doubt is not none)
+  expect possible.all(stay => stay.holding == holding("mart") and stay.doubt == :shortfall)
+  expect possible.map(stay => stay.start).min() == day(2)
+  expect possible.map(stay => stay.end).max() == day(5)
+}

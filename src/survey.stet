@@ -49,14 +49,21 @@ pub fn History.new(flock: Flock, records: [Record], now: Moment) -> History {
   // The counts and the slow moves only add possible time to what the reports show.
   claim stays.only_adds_to(
     result.stays,
-    stays.reconstruct(flock, records.filter_map(record => record.first_holding), result.moves, now),
+    stays.reconstruct(
+      flock,
+      result.first_holdings,
+      result.moves,
+      now,
+      counts.later_lots(result.first_holdings, result.moves, now),
+    ),
   )
 
   reports = records.flat_map(record => copy record.reports)
   joined = moves.join(reports)
   first_holdings = records.filter_map(record => record.first_holding)
-  reported = stays.reconstruct(flock, first_holdings, joined, now)
-  leftovers = counts.leftovers(flock, first_holdings, joined, reported, now)
+  later_lots = counts.later_lots(first_holdings, joined, now)
+  reported = stays.reconstruct(flock, first_holdings, joined, now, later_lots)
+  leftovers = counts.leftovers(flock, first_holdings, joined, later_lots, reported, now)
   in_transit = joined.flat_map(move => stays.in_transit(flock, move, now))
   prove every move in joined {
     every stay in stays.in_transit(flock, move, now) { in_transit.has(stay) }
