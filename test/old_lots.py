@@ -4,6 +4,7 @@ import csv
 import datetime
 import os
 import pathlib
+import random
 import subprocess
 import sys
 
@@ -43,3 +44,24 @@ assert "1. HA (recorded)" in plan and "2. Works (recorded)" in plan
 
 unarrived = list(lots(["departure"]))
 assert "Holdings to visit: 1 recorded, 1000 possible." in answer(unarrived, "--abattoir", "Works")
+
+
+def mixed_lots(rng):
+    """Lots go at any time to any of three holdings, with either report or both."""
+    for n in range(1000):
+        flock = f"F{n}" if n else "A"
+        rows = []
+        for number in range(30):
+            at = f"{last - datetime.timedelta(hours=rng.randrange(24 * 3650)):%Y-%m-%dT%H:%M:%SZ}"
+            to = rng.choice(["Works", "Works", "Yard", "Buyer"])
+            for event in rng.choice([["departure", "arrival"], ["departure"], ["arrival"]]):
+                rows.append(["farm", flock, event, f"M{number}", f"H{flock}", to, at, 10, "true"])
+        yield ["farm", flock, "first_kept", "", "", f"H{flock}", "", "", ""]
+        yield from rows
+
+
+# Sheep that stay put mustn't be slow wherever they are, whenever they came, and whatever their papers.
+mixed = list(mixed_lots(random.Random(1)))
+for since in ["2016-01-01", "2022-01-01"]:
+    assert answer(mixed, since=since).count("\n  F999, ") >= 2
+    assert "Linked by flock name only" in answer(mixed, "--visits", "9", since=since)
