@@ -1,5 +1,5 @@
 // Follows the complaint from lot to lot, to find where sheep could really have carried it.
-import ./contacts { Inquiry }
+import ./contacts { Inquiry, Risk }
 import ./moves { Flock, Holding }
 import ./ways { Lot, Way }
 
@@ -166,6 +166,9 @@ spec fn is_sound(step: Step, steps: [Step], inquiry: Inquiry, scope: Scope, lots
     )
 }
 
+// A risk that has been traced to every lot that met it, and how many contacts had led to it.
+data Traced { risk: Risk, contacts: Int }
+
 // A step is never changed, so that the chains through it stay true. If a better one is found for
 // its lot, that's added too, and `best` points to it.
 type Search {
@@ -301,9 +304,65 @@ fn Search.follow_ground(edit self, earlier: Size, neighbors: [Size]) {
   for target in neighbors { @try_way(earlier, :contact, target) }
 }
 
+spec fn Search.has_traced(self, risk: Risk, holding: Holding) -> Bool {
+  every target, lot in @lots {
+    at = max(risk.from, lot.stay.start)
+    if @may_reach(target)
+        and lot.stay.holding == holding
+        and at <= risk.until + @inquiry.window
+        and at <= lot.stay.end {
+      @has_reached(target, Onset { at, caught: at })
+    }
+  }
+}
+
+spec fn Search.bears_out(self, traced: Map<Holding, List<Traced>>) -> Bool {
+  every holding, here in traced {
+    every known in here { @has_traced(known.risk, holding) }
+  }
+}
+
+// Lots that never leave pile up on a holding, but once one has been followed, few add to its risk.
+fn Search.follow_new_risk(
+  edit self,
+  earlier: Size,
+  neighbors: [Size],
+  edit traced: Map<Holding, List<Traced>>,
+) {
+  proved require earlier < @steps.size and every target in neighbors { @may_reach(target) }
+  proved require every target, lot in @lots {
+    if @may_reach(target) and lot.stay.holding == @lots[@steps[earlier].lot].stay.holding {
+      neighbors.has(target)
+    }
+  }
+
+  proved require @bears_out(traced)
+  claim @extends(old self) and @bears_out(traced)
+  claim every target in neighbors { @has_tried(@steps[earlier], :contact, target) }
+
+  lots = @lots
+  step = @steps[earlier]
+  stay = lots[step.lot].stay
+  risk = Risk { from: max(step.onset.at, stay.start), until: stay.end }
+  if stay.end <= step.onset.caught or stay.end < risk.from { return }
+
+  is_traced = traced.get(stay.holding) is some(here)
+    and here.any(known => known.risk.covers(risk) and known.contacts <= step.contacts)
+  if is_traced { return }
+
+  @follow_ground(earlier, neighbors)
+  traced.get_or_insert(stay.holding, []).push(Traced { risk, contacts: step.contacts })
+}
+
 // `own` has the lots of the step's flock, and `neighbors` those on its holding.
-fn Search.follow_step(edit self, position: Size, own: [Size], neighbors: [Size]) {
-  proved require position < @steps.size
+fn Search.follow_step(
+  edit self,
+  position: Size,
+  own: [Size],
+  neighbors: [Size],
+  edit traced: Map<Holding, List<Traced>>,
+) {
+  proved require position < @steps.size and @bears_out(traced)
   proved require every target in own { @may_reach(target) }
   proved require every target in neighbors { @may_reach(target) }
   proved require every target, lot in @lots {
@@ -314,10 +373,10 @@ fn Search.follow_step(edit self, position: Size, own: [Size], neighbors: [Size])
     }
   }
 
-  claim @extends(old self) and @has_followed(@steps[position])
+  claim @extends(old self) and @has_followed(@steps[position]) and @bears_out(traced)
 
   @follow_flock(position, own)
-  @follow_ground(position, neighbors)
+  @follow_new_risk(position, neighbors, edit traced)
 }
 
 spec fn Search.has_begun(self) -> Bool {
@@ -426,9 +485,10 @@ fn follow(inquiry: Inquiry, scope: Scope, lots: [Lot]) -> Search {
   }
 
   // The earliest step is followed first, so each lot is followed just once.
+  var traced = Map<Holding, List<Traced>>()
   while search.waiting.pop(is_sooner) is some(Waiting { position, .. }) {
     invariant search.inquiry == inquiry and search.scope == scope and identical(search.lots, lots)
-    invariant search.has_begun()
+    invariant search.has_begun() and search.bears_out(traced)
     invariant every lot in 0..lots.size { search.is_done_with(lot) }
 
     spec before = search
@@ -439,7 +499,7 @@ fn follow(inquiry: Inquiry, scope: Scope, lots: [Lot]) -> Search {
 
     if search.best[lot] == position {
       stay = lots[lot].stay
-      search.follow_step(position, by_flock[stay.flock], by_holding[stay.holding])
+      search.follow_step(position, by_flock[stay.flock], by_holding[stay.holding], edit traced)
       prove every other in 0..lots.size { search.is_done_with(other) } by {
         stays_done(before, search, other)
       }

@@ -37,6 +37,12 @@ pub fn first_meeting(source: Stay, exposed: Moment, target: Stay, window: Durati
   if is_in_time and source.holding == target.holding { at } else { none }
 }
 
+// The time for which some sheep were a risk to their ground, before the window.
+pub data Risk { from: Moment, until: Moment }
+
+// Whoever meets the other on the same ground meets this one too, and no later.
+pub fn Risk.covers(self, other: Risk) -> Bool { @from <= other.from and other.until <= @until }
+
 // Each contact starts from the flock that the one before it reached, and comes no earlier than it.
 spec fn runs_forward(chain: [Contact], window: Duration) -> Bool {
   every i in 1..chain.size {
@@ -163,6 +169,22 @@ spec fn Spread.has_followed(self, source: Stay, exposed: Moment, targets: [Stay]
   }
 }
 
+spec fn Spread.has_traced(self, risk: Risk, neighbors: [Stay]) -> Bool {
+  every target in neighbors {
+    at = max(risk.from, target.start)
+    if at <= risk.until + @inquiry.window and at <= target.end { @has_reached(target.flock, at) }
+  }
+}
+
+// The risks on each holding that have been traced to every flock that met them.
+type Traced = Map<Holding, List<Risk>>
+
+spec fn Spread.bears_out(self, traced: Traced, by_holding: Map<Holding, List<Stay>>) -> Bool {
+  every holding, risks in traced {
+    by_holding.has(holding) and every risk in risks { @has_traced(risk, by_holding[holding]) }
+  }
+}
+
 // The search has only gone on: a flock's exposure is the same one, or a new one that's earlier.
 spec fn Spread.extends(self, before: Spread) -> Bool {
   @inquiry == before.inquiry
@@ -177,8 +199,8 @@ spec fn Spread.extends(self, before: Spread) -> Bool {
     }
 }
 
-// Every pair of stays on a holding is compared, and the registers go back for years. So no time may
-// be spent on a stay that was over before the inquiry's start.
+// Any pair of stays on a holding may be compared, and the registers go back for years. So no time
+// may be spent on a stay that was over before the inquiry's start.
 spec fn Spread.may_compare(self, stay: Stay) -> Bool {
   @grazing.has(stay) and @inquiry.since <= stay.end
 }
@@ -212,31 +234,63 @@ fn Spread.follow_stay(edit self, earlier: Size, source: Stay, neighbors: [Stay])
   }
 }
 
+// Lots that never leave pile up on a holding, but once one has been followed, few add to its risk.
+fn Spread.follow_new_risk(
+  edit self,
+  earlier: Size,
+  source: Stay,
+  by_holding: Map<Holding, List<Stay>>,
+  edit traced: Traced,
+) {
+  proved require earlier < @exposures.size and @exposures[earlier].flock == source.flock
+  proved require @may_compare(source) and by_holding.has(source.holding)
+  proved require every target in by_holding[source.holding] {
+    @may_compare(target) and target.holding == source.holding
+  }
+
+  proved require @bears_out(traced, by_holding)
+  claim @extends(old self) and @bears_out(traced, by_holding)
+  claim @has_followed(source, @exposures[earlier].at, by_holding[source.holding])
+
+  exposed = @exposures[earlier].at
+  if source.end <= exposed { return }
+
+  risk = Risk { from: max(exposed, source.start), until: source.end }
+  if traced.get(source.holding) is some(risks) and risks.any(known => known.covers(risk)) { return }
+
+  @follow_stay(earlier, source, by_holding[source.holding])
+  traced.get_or_insert(source.holding, []).push(risk)
+}
+
 fn Spread.follow_flock(
   edit self,
   earlier: Size,
   own: [Stay],
   by_holding: Map<Holding, List<Stay>>,
+  edit traced: Traced,
 ) {
-  proved require earlier < @exposures.size
+  proved require earlier < @exposures.size and @bears_out(traced, by_holding)
   proved require every source in own {
     source.flock == @exposures[earlier].flock
       and by_holding.has(source.holding)
       and @may_compare(source)
-      and every target in by_holding[source.holding] { @may_compare(target) }
+      and every target in by_holding[source.holding] {
+        @may_compare(target) and target.holding == source.holding
+      }
   }
 
-  claim @extends(old self)
+  claim @extends(old self) and @bears_out(traced, by_holding)
   claim every source in own {
     @has_followed(source, @exposures[earlier].at, by_holding[source.holding])
   }
 
   for at, source in own {
+    invariant @extends(old self) and @bears_out(traced, by_holding)
     invariant every done in own[..at] {
       @has_followed(done, @exposures[earlier].at, by_holding[done.holding])
     }
 
-    @follow_stay(earlier, source, by_holding[source.holding])
+    @follow_new_risk(earlier, source, by_holding, edit traced)
   }
 }
 
@@ -279,9 +333,10 @@ pub fn follow(inquiry: Inquiry, grazing: [Stay]) -> Spread {
   }
 
   // The exposures are the queue too, so those with short chains are followed first.
-  var next = 0
+  var next = 0, traced: Traced = Map()
   while next < spread.exposures.size {
     invariant spread.inquiry == inquiry and spread.has_reached(inquiry.flock, inquiry.since)
+    invariant spread.bears_out(traced, by_holding)
     invariant every source in recent {
       spread.is_done_with(source, next, by_holding[source.holding])
     }
@@ -293,7 +348,7 @@ pub fn follow(inquiry: Inquiry, grazing: [Stay]) -> Spread {
         if source.flock == flock { own.has(source) }
       }
 
-      spread.follow_flock(next, own, by_holding)
+      spread.follow_flock(next, own, by_holding, edit traced)
     }
 
     prove spread.extends(before)
