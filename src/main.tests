@@ -945,6 +945,31 @@ test "between two lots from home, the reason is that no report tells whether som
     .contains("at HA: B was with A [possible: no report tells whether some of A stayed]\n")
 }
 
+// ## The order of the reports
+
+test "here since gives the earliest lot, whichever is sent first and whoever reports it" {
+  (early, late) = (some_go("B1 HB Hill", 5), some_go("B2 HB Hill", 20))
+  lots = each(early + late, late + early, early.map(report => from_market(report)) + late)
+  flocks = [kept("A", some_go("A1 HA Hill", 2)), kept("B", lots)]
+  expect list_for(flocks, each("--window 0", nine_visits))
+    .contains("  B, recorded contact, here since 2026-10-05 09:00\n")
+}
+
+test "a lot that's surely there is given before an earlier one that only may be" {
+  lots = some_go("B1 HB Hill", 5)[..1] + some_go("B2 HB Hill", 20)
+  flocks = [kept("A", some_go("A1 HA Hill", 2)[..1]), kept("B", lots)]
+  expect list_for(flocks, each("--window 0", nine_visits))
+    .contains("  B, possible contact, here since 2026-10-20 09:00")
+}
+
+test "of two moves off at one time, the one with a departure vouches for the stay" {
+  visitor = kept("B", all_go("B1 HB Mart", 2) + all_go("B2 Mart HB", 3))
+  x = went("X Mart HA", 3, 20)
+  y = [arrival("{each("W", "Y")} Mart Hill", october(3, 8), 20)]
+  flocks = [kept("A", all_go("A1 HA Mart", 2) + each(x + y, y + x)), visitor]
+  expect list_for(flocks, each("--window 0", nine_visits)).contains(". HB (recorded)\n")
+}
+
 // ## Generated islands
 
 // The printed visits, without the sections that follow them.
