@@ -113,7 +113,7 @@ test "a flock that turns up with no move carries it there once any of its sheep 
 
 // ## Generated islands
 
-fn Island.carriers(self, loses_reports: Bool) -> List<Carrier> {
+fn Island.lots(self, loses_reports: Bool) -> List<Lot> {
   now = day(island.today)
   var lots = List<Lot>()
   for number in 0..island.flock_count {
@@ -121,7 +121,12 @@ fn Island.carriers(self, loses_reports: Bool) -> List<Carrier> {
     lots.append(samples.history("F{number}", first, @reports(number, loses_reports), now).lots())
   }
 
-  carriers(Inquiry { flock: flock("F0"), since: day(@since), window: 24h * @window }, lots, now)
+  lots
+}
+
+fn Island.carriers(self, loses_reports: Bool) -> List<Carrier> {
+  inquiry = Inquiry { flock: flock("F0"), since: day(@since), window: 24h * @window }
+  carriers(inquiry, @lots(loses_reports), day(island.today))
 }
 
 fn place_of(carrier: Carrier) -> Text { "{carrier.lot.stay.holding} {carrier.lot.stay.flock}" }
@@ -140,4 +145,12 @@ test "with every report in, it's carried just where and when the sheep took it" 
 test "lost reports hide no sheep that carry it" (world: Island) {
   found = world.carriers(loses_reports: true).map(carrier => place_of(carrier))
   expect world.carried().all(line => found.has(line.cut_last(' ').0))
+}
+
+// Lots that haven't left mix, so if one carries it they all do.
+test "each flock is shown by the earliest of its surest lots" (world: Island, loses_reports: Bool) {
+  grazing = world.lots(loses_reports).map(lot => copy lot.stay)
+  for carrier in world.carriers(loses_reports) {
+    expect samples.is_lot_to_show(carrier.lot.stay, grazing)
+  }
 }

@@ -1,5 +1,6 @@
 // These tests run the real main against two fake registers. Each begins on 2027-03-01 at 09:00 UTC.
 import json
+import random
 import server/scenarios {
   Behavior, CommandResult, FakeResponse, PeerRequest, Peers, checkpoint, peer_address, run_command,
   set_peer, set_peer_behavior,
@@ -968,6 +969,41 @@ test "of two moves off at one time, the one with a departure vouches for the sta
   y = [arrival("{each("W", "Y")} Mart Hill", october(3, 8), 20)]
   flocks = [kept("A", all_go("A1 HA Mart", 2) + each(x + y, y + x)), visitor]
   expect list_for(flocks, each("--window 0", nine_visits)).contains(". HB (recorded)\n")
+}
+
+// Any reports at all, with many equal times.
+fn jumbled_flock(name: Str, edit rng: random.Rng) -> FakeFlock {
+  places: List<Text> = ["H{name}", "Hill", "Mart"]
+  var reports = List<Report>()
+  for number in 0..rng.below(6) {
+    route = "M{number} {places[rng.below(3)]} {places[rng.below(3)]}"
+    on = rng.below(4)
+    for _ in 0..1 + rng.below(3) {
+      reports.push(Report {
+        ..arrival(route, day(on + rng.below(2)), 10 * (1 + rng.below(2))),
+        register: moves.Register.all[rng.below(2)],
+        event: moves.Event.all[rng.below(2)],
+        some_stayed: if rng.below(2) == 0 { none } else { rng.below(2) == 0 },
+      })
+    }
+  }
+
+  kept(name, reports)
+}
+
+test "nothing that's printed depends on the order in which a register answers" (seed: u64) {
+  var rng = random.new(seed), flocks = List<FakeFlock>()
+  for name in ["A", "B", "C", "D"] { flocks.push(jumbled_flock(name, edit rng)) }
+  with_registers(copy flocks, scene: () => {
+    for options in ["--window 0", nine_visits] {
+      command = "A --since 2026-10-01 {options}"
+      first = run_command(command)
+      rng.shuffle(edit flocks)
+      for edit flock in flocks { rng.shuffle(edit flock.reports) }
+      Peers.flocks = copy flocks
+      expect first.exit_code == 0 and run_command(command) == first
+    }
+  })
 }
 
 // ## Generated islands

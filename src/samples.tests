@@ -1,6 +1,7 @@
 // Short ways to write reports in tests. Times are in days from 1 October 2026.
 import ./moves { Animals, Document, Event, Flock, Holding, Report }
 import ./registers { Record }
+import ./stays { Stay }
 import ./survey { History }
 
 pub fn day(number: Int) -> Moment { Moment.from_seconds(1_790_812_800) + 24h * number }
@@ -35,4 +36,12 @@ pub fn from_market(take original: Report) -> Report { Report { ..original, regis
 
 pub fn history(name: Str, home: Holding?, reports: [Report], now: Moment) -> History {
   History(flock(name), [Record { flock: flock(name), first_holding: home, reports }], now)
+}
+
+// Of the flock's lots that are still on that holding, none is surer, or as sure and earlier.
+pub fn is_lot_to_show(shown: Stay, all: [Stay]) -> Bool {
+  here = all.filter(
+    stay => (stay.flock, stay.holding, stay.end) == (shown.flock, shown.holding, shown.end)
+  )
+  here.all(stay => (shown.doubt is not none, shown.start) <= (stay.doubt is not none, stay.start))
 }

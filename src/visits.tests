@@ -51,7 +51,7 @@ test "an earlier possible contact doesn't hide a recorded one" {
   expect visits_for(grazing) == ["hill: A", "park: B"]
 }
 
-fn Island.list(self, loses_reports: Bool) -> List<Visit> {
+fn Island.grazing(self, loses_reports: Bool) -> List<Stay> {
   now = day(island.today)
   var grazing = List<Stay>()
   for number in 0..island.flock_count {
@@ -59,8 +59,12 @@ fn Island.list(self, loses_reports: Bool) -> List<Visit> {
     grazing.extend(samples.history("F{number}", first, @reports(number, loses_reports), now).stays)
   }
 
+  grazing
+}
+
+fn Island.list(self, loses_reports: Bool) -> List<Visit> {
   inquiry = Inquiry { flock: flock("F0"), since: day(@since), window: 24h * @window }
-  make_list(inquiry, grazing, now)
+  make_list(inquiry, @grazing(loses_reports), day(island.today))
 }
 
 fn Island.findings(self, loses_reports: Bool) -> List<Finding> {
@@ -91,4 +95,11 @@ test "the visits are in the order of their best findings" (world: Island) {
 
 fn urgency(finding: Finding) -> (Bool, Int, Moment) {
   (not finding.is_recorded(), finding.chain.size, finding.chain.last()?.at else stays.dawn)
+}
+
+test "each flock is shown by the earliest of its surest lots" (world: Island, loses_reports: Bool) {
+  grazing = world.grazing(loses_reports)
+  for finding in world.findings(loses_reports) {
+    expect samples.is_lot_to_show(finding.stay, grazing)
+  }
 }
