@@ -22,6 +22,7 @@
 13. Naming an abattoir never adds a flock or a holding to my list.
 14. Without `--abattoir`, no sheep count as slaughtered, so no answer changes.
 15. A flock with no count on its first holding is never cleared from it by a move that doesn't give `some_stayed`.
+16. The order in which a register sends its reports never changes a holding, a label, a "here since" or the order of my plan.
 
 ## Other rules
 
@@ -43,6 +44,8 @@
 - Each count has at most one shortfall line, with the number still missing, however long before `--since` it arose. Later moves have made it up once they've taken off some of its sheep and left a tenth or less. After a move that says that none stayed, only moves out before more sheep come can do that.
 - If neither register names a first holding, any holding that the flock may have been on from the beginning is treated as one for moves that don't give `some_stayed`. Sheep that moves bring there are counted all the same.
 - A move of over 7 days leaves the flock possible on every holding that its reports name.
+- Of several moves off a holding at one time, one with a reported departure ends the stay, so that it can be recorded.
+- "Here since" gives the earliest of a flock's lots that are surely still on the holding, or if there are none, the earliest that may be. A plan does the same among the lots that carry the complaint, which includes those that it has reached by mixing.
 - Each flock is shown with its earliest recorded chain, or if it has none, its earliest possible one.
 - Names are compared exactly. One that's empty, has any kind of space or invisible character at either end, or has a control character makes the whole answer count as not given.
 - A call gets up to three tries of 10 seconds. After three unanswered questions in a row, a register is asked nothing more.

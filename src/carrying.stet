@@ -565,7 +565,7 @@ pub fn Carrier.is_recorded(self) -> Bool {
     and @chain.all(link => link.source.stay.doubt is none and link.way.doubt() is none)
 }
 
-// Returns the one of these lots that was reached first.
+// Returns the one of these lots that was reached first. Lots that mix are reached together.
 fn Search.first_carrier(self, among: [Size]) -> Carrier? {
   proved require every lot in among { lot < @lots.size }
   claim if result is some(carrier) {
@@ -582,7 +582,7 @@ fn Search.first_carrier(self, among: [Size]) -> Carrier? {
   }
 
   reached = among.filter_map(lot => @best_step(lot))
-  first = try reached.min_by(step => step.order())
+  first = try reached.min_by(step => (step.order(), @lots[step.lot].stay.precedence()))
   Carrier { lot: @lots[first.lot], chain: @chain_to(first) }
 }
 

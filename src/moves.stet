@@ -35,6 +35,18 @@ pub data Report {
 
 pub fn Report.says_some_stayed(self) -> Bool { @some_stayed == true }
 
+// Puts each register's oldest report first. Only reports that are the same can tie, so the order in
+// which they were sent can't settle anything.
+pub fn in_order(reports: [Report]) -> List<Report> {
+  claim is_permutation(result, reports)
+
+  reports.sorted_by(report => {
+    Report { register, document, event, from, to, at, animals, some_stayed } = report
+    rest = (some_stayed is none, some_stayed == true)
+    ((Int(register), at, Text(document), Int(event)), (Text(from), Text(to), animals, rest))
+  })
+}
+
 // Every report is kept as it came, so that no register's word is preferred to the other's.
 pub data Move { document: Document, reports: List<Report> }
 

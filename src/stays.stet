@@ -37,6 +37,9 @@ pub fn Stay.goes_on_after(self, holding: Holding, at: Moment) -> Bool {
   @holding == holding and @start <= at < @end
 }
 
+// Of a flock's lots on one holding, the one to show is the surest, and then the earliest.
+pub fn Stay.precedence(self) -> (Bool, Moment) { (@doubt is not none, @start) }
+
 // ## What the stays have to say, in terms of the reports alone
 
 pub spec fn never_arrived(move: Move, now: Moment) -> Bool {
@@ -254,13 +257,16 @@ fn Leg.empties(self, holding: Holding) -> Bool {
   @from == holding and not @some_stayed and not @is_origin_disputed
 }
 
-// Returns the first leg after `span` that takes the flock off the holding.
+// Returns the first leg after `span` that takes the flock off the holding. Of several at one time,
+// it's one that the reports vouch for, if there is one.
 fn exit_after(span: Span, holding: Holding, legs: [Leg]) -> Leg? {
   claim if result is some(leg) {
     legs.has(leg) and span.precedes(leg.span) and leg.empties(holding)
   }
 
-  legs.filter(leg => span.precedes(leg.span) and leg.empties(holding)).min_by(leg => leg.gone_by())
+  legs
+    .filter(leg => span.precedes(leg.span) and leg.empties(holding))
+    .min_by(leg => (leg.gone_by(), leg.departed is none, leg.arrives_first()))
 }
 
 // How a flock came to be on a holding, and the leg that seems to have taken it off again.

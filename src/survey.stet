@@ -58,7 +58,7 @@ pub fn History.new(flock: Flock, records: [Record], now: Moment) -> History {
     ),
   )
 
-  reports = records.flat_map(record => copy record.reports)
+  reports = moves.in_order(records.flat_map(record => copy record.reports))
   joined = moves.join(reports)
   first_holdings = records.filter_map(record => record.first_holding)
   later_lots = counts.later_lots(first_holdings, joined, now)
@@ -341,7 +341,8 @@ fn Survey.search_holdings(edit self, sources: Registers, holdings: [Holding]) {
   listings = @ask_both(sources, holdings.map(holding => Subject.holding(holding))).listings
   @searched.extend(holdings)
 
-  listed = Set.of(listings.flat_map(listing => copy listing.flocks))
+  // Of two equally good chains the first is shown, which mustn't be up to a register's order.
+  listed = Set.of(listings.flat_map(listing => listing.flocks.sorted_by(flock => Text(flock))))
   @fetch_flocks(sources, listed.keys().filter(flock => not @histories.has(flock)))
   for listing in listings {
     for flock in listing.flocks { @histories[flock].add_listing(listing.holding) }

@@ -157,8 +157,15 @@ fn rank(found: [Finding], since: Moment) -> List<Finding> {
   )
 }
 
+fn best_of(lots: [Finding]) -> Finding {
+  claim lots.has(result)
+  claim result.is_recorded() or every lot in lots { not lot.is_recorded() }
+
+  lots.min_by(lot => (not lot.is_recorded(), lot.stay.precedence())) else panic("a flock has a lot")
+}
+
 // A flock has several stays on a holding if it came in several lots.
-fn first_of_each_flock(found: [Finding]) -> List<Finding> {
+fn best_of_each_flock(found: [Finding]) -> List<Finding> {
   claim every kept in result { found.has(kept) }
   claim every j in 0..result.size {
     every i in 0..j { result[i].stay.flock != result[j].stay.flock }
@@ -166,18 +173,13 @@ fn first_of_each_flock(found: [Finding]) -> List<Finding> {
 
   claim every finding in found {
     any kept in result {
-      kept.stay.flock == finding.stay.flock
-        and if has_recorded_first(found) and finding.is_recorded() { kept.is_recorded() }
+      kept.stay.flock == finding.stay.flock and if finding.is_recorded() { kept.is_recorded() }
     }
   }
 
   by_flock = found.group_by(finding => finding.stay.flock)
-  prove every _, lots in by_flock {
-    if has_recorded_first(found) { has_recorded_first(lots) }
-  }
-
   prove every finding in found { by_flock[finding.stay.flock].has(finding) }
-  by_flock.map((_, lots) => copy lots[0])
+  by_flock.map((_, lots) => best_of(lots))
 }
 
 spec fn has_each_holding_once(list: [Visit]) -> Bool {
@@ -187,7 +189,6 @@ spec fn has_each_holding_once(list: [Visit]) -> Bool {
 }
 
 fn group(ranked: [Finding]) -> List<Visit> {
-  proved require has_recorded_first(ranked)
   claim has_each_holding_once(result)
   claim every finding in ranked { lists(result, finding.stay, finding.chain) }
   claim every visit in result {
@@ -197,9 +198,8 @@ fn group(ranked: [Finding]) -> List<Visit> {
   }
 
   by_holding = ranked.group_by(finding => finding.stay.holding)
-  prove every _, found in by_holding { has_recorded_first(found) }
   prove every finding in ranked { by_holding[finding.stay.holding].has(finding) }
-  by_holding.map((holding, found) => Visit { holding, findings: first_of_each_flock(found) })
+  by_holding.map((holding, found) => Visit { holding, findings: best_of_each_flock(found) })
 }
 
 pub fn make_list(inquiry: Inquiry, grazing: [Stay], now: Moment) -> List<Visit> {
