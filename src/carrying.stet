@@ -455,6 +455,28 @@ fn positions_in_scope(inquiry: Inquiry, scope: Scope, lots: [Lot]) -> List<Size>
   positions(lots).filter(lot => inquiry.since <= lots[lot].stay.end and scope.has_lot(lots[lot]))
 }
 
+fn group_by_holding(among: [Size], lots: [Lot]) -> Map<Holding, List<Size>> {
+  proved require every lot in among { lot < lots.size }
+  claim every lot in among {
+    result.get(lots[lot].stay.holding) is some(here) and here.has(lot)
+  }
+
+  claim every _, here in result {
+    every lot in here { among.has(lot) }
+  }
+
+  var by_holding = Map<Holding, List<Size>>()
+  for at, lot in among {
+    invariant every done in among[..at] {
+      by_holding.get(lots[done].stay.holding) is some(here) and here.has(done)
+    }
+
+    by_holding.get_or_insert(lots[lot].stay.holding, []).push(lot)
+  }
+
+  by_holding
+}
+
 // Finds every lot that a chain reaches, and the earliest that one does.
 fn follow(inquiry: Inquiry, scope: Scope, lots: [Lot]) -> Search {
   claim result.inquiry == inquiry and result.scope == scope and identical(result.lots, lots)
@@ -462,17 +484,12 @@ fn follow(inquiry: Inquiry, scope: Scope, lots: [Lot]) -> Search {
 
   recent = positions_in_scope(inquiry, scope, lots)
   by_flock = recent.group_by(lot => lots[lot].stay.flock)
-  by_holding = recent.group_by(lot => lots[lot].stay.holding)
+  by_holding = group_by_holding(recent, lots)
   prove every _, own in by_flock {
     every lot in own { recent.has(lot) }
   }
 
-  prove every _, neighbors in by_holding {
-    every lot in neighbors { recent.has(lot) }
-  }
-
   prove every lot in recent { by_flock[lots[lot].stay.flock].has(lot) }
-  prove every lot in recent { by_holding[lots[lot].stay.holding].has(lot) }
 
   var search = Search { inquiry, scope, lots, best: List.filled(lots.size, none) }
   onset = Onset { at: inquiry.since, caught: inquiry.since }

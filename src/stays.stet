@@ -385,6 +385,9 @@ pub type LaterLots = Map<Document, Doubt>
 
 // For a leg that takes such sheep. They've been there since the move that left them.
 fn Leg.entrance_of_rest(self, doubt: Doubt, legs: [Leg]) -> Entrance {
+  claim result.holding == @from and result.doubt == doubt
+  claim if result.exit is some(exit) { exit.from == @from and (exit == self or legs.has(exit)) }
+
   exits = legs.filter(leg => leg.empties(@from))
   start = exits.map(leg => leg.gone_by()).filter(at => at < @gone_by()).max() else dawn
   next = exits.filter(leg => @gone_by() <= leg.gone_by()).min_by(leg => leg.gone_by())

@@ -158,10 +158,11 @@ fn rank(found: [Finding], since: Moment) -> List<Finding> {
 }
 
 fn best_of(lots: [Finding]) -> Finding {
+  proved require lots.size > 0
   claim lots.has(result)
   claim result.is_recorded() or every lot in lots { not lot.is_recorded() }
 
-  lots.min_by(lot => (not lot.is_recorded(), lot.stay.precedence())) else panic("a flock has a lot")
+  lots.sorted_by(lot => (not lot.is_recorded(), lot.stay.precedence()))[0]
 }
 
 // A flock has several stays on a holding if it came in several lots.
@@ -179,6 +180,10 @@ fn best_of_each_flock(found: [Finding]) -> List<Finding> {
 
   by_flock = found.group_by(finding => finding.stay.flock)
   prove every finding in found { by_flock[finding.stay.flock].has(finding) }
+  prove every flock, lots in by_flock {
+    lots.size > 0 and every lot in lots { lot.stay.flock == flock }
+  }
+
   by_flock.map((_, lots) => best_of(lots))
 }
 
