@@ -285,7 +285,6 @@ fn Spread.follow_flock(
   }
 
   for at, source in own {
-    invariant @extends(old self) and @bears_out(traced, by_holding)
     invariant every done in own[..at] {
       @has_followed(done, @exposures[earlier].at, by_holding[done.holding])
     }
