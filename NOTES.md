@@ -45,7 +45,7 @@
 - If neither register names a first holding, any holding that the flock may have been on from the beginning is treated as one for moves that don't give `some_stayed`. Sheep that moves bring there are counted all the same.
 - A move of over 7 days leaves the flock possible on every holding that its reports name.
 - Of several moves off a holding at one time, one with a reported departure ends the stay, so that it can be recorded.
-- "Here since" gives the earliest of a flock's lots that are surely still on the holding, or if there are none, the earliest that may be. A plan does the same among the lots that carry the complaint, which includes those that it has reached by mixing.
+- For "here since", lots are equally sure if they'd give the flock the same label. But sheep that may only have been left behind, or that turned up with no move, give way to a lot that's surely there. In a plan, a lot that the complaint has reached by mixing carries it.
 - Each flock is shown with its earliest recorded chain, or if it has none, its earliest possible one.
 - Names are compared exactly. One that's empty, has any kind of space or invisible character at either end, or has a control character makes the whole answer count as not given.
 - A call gets up to three tries of 10 seconds. After three unanswered questions in a row, a register is asked nothing more.

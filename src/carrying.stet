@@ -599,7 +599,8 @@ fn Search.first_carrier(self, among: [Size]) -> Carrier? {
   }
 
   reached = among.filter_map(lot => @best_step(lot))
-  first = try reached.min_by(step => (step.order(), @lots[step.lot].stay.precedence()))
+  has_sure_lot = among.any(lot => @lots[lot].stay.doubt is none)
+  first = try reached.min_by(step => (step.order(), @lots[step.lot].stay.precedence(has_sure_lot)))
   Carrier { lot: @lots[first.lot], chain: @chain_to(first) }
 }
 

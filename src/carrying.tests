@@ -148,9 +148,12 @@ test "lost reports hide no sheep that carry it" (world: Island) {
 }
 
 // Lots that haven't left mix, so if one carries it they all do.
-test "each flock is shown by the earliest of its surest lots" (world: Island, loses_reports: Bool) {
+test "each flock is shown by its earliest lot with that label" (
+  world: Island,
+  loses_reports: Bool,
+) {
   grazing = world.lots(loses_reports).map(lot => copy lot.stay)
   for carrier in world.carriers(loses_reports) {
-    expect samples.is_lot_to_show(carrier.lot.stay, grazing)
+    expect samples.is_lot_to_show(carrier.lot.stay, carrier.is_recorded(), grazing)
   }
 }

@@ -956,11 +956,14 @@ test "here since gives the earliest lot, whichever is sent first and whoever rep
     .contains("  B, recorded contact, here since 2026-10-05 09:00\n")
 }
 
-test "a lot that's surely there is given before an earlier one that only may be" {
-  lots = some_go("B1 HB Hill", 5)[..1] + some_go("B2 HB Hill", 20)
-  flocks = [kept("A", some_go("A1 HA Hill", 2)[..1]), kept("B", lots)]
-  expect list_for(flocks, each("--window 0", nine_visits))
-    .contains("  B, possible contact, here since 2026-10-20 09:00")
+test "an earlier lot whose arrival is missing is given for a possible contact, but not a recorded one" {
+  (met, expected) = each(
+    (some_go("A1 HA Hill", 2), "recorded contact, here since 2026-10-20 09:00"),
+    (some_go("A1 HA Hill", 2)[..1], "possible contact, possibly here since 2026-10-05 08:00"),
+  )
+  lots = some_go("B2 HB Hill", 20) + some_go("B1 HB Hill", 5)[..1]
+  expect list_for([kept("A", met), kept("B", lots)], each("--window 0", nine_visits))
+    .contains("  B, {expected}")
 }
 
 test "of two moves off at one time, the one with a departure vouches for the stay" {

@@ -38,10 +38,16 @@ pub fn history(name: Str, home: Holding?, reports: [Report], now: Moment) -> His
   History(flock(name), [Record { flock: flock(name), first_holding: home, reports }], now)
 }
 
-// Of the flock's lots that are still on that holding, none is surer, or as sure and earlier.
-pub fn is_lot_to_show(shown: Stay, all: [Stay]) -> Bool {
-  here = all.filter(
+// No lot that's still on that holding, and would get the same label, came earlier. Sheep that no
+// report puts there only count if none are surely there.
+pub fn is_lot_to_show(shown: Stay, is_recorded: Bool, all: [Stay]) -> Bool {
+  var here = all.filter(
     stay => (stay.flock, stay.holding, stay.end) == (shown.flock, shown.holding, shown.end)
   )
-  here.all(stay => (shown.doubt is not none, shown.start) <= (stay.doubt is not none, stay.start))
+  if is_recorded { here.retain(stay => stay.doubt is none) }
+  if here.any(stay => stay.doubt is none) {
+    here.retain(stay => stay.basis is :first_holding | :move(_))
+  }
+
+  here.has(shown) and here.all(stay => shown.start <= stay.start)
 }

@@ -37,8 +37,11 @@ pub fn Stay.goes_on_after(self, holding: Holding, at: Moment) -> Bool {
   @holding == holding and @start <= at < @end
 }
 
-// Of a flock's lots on one holding, the one to show is the surest, and then the earliest.
-pub fn Stay.precedence(self) -> (Bool, Moment) { (@doubt is not none, @start) }
+// Of a flock's lots on one holding that get the same label, the one to show is the earliest. But
+// sheep that no report puts there give way to a lot that's surely there.
+pub fn Stay.precedence(self, has_sure_lot: Bool) -> (Bool, Moment, Bool) {
+  (has_sure_lot and @basis is :left_behind | :turned_up, @start, @doubt is not none)
+}
 
 // ## What the stays have to say, in terms of the reports alone
 

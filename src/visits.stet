@@ -162,7 +162,8 @@ fn best_of(lots: [Finding]) -> Finding {
   claim lots.has(result)
   claim result.is_recorded() or every lot in lots { not lot.is_recorded() }
 
-  lots.sorted_by(lot => (not lot.is_recorded(), lot.stay.precedence()))[0]
+  has_sure_lot = lots.any(lot => lot.stay.doubt is none)
+  lots.sorted_by(lot => (not lot.is_recorded(), lot.stay.precedence(has_sure_lot)))[0]
 }
 
 // A flock has several stays on a holding if it came in several lots.

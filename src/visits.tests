@@ -97,9 +97,12 @@ fn urgency(finding: Finding) -> (Bool, Int, Moment) {
   (not finding.is_recorded(), finding.chain.size, finding.chain.last()?.at else stays.dawn)
 }
 
-test "each flock is shown by the earliest of its surest lots" (world: Island, loses_reports: Bool) {
+test "each flock is shown by its earliest lot with that label" (
+  world: Island,
+  loses_reports: Bool,
+) {
   grazing = world.grazing(loses_reports)
   for finding in world.findings(loses_reports) {
-    expect samples.is_lot_to_show(finding.stay, grazing)
+    expect samples.is_lot_to_show(finding.stay, finding.is_recorded(), grazing)
   }
 }
