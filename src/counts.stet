@@ -88,10 +88,10 @@ fn add_later_lots(
     going = together.sum(departure => departure.animals)
     for departure in together {
       is_later = last_exit is some(exit) and exit < departure.span.earliest
-      if is_later and 0 < spare and going <= spare {
-        found[departure.document] = :shortfall
-      } else if is_later and is_uncounted {
+      if is_later and is_uncounted {
         found[departure.document] = :rest_unsaid
+      } else if is_later and 0 < spare and going <= spare {
+        found[departure.document] = :shortfall
       }
     }
 

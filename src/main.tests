@@ -941,7 +941,8 @@ test "but if too few were left for the second, an arrival is missing" {
 }
 
 test "between two lots from home, the reason is that no report tells whether some stayed" {
-  flocks = [kept("A", went("A1 HA X", 2, 10) + went("A2 HA Y", 20, 10)), visitor_at_home()]
+  outing = each(List<Report>(), some_go("A3 HA Hill", -9) + all_go("A4 Hill HA", -5))
+  flocks = [kept("A", outing + went("A1 HA X", 2, 10) + went("A2 HA Y", 20, 10)), visitor_at_home()]
   expect list_for(flocks, each("--window 0", nine_visits))
     .contains("at HA: B was with A [possible: no report tells whether some of A stayed]\n")
 }
