@@ -1,10 +1,5 @@
 # Notes
 
-## Open questions
-
-- **Should sheep that only the counts leave behind also count as a lot when a *departure* is missing?** We take it that they don't, since the owner asked for that only where an arrival is missing. If 20 come to a hill, and the last 50 of an earlier lot then turn up at home with no departure and `some_stayed` false, the hill is cleared, though the 50 may have left first. If the 20 are over a tenth of all that came, a shortfall is shown.
-- **Should a second move from home put the flock's other holdings in doubt, if the first didn't give `some_stayed`?** We take it that it should, since there's no count there to show that enough sheep were left. So where the first lot went is only possible, with "no departure found". At home, the reason is that no report tells whether some stayed.
-
 ## Rules that must always hold
 
 1. Every chain of contacts starts at the affected flock and runs forward in time.
@@ -35,7 +30,8 @@
 - Lots may cross. On a holding where two lots of a flock could have shared a move out, a departure that's missing, or is at the very instant that a lot came, doesn't take that lot off. It's possible there until a later departure is reported. For this rule, sheep that only the counts or a missing `some_stayed` leave behind don't count as a lot.
 - The counts leave enough for a later move if all the sheep that ever came, less all that have left, make it up. That takes the smallest count coming and the largest going, and includes sheep that were too few to keep the flock there, or were said not to have stayed. Every report of the move has to be dated after the move that left them.
 - Otherwise, a flock that leaves a holding where nothing shows it arriving is possible there since it last left, or else from the beginning. One that a register lists on a holding with no move to show for it is possible there at all times.
-- If reports give different times, a stay covers them all. If they name different holdings, each is followed as possible, with the times of all the move's reports, and a move that may have started on either of two holdings takes the flock off neither. If a move arrives before it departs, the stays at both ends are possible.
+- If reports give different times, a stay covers them all. If they name different holdings, each is followed as possible, with the times of all the move's reports. If a move arrives before it departs, the stays at both ends are possible.
+- A move whose origin is disputed doesn't take the flock off an origin where it was known to be, but leaves it only possible there. On an origin where nothing else puts it, the flock is possible until that move, and is then off it unless some stayed.
 - If the times don't show whether a move off a holding came before or after a move onto it, the flock is possible there until it next leaves.
 - A report dated in the future is shown as a discrepancy, and counts as neither a departure nor an arrival.
 - If one report of a move gives `some_stayed` as true, sheep stayed, whatever the others say.
