@@ -214,6 +214,34 @@ test "a move whose destination is disputed doesn't take off sheep that came home
   })
 }
 
+test "a move whose origin is disputed only takes the flock off where nothing else put it" {
+  move = [departure("A1 HA Mart", october(2, 8)), arrival("A1 HB Mart", october(2, 9))]
+  printed = list_for([kept("A", none_stayed(move)), kept("B", [])])
+  expect visits_in(printed) == """
+    1. HA (possible)
+      A, the affected flock [possible: reports disagree for A]
+    2. Mart (possible)
+      A, the affected flock, possibly here since 2026-10-02 08:00 [possible: no arrival found for A]
+    3. HB (possible)
+      B, possible contact
+        2026-10-01 00:00 at HB: B was with A [possible: no arrival found for A]
+    """
+  expect printed.contains("Discrepancies\n  A, move A1: the holdings differ\n")
+}
+
+test "a move of no animals makes contacts like any other" {
+  printed = list_for([kept("A", part_of_flock(went("A1 HA HB", 2, 0))), kept("B", [])])
+  expect visits_in(printed) == """
+    1. HA (recorded)
+      A, the affected flock
+    2. HB (recorded)
+      A, the affected flock, here since 2026-10-02 09:00
+      B, recorded contact
+        2026-10-02 09:00 at HB: B was with A
+    """
+  expect not printed.contains("Discrepancies")
+}
+
 test "a day trip with one time for both moves makes no later visitor a recorded contact" {
   routes = ["M1 Home Mart", "M2 Mart Home"]
   reports =
@@ -386,6 +414,30 @@ test "where the counts of a move out differ, the largest is taken" {
   expect holdings_in(printed) == "HA (recorded)"
   expect printed.contains("A, move M2: the animal counts differ")
   expect not printed.contains("shortfall")
+}
+
+// Half of them go on to the mart. The farm register calls that move M2.
+fn half_sold(market_document: Str) -> List<FakeFlock> {
+  repeated = went("{market_document} Hill Mart", 5, 100).map(report => from_market(report))
+  hill_grazing(went("M2 Hill Mart", 5, 100) + repeated)
+}
+
+test "a move that both registers report under one number takes its sheep off once" {
+  printed = list_for(half_sold("M2"))
+  expect visits_in(printed) == """
+    1. Mart (recorded)
+      A, the affected flock, here since 2026-10-05 09:00
+    2. Hill (possible)
+      A, the affected flock, possibly here since 2026-10-05 08:00 [possible: fewer of A left than came]
+      B, possible contact, here since 2026-10-20 09:00
+        2026-10-20 09:00 at Hill: B was with A [possible: fewer of A left than came]
+    """
+  expect printed.contains("Discrepancies\n  A, at Hill: a shortfall of 100 sheep")
+}
+
+test "under two numbers it counts twice, and clears the hill" {
+  printed = list_for(half_sold("S2"))
+  expect holdings_in(printed) == "Mart (recorded)" and not printed.contains("Discrepancies")
 }
 
 test "a contact's shortfall is shown too, but not that of a flock that isn't listed" {
@@ -610,6 +662,13 @@ test "chains run through holdings that have been seen" {
     == "Visits / 1. HD (recorded) / 2. HE (recorded) / Off the island / 3. Buyer (recorded) / "
       + "Seen already / HA: A / HC: C / Linked by flock name only / HB: B, N"
   expect printed.contains("2026-10-05 09:00 at HC: E was with C\n")
+}
+
+test "holdings that are equally urgent go by their characters' codes" {
+  lots = ["a", "Z", "H2", "H10"].flat_map(place => some_go("M{place} HA {place}", 2))
+  expect outline(list_for([kept("A", lots), kept("B", [])], "--window 0 --visits 2"))
+    == "Visits / 1. H10 (recorded) / 2. H2 (recorded) / "
+      + "No time for / 3. HA (recorded) / 4. Z (recorded) / 5. a (recorded)"
 }
 
 test "a plan needs a visit, and its other options need a plan" {
@@ -856,6 +915,25 @@ test "an old sale doesn't let a later one clear the home" {
     == "Mart (recorded), X (possible), HA (possible), HB (possible)"
 }
 
+test "a second sale leaves the first buyer only possible, since the home has no count" {
+  sales = went("A1 HA X", 2, 10) + went("A2 HA Y", 20, 10)
+  expect visits_in(list_for([kept("A", sales), kept("B", [])])) == """
+    1. Y (recorded)
+      A, the affected flock, here since 2026-10-20 09:00
+    2. X (possible)
+      A, the affected flock, possibly here since 2026-10-02 09:00 [possible: no departure found for A]
+    3. HA (possible)
+      A, the affected flock, possibly here since 2026-10-02 08:00 [possible: no report tells whether some of A stayed]
+    """
+}
+
+test "once a home has a count, selling that many clears it, whatever lambs were born there" {
+  summer = none_stayed(went("A1 HA Hill", -121, 100) + went("A2 Hill HA", -29, 100))
+  printed = list_for([kept("A", summer + went("A3 HA Works", 2, 95)), kept("B", [])], at_works)
+  expect printed.contains("Holdings to visit: 0 recorded, 0 possible.\n")
+  expect not printed.contains("Discrepancies")
+}
+
 // ## Lots that only the counts show
 
 // Of 200 on the hill, some come home. The rest follow an hour after 20 more have set out for it.
@@ -890,6 +968,16 @@ test "a missing arrival doesn't clear a hill, whether the papers or the counts s
 test "but if too few of the earlier lot were left to make up the move out, the others had come" {
   flocks = crossing_on_the_hill(went("A2 Hill HA", 5, each(195, 200)), 20)
   expect holdings_in(list_for(flocks)) == "HA (recorded)"
+}
+
+test "a missing departure clears a hill where only the counts show an earlier lot" {
+  reports = part_of_flock(went("A1 HA Hill", 2, 200))
+    + went("A2 Hill HA", 5, 150)
+    + part_of_flock(went("A3 HA Hill", 10, 30))
+    + none_stayed([arrival("A4 Hill HA", october(11, 9), 50)])
+  printed = list_for([kept("A", reports), kept("B", all_go("B1 HB Hill", 20))])
+  expect holdings_in(printed) == "HA (recorded)"
+  expect printed.contains("Discrepancies\n  A, at Hill: a shortfall of 30 sheep")
 }
 
 // B sold 40 through the mart in 2019, in two lots. A grazes its home, and later C visits A's.
