@@ -48,10 +48,11 @@ fn departure_by(move: Move, now: Moment) -> Departure? {
   }
 }
 
-// Each holding's departures are in order.
-data Traffic { arrivals: Map<Holding, List<Arrival>>, departures: Map<Holding, List<Departure>> }
+// All that moves have brought to one holding and taken off it. The departures are in order.
+pub data Traffic { arrivals: List<Arrival>, departures: List<Departure> }
 
-fn traffic_of(history: [Move], now: Moment) -> Traffic {
+// Only holdings that sheep have left have anything to count.
+pub fn traffic_of(history: [Move], now: Moment) -> Map<Holding, Traffic> {
   made = history.filter(move => move.reports.any(report => report.at <= now))
   arrivals = made.flat_map(move => arrivals_by(move, now)).group_by(arrival => arrival.holding)
 
@@ -60,73 +61,39 @@ fn traffic_of(history: [Move], now: Moment) -> Traffic {
     .filter_map(move => departure_by(move, now))
     .sorted_by(departure => (departure.at, departure.rest is not :some_stayed))
     .group_by(departure => departure.holding)
-  Traffic { arrivals, departures }
-}
 
-// ## Lots that leave later
-
-fn came_before(departure: Departure, arrivals: [Arrival], is_tie_before: Bool) -> i128 {
-  arrivals.sum(arrival => if arrival.is_before(departure, is_tie_before) {
-    arrival.animals
-  } else {
-    0
-  })
-}
-
-// Unlike a tally, this never starts again. Sheep that were too few to keep the flock on the
-// holding, or were said not to have stayed, can still make up a later move.
-fn add_later_lots(
-  edit found: LaterLots,
-  is_first: Bool,
-  arrivals: [Arrival],
-  departures: [Departure],
-) {
-  var left: i128 = 0   // How many of the sheep that moves brought have gone.
-  var spare: i128 = 0  // How many are still there, of those that the last exit left behind.
-  var is_uncounted = is_first, last_exit: Moment? = none
-  for together in departures.chunks_by(departure => departure.at) {
-    going = together.sum(departure => departure.animals)
-    for departure in together {
-      is_later = last_exit is some(exit) and exit < departure.span.earliest
-      if is_later and is_uncounted {
-        found[departure.document] = :rest_unsaid
-      } else if is_later and 0 < spare and going <= spare {
-        found[departure.document] = :shortfall
-      }
-    }
-
-    last = together[together.size - 1]
-    has_sheep = is_uncounted or came_before(last, arrivals, is_tie_before: false) > left
-    came = came_before(last, arrivals, is_tie_before: not has_sheep)
-    left = min(left + going, came)
-    spare = if last.rest is :some_stayed { spare - going } else { came - left }
-    if last.rest is not :some_stayed { last_exit = last.at }
-    if together.any(departure => departure.rest is :none_stayed) { is_uncounted = false }
-  }
-}
-
-pub fn later_lots(first_holdings: [Holding], history: [Move], now: Moment) -> LaterLots {
-  traffic = traffic_of(history, now)
-  var found: LaterLots = Map()
-  for holding, departures in traffic.departures {
-    arrivals = traffic.arrivals.get(holding) else []
-    is_first = first_holdings.has(holding)
-      or (first_holdings.is_empty() and arrivals.all(arrival => departures[0].at < arrival.at))
-    add_later_lots(edit found, is_first, arrivals, departures)
+  var traffic = Map<Holding, Traffic>()
+  for holding, going in departures {
+    traffic[holding] = Traffic { arrivals: arrivals.get(holding) else [], departures: going }
   }
 
-  found
+  traffic
+}
+
+// Why a holding is taken to be the flock's first, and so to have sheep that no move brought.
+type Home = named | presumed
+
+// If no register names a first holding, it's any that the flock may have been on from the
+// beginning. `known` has its stays there, once they've been worked out. They show that in more
+// cases than the traffic does, such as where the first move off has a disputed origin.
+fn Traffic.home(self, holding: Holding, first_holdings: [Holding], known: [Stay]) -> Home? {
+  if first_holdings.has(holding) { return :named }
+  if not first_holdings.is_empty() { return none }
+
+  left_first = @departures.first() is some(first) and @arrivals.all(came => first.at < came.at)
+  if left_first or known.any(stay => stay.start == stays.dawn) { :presumed } else { none }
 }
 
 // ## The count on one holding
 
-type Phase =
-  | uncounted       // It's the flock's first holding, and the flock has never been clear of it.
-  | partly_counted  // No register names a first holding, and it may be this one.
-  | counting
-  | clear  // The last count is kept until more sheep come, so its shortfall can be made up.
-
-data Count { came: i128 = 0, left: i128 = 0 }
+// How many have come and gone so far, as the holding's departures are taken in order.
+data Count {
+  home: Home?,                     // This is none once the sheep that no move brought have gone.
+  expected: List<Arrival>,         // The arrivals that are yet to be counted.
+  last_came: Moment = stays.dawn,  // When the latest of the other arrivals was.
+  came: i128 = 0,
+  left: i128 = 0,
+}
 
 fn Count.remaining(self) -> i128 { @came - @left }
 
@@ -136,48 +103,27 @@ fn Count.is_short(self) -> Bool { 10 * @remaining() > @came }
 // Whether over a tenth more have left than came.
 fn Count.is_overdrawn(self) -> Bool { -10 * @remaining() > @came }
 
-data Tally {
-  phase: Phase,
-  expected: List<Arrival>,         // The arrivals that are yet to be counted.
-  last_came: Moment = stays.dawn,  // When the latest of the other arrivals was.
-  count: Count = Count {},
-  shortfall: Shortfall? = none,  // This belongs to the present count.
-  earlier_shortfalls: List<Shortfall> = [],
+// This is above 0 if more than a tenth of those that came, or are yet to, haven't left.
+spec fn Count.excess(self) -> Int {
+  9 * (@came + @expected.sum(arrival => arrival.animals)) - 10 * @left
 }
 
-// This is above 0 if more than a tenth of the present count, and of the sheep to come, haven't
-// left.
-spec fn Tally.excess(self) -> Int {
-  9 * (@count.came + @expected.sum(arrival => arrival.animals)) - 10 * @count.left
-}
-
-spec fn Tally.hides_nothing(self) -> Bool {
-  @phase is not :uncounted and if @phase is :clear and @count.is_short() { @shortfall is not none }
-}
-
-// Sheep only drop out of the tally if they're few, or their shortfall is kept.
-spec fn Tally.carries_on(self, before: Tally, left: Int) -> Bool {
-  @hides_nothing()
-    and @earlier_shortfalls.size >= before.earlier_shortfalls.size
-    and (@earlier_shortfalls.size > 0 or @excess() >= before.excess() - 10 * left)
-}
-
-fn Tally.start_again(edit self) {
-  if @shortfall.take() is some(shortfall) { @earlier_shortfalls.push(shortfall) }
-  @count = Count {}
-  @phase = :counting
-}
-
-// Counts the sheep that came before the departure. `is_tie_before` says what to make of those that
-// came at its very instant, if the times allow either order.
-fn Tally.receive(edit self, departure: Departure, is_tie_before: Bool) {
-  claim if (old self).hides_nothing() { @carries_on(old self, 0) }
+// Counts in the sheep that came before the departure. Where the times allow either order, they came
+// first only if the holding had no others. So on a day trip with one time for both moves, the sheep
+// left their home before they came to it, and came to the market before they left it.
+fn Count.receive(edit self, departure: Departure) {
+  claim @excess() == (old self).excess() and @home == old @home and @left == old @left
   claim every arrival in @expected { (old @expected).has(arrival) and departure.at <= arrival.at }
+  claim (old self).expects_any_by(departure.at) or @came == old @came
 
+  @count_in(departure, is_tie_before: false)
+  if @home is none and @remaining() <= 0 { @count_in(departure, is_tie_before: true) }
+}
+
+fn Count.count_in(edit self, departure: Departure, is_tie_before: Bool) {
   come = @expected.filter(arrival => arrival.is_before(departure, is_tie_before))
   @expected.retain(arrival => not arrival.is_before(departure, is_tie_before))
-  if @phase is :clear and (@shortfall is none or not come.is_empty()) { @start_again() }
-  @count.came += come.sum(arrival => arrival.animals)
+  @came += come.sum(arrival => arrival.animals)
   @last_came = come.map(arrival => arrival.at).max() else @last_came
 }
 
@@ -185,11 +131,90 @@ fn Arrival.is_before(self, departure: Departure, is_tie_before: Bool) -> Bool {
   @at < departure.at or (@at == departure.at and (is_tie_before or @span.precedes(departure.span)))
 }
 
-// Whether the holding has sheep that no move brought.
-fn Tally.has_first_sheep(self) -> Bool { @phase is :uncounted | :partly_counted }
+fn Count.expects_any_by(self, at: Moment) -> Bool { @expected.any(arrival => arrival.at <= at) }
 
-fn Tally.has_sheep(self) -> Bool {
-  @has_first_sheep() or (@phase is :counting and @count.remaining() > 0)
+// ## Lots that leave later
+
+// The sheep that are still on a holding after the last move that would have taken the flock off.
+// Unlike a tally, its count never starts again. Sheep that were too few to keep the flock on the
+// holding, or were said not to have stayed, can still make up a later move.
+data Remainder { count: Count, since: Moment? = none, sheep: i128 = 0 }
+
+// `going` is how many leave at that time, in all the lots that do.
+fn Remainder.reason_for(self, departure: Departure, going: i128) -> stays.Doubt? {
+  if departure.span.earliest <= try @since { return none }
+  if @count.home is not none { return :rest_unsaid }
+  if 0 < @sheep and going <= @sheep { :shortfall } else { none }
+}
+
+fn Remainder.send(edit self, together: [Departure], going: i128) {
+  last = together[together.size - 1]
+  @count.receive(last)
+
+  // If more leave than came, no move brought the rest, so they aren't owed by the sheep to come.
+  @count.left = min(@count.left + going, @count.came)
+  if together.any(departure => departure.rest is :none_stayed) { @count.home = none }
+
+  if last.rest is :some_stayed {
+    @sheep -= going
+  } else {
+    @sheep = @count.remaining()
+    @since = last.at
+  }
+}
+
+pub fn later_lots(first_holdings: [Holding], traffic: Map<Holding, Traffic>) -> LaterLots {
+  var found: LaterLots = Map()
+  for holding, here in traffic {
+    home = here.home(holding, first_holdings, known: [])
+    var remainder = Remainder { count: Count { home, expected: here.arrivals } }
+    for together in here.departures.chunks_by(departure => departure.at) {
+      going = together.sum(departure => departure.animals)
+      for departure in together {
+        if remainder.reason_for(departure, going) is some(why) { found[departure.document] = why }
+      }
+
+      remainder.send(together, going)
+    }
+  }
+
+  found
+}
+
+// ## Sheep that are missing
+
+data Tally {
+  count: Count,
+  is_clear: Bool = false,  // The count is kept until more come, so its shortfall can be made up.
+  shortfall: Shortfall? = none,  // This belongs to the present count.
+  earlier_shortfalls: List<Shortfall> = [],
+}
+
+spec fn Tally.hides_nothing(self) -> Bool {
+  @count.home != :named and if @is_clear and @count.is_short() { @shortfall is not none }
+}
+
+// Sheep only drop out of the tally if they're few, or their shortfall is kept.
+spec fn Tally.carries_on(self, before: Tally, left: Int) -> Bool {
+  @hides_nothing()
+    and @earlier_shortfalls.size >= before.earlier_shortfalls.size
+    and (@earlier_shortfalls.size > 0 or @count.excess() >= before.count.excess() - 10 * left)
+}
+
+fn Tally.start_again(edit self) {
+  if @shortfall.take() is some(shortfall) { @earlier_shortfalls.push(shortfall) }
+  (@count.came, @count.left) = (0, 0)
+  @is_clear = false
+}
+
+fn Tally.receive(edit self, departure: Departure) {
+  claim if (old self).hides_nothing() { @carries_on(old self, 0) }
+  claim every arrival in @count.expected {
+    (old @count.expected).has(arrival) and departure.at <= arrival.at
+  }
+
+  if @is_clear and (@shortfall is none or @count.expects_any_by(departure.at)) { @start_again() }
+  @count.receive(departure)
 }
 
 fn Tally.send(edit self, departure: Departure) {
@@ -198,15 +223,13 @@ fn Tally.send(edit self, departure: Departure) {
       and if @count.is_short() and departure.rest is not :some_stayed { @shortfall is not none }
   }
 
-  claim every arrival in @expected { (old @expected).has(arrival) and departure.at <= arrival.at }
+  claim every arrival in @count.expected {
+    (old @count.expected).has(arrival) and departure.at <= arrival.at
+  }
 
-  // On a day trip with one time for both moves, the sheep left their home before they came to it,
-  // and came to the market before they left it.
-  @receive(departure, is_tie_before: false)
-  if not @has_sheep() { @receive(departure, is_tie_before: true) }
-
+  @receive(departure)
   @count.left += departure.animals
-  if @phase is :uncounted { return }
+  if @count.home == :named { return }
 
   Departure { holding, document, at, rest, .. } = departure
   sheep = @count.remaining()
@@ -223,8 +246,8 @@ fn Tally.send(edit self, departure: Departure) {
 // Why the flock may still be there after a move that would take it off.
 fn Tally.doubt_after(self, departure: Departure) -> stays.Doubt? {
   if departure.rest is not :unsaid { return none }
-  if @has_first_sheep() { return :rest_unsaid }
-  if @phase is :counting and @count.is_short() { :shortfall } else { none }
+  if @count.home is not none { return :rest_unsaid }
+  if @count.is_short() and not @is_clear { :shortfall } else { none }
 }
 
 // Sheep whose arrival is missing may have come after an earlier lot left at `at`, so they go on.
@@ -232,13 +255,6 @@ fn unarrived_after(at: Moment, flock: Flock, reported: [Stay], now: Moment) -> L
   reported
     .filter(stay => stay.doubt is some(:no_arrival) and stay.basis is :move(_) and stay.end == at)
     .map(stay => Stay { ..stay, flock, end: now })
-}
-
-// `reported` has the flock's stays on this holding.
-fn first_phase(holding: Holding, first_holdings: [Holding], reported: [Stay]) -> Phase {
-  if first_holdings.has(holding) { return :uncounted }
-  may_be_first = first_holdings.is_empty() and reported.any(stay => stay.start == stays.dawn)
-  if may_be_first { :partly_counted } else { :counting }
 }
 
 pub data Leftovers { stays: List<Stay> = [], shortfalls: List<Shortfall> = [] }
@@ -252,7 +268,7 @@ spec fn ends_with_exit(arrivals: [Arrival], departures: [Departure]) -> Bool {
 // `reported` has the flock's stays on this holding, and the departures are in order.
 fn leftovers_on(
   flock: Flock,
-  phase: Phase,
+  home: Home?,
   arrivals: [Arrival],
   departures: [Departure],
   later: LaterLots,
@@ -264,25 +280,26 @@ fn leftovers_on(
   // A holding isn't dropped without a word. If the last move would take the flock off, but more
   // than a tenth of all the sheep that ever came haven't left, there's a shortfall to show.
   spec came = arrivals.sum(arrival => arrival.animals)
-  claim if phase is :counting | :partly_counted
+  claim if home != :named
       and ends_with_exit(arrivals, departures)
       and 10 * (came - departures.sum(departure => departure.animals)) > came {
     result.shortfalls.size > 0
   }
 
-  var tally = Tally { phase, expected: arrivals }
+  var tally = Tally { count: Count { home, expected: arrivals } }
   var added = List<Stay>(), open: Stay? = none
   for done, departure in departures {
-    invariant if phase is :counting | :partly_counted {
+    invariant if home != :named {
       tally.hides_nothing()
         and (tally.earlier_shortfalls.size > 0
-          or tally.excess() >= 9 * came - 10 * departures[..done].sum(gone => gone.animals))
+          or tally.count.excess() >= 9 * came - 10 * departures[..done].sum(gone => gone.animals))
         and if ends_with_exit(arrivals, departures[..done]) {
-          tally.expected.is_empty() and if tally.count.is_short() { tally.shortfall is not none }
+          tally.count.expected.is_empty()
+            and if tally.count.is_short() { tally.shortfall is not none }
         }
     }
 
-    invariant every arrival in tally.expected { arrivals.has(arrival) }
+    invariant every arrival in tally.count.expected { arrivals.has(arrival) }
 
     tally.send(departure)
     if departure.rest is :some_stayed { continue }
@@ -309,8 +326,8 @@ fn leftovers_on(
 
       // A lot that may have missed this departure is still to be accounted for.
       is_still_there =
-        reported.any(stay => stay.start <= tally.last_came and departure.at < stay.end)
-      if not is_still_there { tally.phase = :clear }
+        reported.any(stay => stay.start <= tally.count.last_came and departure.at < stay.end)
+      if not is_still_there { (tally.is_clear, tally.count.home) = (true, none) }
     }
   }
 
@@ -323,7 +340,7 @@ fn leftovers_on(
 pub fn leftovers(
   flock: Flock,
   first_holdings: [Holding],
-  history: [Move],
+  traffic: Map<Holding, Traffic>,
   later: LaterLots,
   reported: [Stay],
   now: Moment,
@@ -333,14 +350,14 @@ pub fn leftovers(
   // A flock that's been nowhere gets no stay, which History needs to keep every flock somewhere.
   claim reported.size > 0 or result.stays.size == 0
 
-  Traffic { arrivals, departures } = traffic_of(history, now)
   var found = Leftovers {}
   for holding, reported_here in reported.group_by(stay => stay.holding) {
+    moved = traffic.get(holding) else continue
     here = leftovers_on(
       flock,
-      first_phase(holding, first_holdings, reported_here),
-      arrivals.get(holding) else [],
-      departures.get(holding) else [],
+      moved.home(holding, first_holdings, reported_here),
+      moved.arrivals,
+      moved.departures,
       later,
       reported_here,
       now,

@@ -8,9 +8,10 @@ fn day_of(at: Moment) -> Int { time.days_between(time.date(day(0)), time.date(at
 fn left_by(reports: [Report], homes: [Str] = ["croft"]) -> Text {
   first_holdings = homes.map(name => holding(name))
   history = moves.join(reports)
-  later = later_lots(first_holdings, history, day(99))
+  traffic = traffic_of(history, day(99))
+  later = later_lots(first_holdings, traffic)
   reported = stays.reconstruct(flock("A"), first_holdings, history, day(99), later)
-  found = leftovers(flock("A"), first_holdings, history, later, reported, day(99))
+  found = leftovers(flock("A"), first_holdings, traffic, later, reported, day(99))
   added = found.stays.map(stay => "{stay.holding} {day_of(stay.start)}..{day_of(stay.end)}")
   short = found.shortfalls.map(short => "{short.sheep} on {short.holding} after {short.document}")
   (added + short).join(", ")
@@ -220,5 +221,6 @@ test "a move isn't a later lot if one of its reports dates it before the other l
   lots = to_the_hill() + trip("M2 hill croft", 5, 100) + trip("M3 hill mart", 7, 100)
   (on, is_later) = each((6, true), (4, false))
   history = moves.join(lots + [from_market(departure("M3 hill mart", day(on), 100))])
-  expect later_lots([holding("croft")], history, day(99)).has(samples.document("M3")) == is_later
+  expect later_lots([holding("croft")], traffic_of(history, day(99))).has(samples.document("M3"))
+    == is_later
 }

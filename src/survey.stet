@@ -54,16 +54,17 @@ pub fn History.new(flock: Flock, records: [Record], now: Moment) -> History {
       result.first_holdings,
       result.moves,
       now,
-      counts.later_lots(result.first_holdings, result.moves, now),
+      counts.later_lots(result.first_holdings, counts.traffic_of(result.moves, now)),
     ),
   )
 
   reports = moves.in_order(records.flat_map(record => copy record.reports))
   joined = moves.join(reports)
   first_holdings = records.filter_map(record => record.first_holding)
-  later_lots = counts.later_lots(first_holdings, joined, now)
+  traffic = counts.traffic_of(joined, now)
+  later_lots = counts.later_lots(first_holdings, traffic)
   reported = stays.reconstruct(flock, first_holdings, joined, now, later_lots)
-  leftovers = counts.leftovers(flock, first_holdings, joined, later_lots, reported, now)
+  leftovers = counts.leftovers(flock, first_holdings, traffic, later_lots, reported, now)
   in_transit = joined.flat_map(move => stays.in_transit(flock, move, now))
   prove every move in joined {
     every stay in stays.in_transit(flock, move, now) { in_transit.has(stay) }
