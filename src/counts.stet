@@ -1,19 +1,20 @@
 // Counts one flock's sheep on and off each holding, to find those that its papers leave behind.
 // It says which later moves they can make up, and adds possible stays to the reported ones.
+import ./later_lots { LaterLots }
 import ./moves { Document, Flock, Holding, Move }
-import ./stays { LaterLots, Span, Stay }
+import ./stays { Span, Stay }
 
 // Sheep that were still unaccounted for on a holding after a move off it.
 pub data Shortfall { holding: Holding, sheep: i128, document: Document, at: Moment }
 
 // ## What each move counts for
 
-data Arrival { holding: Holding, at: Moment, span: Span, animals: i128 }
+pub data Arrival { holding: Holding, at: Moment, span: Span, animals: i128 }
 
 // What a move's reports say of the rest of the flock.
-type Rest = some_stayed | none_stayed | unsaid
+pub type Rest = some_stayed | none_stayed | unsaid
 
-data Departure {
+pub data Departure {
   holding: Holding,
   document: Document,
   at: Moment,
@@ -71,12 +72,12 @@ pub fn traffic_of(history: [Move], now: Moment) -> Map<Holding, Traffic> {
 }
 
 // Why a holding is taken to be the flock's first, and so to have sheep that no move brought.
-type Home = named | presumed
+pub type Home = named | presumed
 
 // If no register names a first holding, it's any that the flock may have been on from the
 // beginning. `known` has its stays there, once they've been worked out. They show that in more
 // cases than the traffic does, such as where the first move off has a disputed origin.
-fn Traffic.home(self, holding: Holding, first_holdings: [Holding], known: [Stay]) -> Home? {
+pub fn Traffic.home(self, holding: Holding, first_holdings: [Holding], known: [Stay]) -> Home? {
   if first_holdings.has(holding) { return :named }
   if not first_holdings.is_empty() { return none }
 
@@ -87,7 +88,7 @@ fn Traffic.home(self, holding: Holding, first_holdings: [Holding], known: [Stay]
 // ## The count on one holding
 
 // How many have come and gone so far, as the holding's departures are taken in order.
-data Count {
+pub data Count {
   home: Home?,                     // This is none once the sheep that no move brought have gone.
   expected: List<Arrival>,         // The arrivals that are yet to be counted.
   last_came: Moment = stays.dawn,  // When the latest of the other arrivals was.
@@ -95,7 +96,7 @@ data Count {
   left: i128 = 0,
 }
 
-fn Count.remaining(self) -> i128 { @came - @left }
+pub fn Count.remaining(self) -> i128 { @came - @left }
 
 // Whether more than a tenth of those that came haven't left.
 fn Count.is_short(self) -> Bool { 10 * @remaining() > @came }
@@ -111,7 +112,7 @@ spec fn Count.excess(self) -> Int {
 // Counts in the sheep that came before the departure. Where the times allow either order, they came
 // first only if the holding had no others. So on a day trip with one time for both moves, the sheep
 // left their home before they came to it, and came to the market before they left it.
-fn Count.receive(edit self, departure: Departure) {
+pub fn Count.receive(edit self, departure: Departure) {
   claim @excess() == (old self).excess() and @home == old @home and @left == old @left
   claim every arrival in @expected { (old @expected).has(arrival) and departure.at <= arrival.at }
   claim (old self).expects_any_by(departure.at) or @came == old @came
@@ -132,54 +133,6 @@ fn Arrival.is_before(self, departure: Departure, is_tie_before: Bool) -> Bool {
 }
 
 fn Count.expects_any_by(self, at: Moment) -> Bool { @expected.any(arrival => arrival.at <= at) }
-
-// ## Lots that leave later
-
-// The sheep that are still on a holding after the last move that would have taken the flock off.
-// Unlike a tally, its count never starts again. Sheep that were too few to keep the flock on the
-// holding, or were said not to have stayed, can still make up a later move.
-data Remainder { count: Count, since: Moment? = none, sheep: i128 = 0 }
-
-// `going` is how many leave at that time, in all the lots that do.
-fn Remainder.reason_for(self, departure: Departure, going: i128) -> stays.Doubt? {
-  if departure.span.earliest <= try @since { return none }
-  if @count.home is not none { return :rest_unsaid }
-  if 0 < @sheep and going <= @sheep { :shortfall } else { none }
-}
-
-fn Remainder.send(edit self, together: [Departure], going: i128) {
-  last = together[together.size - 1]
-  @count.receive(last)
-
-  // If more leave than came, no move brought the rest, so they aren't owed by the sheep to come.
-  @count.left = min(@count.left + going, @count.came)
-  if together.any(departure => departure.rest is :none_stayed) { @count.home = none }
-
-  if last.rest is :some_stayed {
-    @sheep -= going
-  } else {
-    @sheep = @count.remaining()
-    @since = last.at
-  }
-}
-
-pub fn later_lots(first_holdings: [Holding], traffic: Map<Holding, Traffic>) -> LaterLots {
-  var found: LaterLots = Map()
-  for holding, here in traffic {
-    home = here.home(holding, first_holdings, known: [])
-    var remainder = Remainder { count: Count { home, expected: here.arrivals } }
-    for together in here.departures.chunks_by(departure => departure.at) {
-      going = together.sum(departure => departure.animals)
-      for departure in together {
-        if remainder.reason_for(departure, going) is some(why) { found[departure.document] = why }
-      }
-
-      remainder.send(together, going)
-    }
-  }
-
-  found
-}
 
 // ## Sheep that are missing
 

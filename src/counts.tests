@@ -9,7 +9,7 @@ fn left_by(reports: [Report], homes: [Str] = ["croft"]) -> Text {
   first_holdings = homes.map(name => holding(name))
   history = moves.join(reports)
   traffic = traffic_of(history, day(99))
-  later = later_lots(first_holdings, traffic)
+  later = later_lots.find(first_holdings, traffic)
   reported = stays.reconstruct(flock("A"), first_holdings, history, day(99), later)
   found = leftovers(flock("A"), first_holdings, traffic, later, reported, day(99))
   added = found.stays.map(stay => "{stay.holding} {day_of(stay.start)}..{day_of(stay.end)}")
@@ -17,14 +17,14 @@ fn left_by(reports: [Report], homes: [Str] = ["croft"]) -> Text {
   (added + short).join(", ")
 }
 
-fn trip(route: Str, on: Int, animals: Animals, some_stayed: Bool? = none) -> List<Report> {
+pub fn trip(route: Str, on: Int, animals: Animals, some_stayed: Bool? = none) -> List<Report> {
   [departure(route, day(on), animals), arrival(route, day(on) + 1h, animals)].map(report => Report {
     ..report,
     some_stayed,
   })
 }
 
-fn to_the_hill() -> List<Report> { trip("M1 croft hill", 1, 200, some_stayed: false) }
+pub fn to_the_hill() -> List<Report> { trip("M1 croft hill", 1, 200, some_stayed: false) }
 
 test "a move counts once, in whatever order and however often it's reported" {
   reports = to_the_hill() + trip("M2 hill croft", 5, 100)
@@ -215,12 +215,4 @@ test "so do sheep that an earlier visit left, if they're enough for it" {
   (lot, expected) = each((10, "hill 9..99"), (11, ""))
   expect left_by(visits + unarrived("M5 croft hill", 9, lot) + trip("M6 hill mart", 11, lot))
     == expected
-}
-
-test "a move isn't a later lot if one of its reports dates it before the other left" {
-  lots = to_the_hill() + trip("M2 hill croft", 5, 100) + trip("M3 hill mart", 7, 100)
-  (on, is_later) = each((6, true), (4, false))
-  history = moves.join(lots + [from_market(departure("M3 hill mart", day(on), 100))])
-  expect later_lots([holding("croft")], traffic_of(history, day(99))).has(samples.document("M3"))
-    == is_later
 }

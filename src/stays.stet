@@ -1,5 +1,6 @@
 // Reconstructs where one flock has grazed, from its moves. Wherever the reports leave room, a stay
 // is made as long as it could have been, since a stay that's too short could clear the flock.
+import ./later_lots { LaterLots }
 import ./moves { Document, Flock, Holding, Move, Report }
 
 // Where a stay starts if nothing says when the flock came. It's before any date that can be read.
@@ -382,10 +383,6 @@ fn Leg.entrance_before(self, legs: [Leg]) -> Entrance {
   Entrance { holding: @from, basis: :turned_up, span: @span, start, doubt: :no_arrival, exit }
 }
 
-// The moves whose sheep an earlier move off the same holding may have left behind, and why. With
-// `shortfall` the counts leave enough for the move, so no report is missing.
-pub type LaterLots = Map<Document, Doubt>
-
 // For a leg that takes such sheep. They've been there since the move that left them.
 fn Leg.entrance_of_rest(self, doubt: Doubt, legs: [Leg]) -> Entrance {
   claim result.holding == @from and result.doubt == doubt
@@ -404,7 +401,7 @@ pub fn reconstruct(
   first_holdings: [Holding],
   history: [Move],
   now: Moment,
-  later_lots: LaterLots = Map(),
+  later: LaterLots = Map(),
 ) -> List<Stay> {
   claim every stay in result { stay.flock == flock }
 
@@ -439,8 +436,8 @@ pub fn reconstruct(
   reported = first_holdings.map(holding => first_kept(holding, is_disputed, legs))
     + legs.map(leg => leg.entrance(legs))
   unexplained = legs.filter(leg => not reported.any(entrance => entrance.explains(leg)))
-  apparent = reported + unexplained.map(leg => match later_lots.get(leg.document) {
-    some(doubt) => leg.entrance_of_rest(doubt, legs)
+  apparent = reported + unexplained.map(leg => match later.get(leg.document) {
+    some(supply) => leg.entrance_of_rest(supply.doubt, legs)
     none => leg.entrance_before(legs)
   })
 
@@ -450,7 +447,7 @@ pub fn reconstruct(
     if entrance.exit is some(exit) { legs.has(exit) and exit.from == entrance.holding }
   }
 
-  strays = unexplained.filter(leg => later_lots.get(leg.document) != :shortfall)
+  strays = unexplained.filter(leg => later.get(leg.document) != :enough_left)
   stays = entrances.map(entrance => entrance.stay(flock, entrances, now).doubted_by(strays, legs))
   prove every at, leg in legs { begins(leg, stays[first_holdings.size + at], legs, now) }
   prove every at, first in first_holdings { stays[at].holding == first and stays[at].start == dawn }

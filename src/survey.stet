@@ -3,6 +3,7 @@
 import tasks
 import ./contacts { Contact, Inquiry }
 import ./counts { Shortfall }
+import ./later_lots
 import ./moves { Flock, Holding, Move, Register }
 import ./registers { Listing, Record, Registers }
 import ./slaughter
@@ -54,7 +55,7 @@ pub fn History.new(flock: Flock, records: [Record], now: Moment) -> History {
       result.first_holdings,
       result.moves,
       now,
-      counts.later_lots(result.first_holdings, counts.traffic_of(result.moves, now)),
+      later_lots.find(result.first_holdings, counts.traffic_of(result.moves, now)),
     ),
   )
 
@@ -62,9 +63,9 @@ pub fn History.new(flock: Flock, records: [Record], now: Moment) -> History {
   joined = moves.join(reports)
   first_holdings = records.filter_map(record => record.first_holding)
   traffic = counts.traffic_of(joined, now)
-  later_lots = counts.later_lots(first_holdings, traffic)
-  reported = stays.reconstruct(flock, first_holdings, joined, now, later_lots)
-  leftovers = counts.leftovers(flock, first_holdings, traffic, later_lots, reported, now)
+  later = later_lots.find(first_holdings, traffic)
+  reported = stays.reconstruct(flock, first_holdings, joined, now, later)
+  leftovers = counts.leftovers(flock, first_holdings, traffic, later, reported, now)
   in_transit = joined.flat_map(move => stays.in_transit(flock, move, now))
   prove every move in joined {
     every stay in stays.in_transit(flock, move, now) { in_transit.has(stay) }
