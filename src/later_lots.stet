@@ -13,8 +13,7 @@ pub table Supply | doubt: Doubt {
 pub type LaterLots = Map<Document, Supply>
 
 // The sheep that are still on a holding after the last move that would have taken the flock off.
-// Unlike a tally, its count never starts again. Sheep that were too few to keep the flock on the
-// holding, or were said not to have stayed, can still make up a later move.
+// They include any that were too few to keep it there, or were said not to have stayed.
 data Remainder { count: Count, since: Moment? = none, sheep: i128 = 0 }
 
 // `going` is how many leave at that time, in all the lots that do.
@@ -42,8 +41,8 @@ fn Remainder.send(edit self, together: [Departure], going: i128) {
 
 pub fn find(first_holdings: [Holding], traffic: Map<Holding, Traffic>) -> LaterLots {
   var found: LaterLots = Map()
-  for holding, here in traffic {
-    home = here.home(holding, first_holdings, known: [])
+  for _, here in traffic {
+    home = here.home(first_holdings, known: [])
     var remainder = Remainder { count: Count { home, expected: here.arrivals } }
     for together in here.departures.chunks_by(departure => departure.at) {
       going = together.sum(departure => departure.animals)

@@ -1,4 +1,4 @@
-import ./counts { to_the_hill, trip }
+import ./leftovers { to_the_hill, trip }
 import ./moves { Report }
 import ./samples { arrival, day, departure, document, from_market, holding }
 

@@ -3,11 +3,11 @@ import printf
 import zone
 import ./carrying { Carrier, Link }
 import ./contacts { Contact, Inquiry }
-import ./counts { Shortfall }
 import ./moves { Discrepancy, Event, Flock, Holding, Move, Register, Report }
 import ./plans { Plan, Stop }
 import ./stays { Doubt, Stay }
 import ./survey { Survey }
+import ./tallies { Shortfall }
 import ./visits { Finding, Visit }
 import ./ways { Passage }
 

@@ -2,12 +2,14 @@
 // been, the flocks that have been there too, and so on until nothing new turns up.
 import tasks
 import ./contacts { Contact, Inquiry }
-import ./counts { Shortfall }
+import ./counts
 import ./later_lots
+import ./leftovers
 import ./moves { Flock, Holding, Move, Register }
 import ./registers { Listing, Record, Registers }
 import ./slaughter
 import ./stays { Stay }
+import ./tallies { Shortfall }
 import ./visits
 import ./ways { Lot }
 
@@ -65,13 +67,13 @@ pub fn History.new(flock: Flock, records: [Record], now: Moment) -> History {
   traffic = counts.traffic_of(joined, now)
   later = later_lots.find(first_holdings, traffic)
   reported = stays.reconstruct(flock, first_holdings, joined, now, later)
-  leftovers = counts.leftovers(flock, first_holdings, traffic, later, reported, now)
+  left_behind = leftovers.find(flock, first_holdings, traffic, later, reported, now)
   in_transit = joined.flat_map(move => stays.in_transit(flock, move, now))
   prove every move in joined {
     every stay in stays.in_transit(flock, move, now) { in_transit.has(stay) }
   }
 
-  all = reported + leftovers.stays + in_transit
+  all = reported + left_behind.stays + in_transit
   prove every move in joined { stays.bridge(all, move, now) } by {
     stays.still_bridge(stays.in_transit(flock, move, now), all, move, now)
   }
@@ -82,7 +84,7 @@ pub fn History.new(flock: Flock, records: [Record], now: Moment) -> History {
     first_holdings,
     moves: joined,
     stays: all,
-    shortfalls: leftovers.shortfalls,
+    shortfalls: left_behind.shortfalls,
   }
 }
 

@@ -8,10 +8,10 @@ fn day_of(at: Moment) -> Int { time.days_between(time.date(day(0)), time.date(at
 fn left_by(reports: [Report], homes: [Str] = ["croft"]) -> Text {
   first_holdings = homes.map(name => holding(name))
   history = moves.join(reports)
-  traffic = traffic_of(history, day(99))
+  traffic = counts.traffic_of(history, day(99))
   later = later_lots.find(first_holdings, traffic)
   reported = stays.reconstruct(flock("A"), first_holdings, history, day(99), later)
-  found = leftovers(flock("A"), first_holdings, traffic, later, reported, day(99))
+  found = find(flock("A"), first_holdings, traffic, later, reported, day(99))
   added = found.stays.map(stay => "{stay.holding} {day_of(stay.start)}..{day_of(stay.end)}")
   short = found.shortfalls.map(short => "{short.sheep} on {short.holding} after {short.document}")
   (added + short).join(", ")
