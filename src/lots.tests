@@ -5,7 +5,7 @@ import random
 import ./carrying
 import ./contacts { Inquiry }
 import ./moves { Event, Holding, Report }
-import ./samples { arrival, day, departure, from_market, holding }
+import ./samples { arrival, day, departure, from_market, history, holding }
 import ./stays { Stay }
 import ./survey { History }
 import ./ways

@@ -7,7 +7,10 @@ import server/scenarios {
 }
 import ./island { HoldingNumber, Island }
 import ./moves { Animals, Report }
-import ./samples { arrival, day, departure, from_market }
+import ./samples {
+  all_from_market, all_went, arrival, day, departure, from_market, none_stayed, october,
+  part_of_flock, some_went, went,
+}
 
 // ## The fake registers
 
@@ -75,11 +78,9 @@ fn with_registers(flocks: [FakeFlock], tokens: [Str] = [], scene: fn()) {
 
 // ## A market day
 
-fn at_hour(hour: Int) -> Moment { day(2) + 1h * hour }
-
-// The whole flock goes.
-fn trip(route: Str, hour: Int) -> List<Report> {
-  none_stayed([departure(route, at_hour(hour)), from_market(arrival(route, at_hour(hour + 1)))])
+// The farm register has the whole flock leaving, and the market's has it arriving an hour later.
+fn handed_over(route: Str, left: Moment) -> List<Report> {
+  none_stayed([departure(route, left), from_market(arrival(route, left + 1h))])
 }
 
 // ARD goes to the mart and back, and the registers disagree on how many got there. It meets BAL,
@@ -91,26 +92,31 @@ fn market_day() -> List<FakeFlock> {
       name: "ARD",
       home: "Ardmore",
       reports: [
-        Report { ..departure("M1 Ardmore Mart", at_hour(8)), some_stayed: false },
-        arrival("M1 Ardmore Mart", at_hour(9)),
-        from_market(arrival("M1 Ardmore Mart", at_hour(9), 38)),
-        from_market(departure("M2 Mart Ardmore", at_hour(15))),
-        arrival("M2 Mart Ardmore", at_hour(16)),
+        Report { ..departure("M1 Ardmore Mart", october(3, 8)), some_stayed: false },
+        arrival("M1 Ardmore Mart", october(3, 9)),
+        from_market(arrival("M1 Ardmore Mart", october(3, 9), 38)),
+        from_market(departure("M2 Mart Ardmore", october(3, 15))),
+        arrival("M2 Mart Ardmore", october(3, 16)),
       ],
     },
     FakeFlock {
       name: "BAL",
       home: "Balnahard",
-      reports: trip("M3 Balnahard Mart", 10)
-        + trip("M4 Mart Common", 14)
-        + trip("M5 Common 79/101/0001", 48),
+      reports: handed_over("M3 Balnahard Mart", october(3, 10))
+        + handed_over("M4 Mart Common", october(3, 14))
+        + handed_over("M5 Common 79/101/0001", october(5, 0)),
     },
     FakeFlock {
       name: "CUL",
       home: "Culaig",
-      reports: trip("M6 Culaig Mart", 7)[..1] + trip("M7 Mart Farr&Sons", 12),
+      reports: handed_over("M6 Culaig Mart", october(3, 7))[..1]
+        + handed_over("M7 Mart Farr&Sons", october(3, 12)),
     },
-    FakeFlock { name: "DUN", home: "Dunan", reports: trip("M8 Dunan Common", 24 * 9) },
+    FakeFlock {
+      name: "DUN",
+      home: "Dunan",
+      reports: handed_over("M8 Dunan Common", october(12, 0)),
+    },
     FakeFlock { name: "EAS", home: "Balnahard" },
     FakeFlock { name: "FAR", home: "Farr&Sons" },
   ]
@@ -172,7 +178,7 @@ test "the window decides who grazed too soon after" {
 
 test "a contact's discrepancies are shown too, and sheep that stayed behind are visited" {
   var flocks = market_day()
-  lambs = departure("M3 Balnahard Mart", at_hour(9), 12)
+  lambs = departure("M3 Balnahard Mart", october(3, 9), 12)
   flocks[1].reports.push(from_market(Report { ..lambs, some_stayed: true }))
   with_registers(flocks, scene: () => {
     printed = run_command(trace_ard).stdout
@@ -185,7 +191,12 @@ test "a contact's discrepancies are shown too, and sheep that stayed behind are 
 }
 
 test "a last arrival that can't be found leaves the destination on the list" {
-  sent = FakeFlock { name: "ARD", home: "Ardmore", reports: trip("M1 Ardmore Hill", 0)[..1] }
+  sent = FakeFlock {
+    name: "ARD",
+    home: "Ardmore",
+    reports: handed_over("M1 Ardmore Hill", october(3, 0))[..1],
+  }
+
   with_registers([sent, FakeFlock { name: "BAL", home: "Hill" }], scene: () => {
     printed = run_command(trace_ard).stdout
     expect printed.contains("1. Hill (possible)\n  ARD, the affected flock, possibly here since")
@@ -194,8 +205,9 @@ test "a last arrival that can't be found leaves the destination on the list" {
 }
 
 test "if two lots cross and a departure is missing, both holdings are listed" {
-  lambs = trip("M1 Home Hill", 0).map(report => Report { ..report, some_stayed: true })
-  reports = lambs + trip("M2 Hill Home", 23) + [arrival("M3 Home Hill", at_hour(29))]
+  lambs = part_of_flock(handed_over("M1 Home Hill", october(3, 0)))
+  reports =
+    lambs + handed_over("M2 Hill Home", october(3, 23)) + [arrival("M3 Home Hill", october(4, 5))]
   with_registers([FakeFlock { name: "ARD", home: "Home", reports }], scene: () => {
     printed = run_command(trace_ard).stdout
     expect printed.contains("1. Hill (recorded)\n  ARD, the affected flock, here since")
@@ -204,9 +216,14 @@ test "if two lots cross and a departure is missing, both holdings are listed" {
 }
 
 test "a move whose destination is disputed doesn't take off sheep that came home afterward" {
-  outing = trip("M1 Home Mart", 6) + trip("M2 Mart Home", 14)
-  reports = outing + [from_market(arrival("M1 Home Lairage", at_hour(18)))]
-  visitor = FakeFlock { name: "BAL", home: "Croft", reports: trip("M3 Croft Home", 24 * 30) }
+  outing = handed_over("M1 Home Mart", october(3, 6)) + handed_over("M2 Mart Home", october(3, 14))
+  reports = outing + [from_market(arrival("M1 Home Lairage", october(3, 18)))]
+  visitor = FakeFlock {
+    name: "BAL",
+    home: "Croft",
+    reports: handed_over("M3 Croft Home", october(33, 0)),
+  }
+
   with_registers([FakeFlock { name: "ARD", home: "Home", reports }, visitor], scene: () => {
     printed = run_command(trace_ard).stdout
     expect printed.contains("1. Home (recorded)\n  ARD, the affected flock, here since")
@@ -230,7 +247,7 @@ test "a move whose origin is disputed only takes the flock off where nothing els
 }
 
 test "a move of no animals makes contacts like any other" {
-  printed = list_for([kept("A", part_of_flock(went("A1 HA HB", 2, 0))), kept("B", [])])
+  printed = list_for([kept("A", some_went("A1 HA HB", 2, 0)), kept("B", [])])
   expect visits_in(printed) == """
     1. HA (recorded)
       A, the affected flock
@@ -245,8 +262,9 @@ test "a move of no animals makes contacts like any other" {
 test "a day trip with one time for both moves makes no later visitor a recorded contact" {
   routes = ["M1 Home Mart", "M2 Mart Home"]
   reports =
-    routes.map(route => departure(route, day(2))) + routes.map(route => arrival(route, day(2)))
-  later = trip("M3 Croft Mart", 24 * 60) + trip("M4 Mart Croft", 24 * 60 + 6)
+    routes.map(route => departure(route, day(3))) + routes.map(route => arrival(route, day(3)))
+  later =
+    handed_over("M3 Croft Mart", october(63, 0)) + handed_over("M4 Mart Croft", october(63, 6))
   flocks = [
     FakeFlock { name: "ARD", home: "Home", reports },
     FakeFlock { name: "BAL", home: "Croft", reports: later },
@@ -292,8 +310,8 @@ test "if the registers keep a flock on different holdings, both are possible" {
 
 test "reports that are at odds over holdings and dates are named as such" {
   reports = [
-    departure("M1 Ardmore Hill", day(3)),
-    arrival("M1 Ardmore Mart", day(2)),
+    departure("M1 Ardmore Hill", day(4)),
+    arrival("M1 Ardmore Mart", day(3)),
     departure("M2 Mart Hill", day(900)),
   ]
   with_registers([FakeFlock { name: "ARD", home: "Ardmore", reports }], scene: () => {
@@ -304,7 +322,7 @@ test "reports that are at odds over holdings and dates are named as such" {
 }
 
 test "an arrival that's dated in the future is among those not found" {
-  reports = [departure("M1 Ardmore Hill", day(3)), arrival("M1 Ardmore Hill", day(900))]
+  reports = [departure("M1 Ardmore Hill", day(4)), arrival("M1 Ardmore Hill", day(900))]
   with_registers([FakeFlock { name: "ARD", home: "Ardmore", reports }], scene: () => {
     expect run_command(trace_ard).stdout.contains("Arrivals not found\n  ARD, move M1: ")
   })
@@ -318,23 +336,6 @@ test "the complaint may have begun today" {
 }
 
 // ## Papers that leave sheep behind
-
-fn october(date: Int, hour: Int) -> Moment { day(date - 1) + 1h * hour }
-
-// The farm register reports both ends of the move, and doesn't give `some_stayed`.
-fn went(route: Str, date: Int, animals: Animals = 40) -> List<Report> {
-  [departure(route, october(date, 8), animals), arrival(route, october(date, 9), animals)]
-}
-
-fn none_stayed(reports: [Report]) -> List<Report> {
-  reports.map(report => Report { ..report, some_stayed: false })
-}
-
-fn all_go(route: Str, date: Int) -> List<Report> { none_stayed(went(route, date)) }
-
-fn part_of_flock(reports: [Report]) -> List<Report> {
-  reports.map(report => Report { ..report, some_stayed: true })
-}
 
 fn years_ago(years: Int, reports: [Report]) -> List<Report> {
   reports.map(report => Report { ..report, at: report.at - 24h * 365 * years })
@@ -364,10 +365,7 @@ fn holdings_in(printed: Str) -> Text {
 
 // 200 of A go to the hill, and B comes to it after they should have left.
 fn hill_grazing(returns: [Report]) -> List<FakeFlock> {
-  [
-    kept("A", none_stayed(went("M1 HA Hill", 2, 200)) + returns),
-    kept("B", all_go("M1 HB Hill", 20)),
-  ]
+  [kept("A", all_went("M1 HA Hill", 2, 200) + returns), kept("B", all_went("M1 HB Hill", 20))]
 }
 
 test "if most of a flock is left on the hill, it's possible there, and so is a later contact" {
@@ -392,15 +390,15 @@ test "a tenth of them may go unaccounted for" {
 }
 
 test "a move that says that none stayed is believed, but its shortfall is shown" {
-  printed = list_for(hill_grazing(none_stayed(went("M2 Hill HA", 5, 179))))
+  printed = list_for(hill_grazing(all_went("M2 Hill HA", 5, 179)))
   expect holdings_in(printed) == "HA (recorded)"
   expect printed.contains("Discrepancies\n  A, at Hill: a shortfall of 21 sheep")
 }
 
 test "a later move can make up a shortfall, and take the flock off" {
   visitors = [
-    kept("C", all_go("M1 HC Hill", 3) + went("M2 Hill HC", 4)),
-    kept("D", all_go("M1 HD Hill", 7) + went("M2 Hill HD", 8)),
+    kept("C", all_went("M1 HC Hill", 3) + went("M2 Hill HC", 4)),
+    kept("D", all_went("M1 HD Hill", 7) + went("M2 Hill HD", 8)),
   ]
   returns = went("M2 Hill HA", 5, 5) + went("M3 Hill HA", 10, 190)
   printed = list_for(hill_grazing(returns) + visitors)
@@ -418,7 +416,7 @@ test "where the counts of a move out differ, the largest is taken" {
 
 // Half of them go on to the mart. The farm register calls that move M2.
 fn half_sold(market_document: Str) -> List<FakeFlock> {
-  repeated = went("{market_document} Hill Mart", 5, 100).map(report => from_market(report))
+  repeated = all_from_market(went("{market_document} Hill Mart", 5, 100))
   hill_grazing(went("M2 Hill Mart", 5, 100) + repeated)
 }
 
@@ -442,14 +440,15 @@ test "under two numbers it counts twice, and clears the hill" {
 
 test "a contact's shortfall is shown too, but not that of a flock that isn't listed" {
   (date, is_listed) = each((3, true), (6, false))
-  lost = all_go("M1 HB Hill", date) + none_stayed(went("M2 Hill HB", 7, 30))
-  printed = list_for([kept("A", all_go("M1 HA Hill", 2) + went("M2 Hill HA", 5)), kept("B", lost)])
+  lost = all_went("M1 HB Hill", date) + all_went("M2 Hill HB", 7, 30)
+  printed =
+    list_for([kept("A", all_went("M1 HA Hill", 2) + went("M2 Hill HA", 5)), kept("B", lost)])
   expect printed.contains("B, at Hill: a shortfall of 10 sheep") == is_listed
 }
 
 // Ten of A's lambs are sold through the mart, and B comes to their home afterward.
 fn lamb_sale(to_mart: Report) -> List<FakeFlock> {
-  [kept("A", [to_mart] + went("M2 Mart Buyer", 3, 10)), kept("B", all_go("M1 HB HA", 20))]
+  [kept("A", [to_mart] + went("M2 Mart Buyer", 3, 10)), kept("B", all_went("M1 HB HA", 20))]
 }
 
 fn lambs_at_mart() -> Report { arrival("M1 HA Mart", october(2, 9), 10) }
@@ -476,7 +475,7 @@ test "but not if it says that none stayed" {
 fn slow_move(left: Moment) -> List<FakeFlock> {
   [
     kept("A", none_stayed([departure("M1 HA Hill", left), arrival("M1 HA Hill", october(20, 9))])),
-    kept("B", all_go("M1 HB HA", 15) + went("M2 HA HB", 16)),
+    kept("B", all_went("M1 HB HA", 15) + went("M2 HA HB", 16)),
   ]
 }
 
@@ -508,25 +507,20 @@ test "a move may take exactly 7 days" {
 
 // ## Plans
 
-// Sheep stay behind on B's moves off HB, and on no others.
-fn sent(route: Str, date: Int) -> List<Report> {
-  went(route, date).map(report => Report { ..report, some_stayed: "{report.from}" == "HB" })
-}
-
 fn to_mart_and_home(name: Str) -> FakeFlock {
-  kept(name, sent("{name}1 H{name} Mart", 2) + sent("{name}2 Mart H{name}", 3))
+  kept(name, all_went("{name}1 H{name} Mart", 2) + all_went("{name}2 Mart H{name}", 3))
 }
 
 // B's lambs meet A at the mart. N shares B's home, and never moves.
 fn autumn_sale(onward: [Report]) -> List<FakeFlock> {
   [
     to_mart_and_home("A"),
-    kept("B", sent("B1 HB Mart", 2) + onward),
+    kept("B", some_went("B1 HB Mart", 2) + onward),
     FakeFlock { name: "N", home: "HB" },
   ]
 }
 
-fn sold() -> List<Report> { sent("B2 Mart Buyer", 3) }
+fn sold() -> List<Report> { all_went("B2 Mart Buyer", 3) }
 
 const nine_visits = "--window 0 --visits 9"
 
@@ -570,7 +564,7 @@ test "without --visits, it's on the list like the others" {
 }
 
 test "lambs that come home bring it to the others from then" {
-  printed = list_for(autumn_sale(sold() + sent("B3 Buyer HB", 10)), nine_visits)
+  printed = list_for(autumn_sale(sold() + all_went("B3 Buyer HB", 10)), nine_visits)
   expect outline(printed) == "Visits / 1. HA (recorded) / 2. HB (recorded)"
   expect visits_in(printed).cut_text("2. HB (recorded)\n").1 == """
       B, recorded contact
@@ -586,13 +580,13 @@ test "lambs that come home bring it to the others from then" {
 }
 
 test "a lot that left home before they came doesn't carry it" {
-  onward = sold() + sent("B3 Buyer HB", 10) + sent("B4 HB Hill", 8)
+  onward = sold() + all_went("B3 Buyer HB", 10) + some_went("B4 HB Hill", 8)
   expect outline(list_for(autumn_sale(onward), nine_visits))
     == "Visits / 1. HA (recorded) / 2. HB (recorded) / Linked by flock name only / Hill: B"
 }
 
 test "one that left afterward does" {
-  onward = sold() + sent("B3 Buyer HB", 10) + sent("B4 HB Hill", 12)
+  onward = sold() + all_went("B3 Buyer HB", 10) + some_went("B4 HB Hill", 12)
   expect visits_in(list_for(autumn_sale(onward), nine_visits)).cut_text("3. ").1 == """
     Hill (recorded)
       B, recorded contact, here since 2026-10-12 09:00
@@ -604,8 +598,8 @@ test "one that left afterward does" {
 }
 
 fn shared_park() -> List<FakeFlock> {
-  lambs = sent("B2 Mart Park", 3) + sent("B3 Park Buyer", 5)
-  autumn_sale(lambs + sent("B4 HB Park", 7) + sent("B5 Park HB", 9))
+  lambs = all_went("B2 Mart Park", 3) + all_went("B3 Park Buyer", 5)
+  autumn_sale(lambs + some_went("B4 HB Park", 7) + all_went("B5 Park HB", 9))
 }
 
 test "a flock can pick it up from ground that its own sheep have left" {
@@ -626,7 +620,7 @@ test "but only within the window" {
 }
 
 test "lambs whose arrival is missing may have brought it home, from when they set out" {
-  printed = list_for(autumn_sale(sent("B2 Mart HB", 3)[..1]), nine_visits)
+  printed = list_for(autumn_sale(all_went("B2 Mart HB", 3)[..1]), nine_visits)
   expect outline(printed) == "Visits / 1. HA (recorded) / 2. HB (possible)"
   expect visits_in(printed).cut_text("2. HB (possible)\n").1 == """
       B, possible contact
@@ -641,7 +635,7 @@ test "lambs whose arrival is missing may have brought it home, from when they se
 }
 
 fn busy_sale() -> List<FakeFlock> {
-  visitor = kept("E", sent("E1 HE HC", 5) + sent("E2 HC HE", 6))
+  visitor = kept("E", all_went("E1 HE HC", 5) + all_went("E2 HC HE", 6))
   autumn_sale(sold()) + [to_mart_and_home("C"), to_mart_and_home("D"), visitor]
 }
 
@@ -665,7 +659,7 @@ test "chains run through holdings that have been seen" {
 }
 
 test "holdings that are equally urgent go by their characters' codes" {
-  lots = ["a", "Z", "H2", "H10"].flat_map(place => some_go("M{place} HA {place}", 2))
+  lots = ["a", "Z", "H2", "H10"].flat_map(place => some_went("M{place} HA {place}", 2))
   expect outline(list_for([kept("A", lots), kept("B", [])], "--window 0 --visits 2"))
     == "Visits / 1. H10 (recorded) / 2. H2 (recorded) / "
       + "No time for / 3. HA (recorded) / 4. Z (recorded) / 5. a (recorded)"
@@ -689,7 +683,7 @@ test "a plan is marked as incomplete, as a list is" {
 }
 
 test "a chain that's only possible through sheep that were left behind says so" {
-  onward = sent("B2 Mart Hill", 3) + went("B3 Hill Buyer", 5, 5) + sent("B4 HB Hill", 7)
+  onward = all_went("B2 Mart Hill", 3) + went("B3 Hill Buyer", 5, 5) + some_went("B4 HB Hill", 7)
   expect visits_in(list_for(autumn_sale(onward), nine_visits)).cut_text("3. ").1 == """
     Hill (possible)
       B, possible contact, here since 2026-10-07 09:00 [possible: fewer of B left than came]
@@ -699,21 +693,19 @@ test "a chain that's only possible through sheep that were left behind says so" 
 }
 
 test "so does one through a move that may have left later than it's dated" {
-  slow = [sent("B4 HB Hill", 5)[0], sent("B4 HB Hill", 20)[1]]
-  expect list_for(autumn_sale(sent("B2 Mart HB", 10) + slow), nine_visits).contains(
+  slow = [some_went("B4 HB Hill", 5)[0], some_went("B4 HB Hill", 20)[1]]
+  expect list_for(autumn_sale(all_went("B2 Mart HB", 10) + slow), nine_visits).contains(
     "2026-10-10 09:00 at Hill: B came from HB on move B4 [possible: a move of B is dated as taking over 7 days]\n"
   )
 }
 
 // ## Abattoirs
 
-fn some_go(route: Str, date: Int) -> List<Report> { part_of_flock(went(route, date)) }
-
 const at_works = "--window 0 --abattoir Works"
 
 // Part of B goes to Works on 10 September, and part of A on 2 October.
 fn lambs_to_works() -> List<FakeFlock> {
-  [kept("A", some_go("A1 HA Works", 2)), kept("B", some_go("B1 HB Works", -20))]
+  [kept("A", some_went("A1 HA Works", 2)), kept("B", some_went("B1 HB Works", -20))]
 }
 
 test "two lots that went to one abattoir are only a contact if it isn't named" {
@@ -725,18 +717,18 @@ test "two lots that went to one abattoir are only a contact if it isn't named" {
 }
 
 test "slaughtered sheep leave nothing for those that come within the window" {
-  flocks = lambs_to_works() + [kept("C", some_go("C1 HC Works", 5))]
+  flocks = lambs_to_works() + [kept("C", some_went("C1 HC Works", 5))]
   expect holdings_in(list_for(flocks, "--window 30 --abattoir Works")) == "HA (recorded)"
 }
 
 test "nor are they in a plan" {
-  flocks = lambs_to_works() + [kept("C", some_go("C1 HC Works", 5))]
+  flocks = lambs_to_works() + [kept("C", some_went("C1 HC Works", 5))]
   expect outline(list_for(flocks, "--window 30 --abattoir Works --visits 9 --off-island Works"))
     == "Not on the list: Works / Visits / 1. HA (recorded)"
 }
 
 fn sold_for_slaughter() -> List<FakeFlock> {
-  [to_mart_and_home("A"), kept("B", some_go("B1 HB Mart", 2) + all_go("B2 Mart Works", 3))]
+  [to_mart_and_home("A"), kept("B", some_went("B1 HB Mart", 2) + all_went("B2 Mart Works", 3))]
 }
 
 test "what they met on the way still counts" {
@@ -749,8 +741,9 @@ test "though it links their home by flock name only" {
 }
 
 test "a flock with no sheep left drops off, but keeps its place in chains and its discrepancies" {
-  miscounted = none_stayed(went("B1 HB HA", 2, 38)).map(report => from_market(report))
-  reports = all_go("B1 HB HA", 2) + miscounted + all_go("B2 HA HC", 4) + all_go("B3 HC Works", 6)
+  miscounted = all_from_market(all_went("B1 HB HA", 2, 38))
+  reports =
+    all_went("B1 HB HA", 2) + miscounted + all_went("B2 HA HC", 4) + all_went("B3 HC Works", 6)
   (plan, move) =
     each(("", ""), (" --visits 9", "\n    2026-10-04 09:00 at HC: B came from HA on move B2"))
   printed = list_for([kept("A", []), kept("B", reports), kept("C", [])], at_works + plan)
@@ -775,8 +768,8 @@ test "a flock with no sheep left drops off, but keeps its place in chains and it
 
 test "its shortfalls and missing arrivals are shown too, but only if a chain leads to it" {
   (date, is_contact) = each((3, true), (6, false))
-  lost = all_go("B1 HB Hill", date)[..1] + none_stayed(went("B2 Hill Works", 7, 30))
-  grazed = all_go("A1 HA Hill", 2) + all_go("A2 Hill HA", 5)
+  lost = all_went("B1 HB Hill", date)[..1] + all_went("B2 Hill Works", 7, 30)
+  grazed = all_went("A1 HA Hill", 2) + all_went("A2 Hill HA", 5)
   printed = list_for([kept("A", grazed), kept("B", lost)], at_works)
   expect holdings_in(printed) == "HA (recorded)"
   expect printed.contains("B, at Hill: a shortfall of 10 sheep") == is_contact
@@ -785,13 +778,13 @@ test "its shortfalls and missing arrivals are shown too, but only if a chain lea
 
 test "the affected flock's discrepancies are shown, however long ago it was slaughtered" {
   miscounted = from_market(arrival("A1 HA Works", october(-20, 9), 38))
-  printed = list_for([kept("A", all_go("A1 HA Works", -20) + [miscounted])], at_works)
+  printed = list_for([kept("A", all_went("A1 HA Works", -20) + [miscounted])], at_works)
   expect holdings_in(printed) == "" and printed.count("A, move A1: the animal counts differ") == 1
 }
 
 test "if all of the affected flock was slaughtered, there may be nothing to visit" {
   options = at_works + each("", " --visits 9")
-  expect list_for([kept("A", all_go("A1 HA Works", 2))], options) == """
+  expect list_for([kept("A", all_went("A1 HA Works", 2))], options) == """
     Contacts of A from 2026-10-01 00:00 to 2027-03-01 09:00 UTC, with a window of 0 days.
     Holdings to visit: 0 recorded, 0 possible.
 
@@ -802,7 +795,7 @@ test "if all of the affected flock was slaughtered, there may be nothing to visi
 }
 
 test "an empty list is marked as incomplete like any other, and an unknown flock gets none" {
-  with_registers([kept("A", all_go("A1 HA Works", 2))], scene: () => {
+  with_registers([kept("A", all_went("A1 HA Works", 2))], scene: () => {
     expect run_command("Z --since 2026-10-01 {at_works}").exit_code == 1
 
     set_peer("market", :status(503))
@@ -813,11 +806,11 @@ test "an empty list is marked as incomplete like any other, and an unknown flock
 }
 
 fn turned_away(name: Str) -> FakeFlock {
-  kept(name, all_go("{name}1 H{name} Works", 2) + all_go("{name}2 Works H{name}", 3))
+  kept(name, all_went("{name}1 H{name} Works", 2) + all_went("{name}2 Works H{name}", 3))
 }
 
 test "lots that are turned away meet each other, but not the slaughtered" {
-  flocks = [turned_away("A"), turned_away("B"), kept("C", some_go("C1 HC Works", 2))]
+  flocks = [turned_away("A"), turned_away("B"), kept("C", some_went("C1 HC Works", 2))]
   printed = list_for(flocks, at_works + each("", " --visits 9"))
   expect holdings_in(printed) == "HA (recorded), HB (recorded)" and not printed.contains("HC")
   expect printed.contains("    2026-10-02 09:00 at Works: B was with A\n")
@@ -827,7 +820,7 @@ test "several abattoirs may be named, and their names are compared exactly" {
   (name, expected) =
     each(("Works", "HA (recorded)"), ("works", "HA (recorded), Works (recorded), HB (recorded)"))
   var flocks = lambs_to_works()
-  flocks[0].reports.append(some_go("A2 HA Yard", 4))
+  flocks[0].reports.append(some_went("A2 HA Yard", 4))
   expect holdings_in(list_for(flocks, "--window 0 --abattoir {name} --abattoir Yard")) == expected
 }
 
@@ -847,7 +840,7 @@ test "one that no register could give is a wrong option" {
 }
 
 test "an arrival at an abattoir that can't be found doesn't clear the flock" {
-  lost = kept("B", all_go("B1 HB Mart", 2) + all_go("B2 Mart Works", 3)[..1])
+  lost = kept("B", all_went("B1 HB Mart", 2) + all_went("B2 Mart Works", 3)[..1])
   printed = list_for([to_mart_and_home("A"), lost], at_works + each("", " --visits 9"))
   expect holdings_in(printed) == "HA (recorded), Works (possible)"
   expect printed.contains("Arrivals not found\n  B, move B2: ")
@@ -872,7 +865,9 @@ test "the registers aren't asked who else was slaughtered" {
 
 // ## Moves from home that don't say whether some stayed
 
-fn visitor_at_home() -> FakeFlock { kept("B", all_go("B1 HB HA", 10) + all_go("B2 HA HB", 11)) }
+fn visitor_at_home() -> FakeFlock {
+  kept("B", all_went("B1 HB HA", 10) + all_went("B2 HA HB", 11))
+}
 
 fn ten_to_works() -> List<FakeFlock> { [kept("A", went("A1 HA Works", 2, 10)), visitor_at_home()] }
 
@@ -893,13 +888,13 @@ test "that's so whether or not the abattoir is named" {
 }
 
 test "but not if their move says that none stayed" {
-  flocks = [kept("A", none_stayed(went("A1 HA Works", 2, 10))), visitor_at_home()]
+  flocks = [kept("A", all_went("A1 HA Works", 2, 10)), visitor_at_home()]
   expect holdings_in(list_for(flocks, at_works)) == ""
 }
 
 test "a contact that sends lambs in that way stays on the list too" {
   flocks = [
-    kept("A", all_go("A1 HA HB", 2) + all_go("A2 HB HA", 3)),
+    kept("A", all_went("A1 HA HB", 2) + all_went("A2 HB HA", 3)),
     kept("B", went("B1 HB Works", 10, 10)),
   ]
   printed = list_for(flocks, at_works)
@@ -909,8 +904,8 @@ test "a contact that sends lambs in that way stays on the list too" {
 
 test "an old sale doesn't let a later one clear the home" {
   sales = years_ago(7, went("A1 HA X", -29, 10))
-    + part_of_flock(went("A2 HA X", -29, 10))
-    + went("A3 HA Mart", 2, 10).map(report => from_market(report))
+    + some_went("A2 HA X", -29, 10)
+    + all_from_market(went("A3 HA Mart", 2, 10))
   expect holdings_in(list_for([kept("A", sales), visitor_at_home()]))
     == "Mart (recorded), X (possible), HA (possible), HB (possible)"
 }
@@ -938,14 +933,14 @@ test "once a home has a count, selling that many clears it, whatever lambs were 
 
 // Of 200 on the hill, some come home. The rest follow an hour after 20 more have set out for it.
 fn crossing_on_the_hill(first_lot: [Report], rest: Animals) -> List<FakeFlock> {
-  lost = part_of_flock(went("A3 HA Hill", 10, 20)[..1])
+  lost = some_went("A3 HA Hill", 10, 20)[..1]
   last = none_stayed([
     departure("A4 Hill HA", october(10, 9), rest),
     arrival("A4 Hill HA", october(10, 10), rest),
   ])
   [
-    kept("A", part_of_flock(went("A1 HA Hill", 2, 200)) + first_lot + lost + last),
-    kept("B", all_go("B1 HB Hill", 20)),
+    kept("A", some_went("A1 HA Hill", 2, 200) + first_lot + lost + last),
+    kept("B", all_went("B1 HB Hill", 20)),
   ]
 }
 
@@ -971,24 +966,24 @@ test "but if too few of the earlier lot were left to make up the move out, the o
 }
 
 test "a missing departure clears a hill where only the counts show an earlier lot" {
-  reports = part_of_flock(went("A1 HA Hill", 2, 200))
+  reports = some_went("A1 HA Hill", 2, 200)
     + went("A2 Hill HA", 5, 150)
-    + part_of_flock(went("A3 HA Hill", 10, 30))
+    + some_went("A3 HA Hill", 10, 30)
     + none_stayed([arrival("A4 Hill HA", october(11, 9), 50)])
-  printed = list_for([kept("A", reports), kept("B", all_go("B1 HB Hill", 20))])
+  printed = list_for([kept("A", reports), kept("B", all_went("B1 HB Hill", 20))])
   expect holdings_in(printed) == "HA (recorded)"
   expect printed.contains("Discrepancies\n  A, at Hill: a shortfall of 30 sheep")
 }
 
 // B sold 40 through the mart in 2019, in two lots. A grazes its home, and later C visits A's.
 fn old_sale(first_lot: Animals) -> List<FakeFlock> {
-  sale = some_go("B1 HB Mart", -28)
+  sale = some_went("B1 HB Mart", -28)
     + went("B2 Mart X", -27, first_lot)
-    + none_stayed(went("B3 Mart Y", -26, 40 - first_lot))
+    + all_went("B3 Mart Y", -26, 40 - first_lot)
   [
-    kept("A", all_go("A1 HA HB", 2) + all_go("A2 HB HA", 9)),
+    kept("A", all_went("A1 HA HB", 2) + all_went("A2 HB HA", 9)),
     kept("B", years_ago(7, sale)),
-    kept("C", all_go("C1 HC HA", 12) + all_go("C2 HA HC", 13)),
+    kept("C", all_went("C1 HC HA", 12) + all_went("C2 HA HC", 13)),
   ]
 }
 
@@ -1001,16 +996,16 @@ test "a sale in two lots puts no other holding in doubt, however few were in the
 }
 
 test "nor does its second lot carry what the flock had caught elsewhere" {
-  sale = some_go("B1 HB Mart", 2) + went("B2 Mart X", 3, 20) + went("B3 Mart Y", 9, 20)
-  flocks = [kept("A", all_go("A1 HA HB", 5)), kept("B", sale)]
+  sale = some_went("B1 HB Mart", 2) + went("B2 Mart X", 3, 20) + went("B3 Mart Y", 9, 20)
+  flocks = [kept("A", all_went("A1 HA HB", 5)), kept("B", sale)]
   expect list_for(flocks, nine_visits).contains("Linked by flock name only\n  X: B\n  Y: B\n")
 }
 
 fn between_two_lots(first: Animals, second: Animals) -> List<FakeFlock> {
   lots = went("A2 Hill HA", 5, first) + went("A3 Hill HA", 10, second)
   [
-    kept("A", none_stayed(went("A1 HA Hill", 2, 200)) + lots),
-    kept("D", all_go("D1 HD Hill", 7) + all_go("D2 Hill HD", 8)),
+    kept("A", all_went("A1 HA Hill", 2, 200) + lots),
+    kept("D", all_went("D1 HD Hill", 7) + all_went("D2 Hill HD", 8)),
   ]
 }
 
@@ -1029,7 +1024,7 @@ test "but if too few were left for the second, an arrival is missing" {
 }
 
 test "between two lots from home, the reason is that no report tells whether some stayed" {
-  outing = each(List<Report>(), some_go("A3 HA Hill", -9) + all_go("A4 Hill HA", -5))
+  outing = each(List<Report>(), some_went("A3 HA Hill", -9) + all_went("A4 Hill HA", -5))
   flocks = [kept("A", outing + went("A1 HA X", 2, 10) + went("A2 HA Y", 20, 10)), visitor_at_home()]
   expect list_for(flocks, each("--window 0", nine_visits))
     .contains("at HA: B was with A [possible: no report tells whether some of A stayed]\n")
@@ -1038,28 +1033,28 @@ test "between two lots from home, the reason is that no report tells whether som
 // ## The order of the reports
 
 test "here since gives the earliest lot, whichever is sent first and whoever reports it" {
-  (early, late) = (some_go("B1 HB Hill", 5), some_go("B2 HB Hill", 20))
-  lots = each(early + late, late + early, early.map(report => from_market(report)) + late)
-  flocks = [kept("A", some_go("A1 HA Hill", 2)), kept("B", lots)]
+  (early, late) = (some_went("B1 HB Hill", 5), some_went("B2 HB Hill", 20))
+  lots = each(early + late, late + early, all_from_market(early) + late)
+  flocks = [kept("A", some_went("A1 HA Hill", 2)), kept("B", lots)]
   expect list_for(flocks, each("--window 0", nine_visits))
     .contains("  B, recorded contact, here since 2026-10-05 09:00\n")
 }
 
 test "an earlier lot whose arrival is missing is given for a possible contact, but not a recorded one" {
   (met, expected) = each(
-    (some_go("A1 HA Hill", 2), "recorded contact, here since 2026-10-20 09:00"),
-    (some_go("A1 HA Hill", 2)[..1], "possible contact, possibly here since 2026-10-05 08:00"),
+    (some_went("A1 HA Hill", 2), "recorded contact, here since 2026-10-20 09:00"),
+    (some_went("A1 HA Hill", 2)[..1], "possible contact, possibly here since 2026-10-05 08:00"),
   )
-  lots = some_go("B2 HB Hill", 20) + some_go("B1 HB Hill", 5)[..1]
+  lots = some_went("B2 HB Hill", 20) + some_went("B1 HB Hill", 5)[..1]
   expect list_for([kept("A", met), kept("B", lots)], each("--window 0", nine_visits))
     .contains("  B, {expected}")
 }
 
 test "of two moves off at one time, the one with a departure vouches for the stay" {
-  visitor = kept("B", all_go("B1 HB Mart", 2) + all_go("B2 Mart HB", 3))
+  visitor = kept("B", all_went("B1 HB Mart", 2) + all_went("B2 Mart HB", 3))
   x = went("X Mart HA", 3, 20)
   y = [arrival("{each("W", "Y")} Mart Hill", october(3, 8), 20)]
-  flocks = [kept("A", all_go("A1 HA Mart", 2) + each(x + y, y + x)), visitor]
+  flocks = [kept("A", all_went("A1 HA Mart", 2) + each(x + y, y + x)), visitor]
   expect list_for(flocks, each("--window 0", nine_visits)).contains(". HB (recorded)\n")
 }
 
@@ -1069,7 +1064,7 @@ fn jumbled_flock(name: Str, edit rng: random.Rng) -> FakeFlock {
   var reports = List<Report>()
   for number in 0..rng.below(6) {
     route = "M{number} {places[rng.below(3)]} {places[rng.below(3)]}"
-    on = rng.below(4)
+    on = 1 + rng.below(4)
     for _ in 0..1 + rng.below(3) {
       reports.push(Report {
         ..arrival(route, day(on + rng.below(2)), 10 * (1 + rng.below(2))),
@@ -1384,7 +1379,7 @@ test "a register that answers between its failures isn't given up on" {
   chain = List.filled_by(3, link => FakeFlock {
     name: "F{link}",
     home: "H{link}",
-    reports: trip("M1 H{link} H{link + 1}", 4 * link),
+    reports: handed_over("M1 H{link} H{link + 1}", october(3, 4 * link)),
   })
 
   with_registers([FakeFlock { name: "ARD", home: "H0" }] + chain, scene: () => {

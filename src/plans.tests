@@ -1,13 +1,6 @@
 import ./contacts { Inquiry }
 import ./moves { Report }
-import ./samples { arrival, day, departure, flock, holding }
-
-fn trip(route: Str, on: Int) -> List<Report> {
-  [departure(route, day(on)), arrival(route, day(on))].map(report => Report {
-    ..report,
-    some_stayed: false,
-  })
-}
+import ./samples { day, flock, holding, part_trip, whole_trip }
 
 // Flock A stays at HA, and has been affected since day 0. B is first kept at HB, and so on.
 fn plan_for(others: [(Str, List<Report>)], limits: Limits) -> Plan {
@@ -21,7 +14,7 @@ fn plan_for(others: [(Str, List<Report>)], limits: Limits) -> Plan {
 
 // The flock spends a day on `via`, and then goes to `to`.
 fn outing(name: Str, via: Str, on: Int, to: Str) -> (Str, List<Report>) {
-  (name, trip("M1 H{name} {via}", on) + trip("M2 {via} {to}", on + 1))
+  (name, whole_trip("M1 H{name} {via}", on, on) + whole_trip("M2 {via} {to}", on + 1, on + 1))
 }
 
 fn describe(stops: [Stop]) -> List<Text> {
@@ -32,11 +25,11 @@ fn describe(stops: [Stop]) -> List<Text> {
 
 test "recorded chains come first, then fewer contacts, the earlier last contact and the name" {
   flocks = [
-    ("B", trip("M1 HB HA", 1)[..1] + trip("M2 HA bay", 2)),
+    ("B", whole_trip("M1 HB HA", 1, 1)[..1] + whole_trip("M2 HA bay", 2, 2)),
     outing("C", "shore", 4, "croft"),
     outing("D", "HA", 9, "park"),
     outing("E", "HA", 9, "hill"),
-    ("F", outing("F", "HA", 2, "shore").1 + trip("M3 shore wood", 20)),
+    ("F", outing("F", "HA", 2, "shore").1 + whole_trip("M3 shore wood", 20, 20)),
   ]
   plan = plan_for(flocks, Limits { visits: 4 })
   expect describe(plan.visits) == ["HA: A", "wood: F", "hill: E", "park: D"]
@@ -54,7 +47,7 @@ test "a holding goes by its best flock" {
 }
 
 test "a holding goes under the first heading that fits" {
-  lambs = trip("M1 HB HA", 1).map(report => Report { ..report, some_stayed: true })
+  lambs = part_trip("M1 HB HA", 1, 1)
   both: List<Holding> = [holding("HB"), holding("HA")]
 
   far = plan_for([("B", lambs)], Limits { visits: 1, off_island: both })

@@ -1,14 +1,18 @@
-// Short ways to write reports in tests. Times are in days from 1 October 2026.
+// Short ways to write reports and stays in tests. A date is a day of October 2026, and carries on
+// past either end of it, so 0 is 30 September.
 import ./moves { Animals, Document, Event, Flock, Holding, Report }
 import ./registers { Record }
 import ./stays { Stay }
 import ./survey { History }
 
-pub fn day(number: Int) -> Moment { Moment.from_seconds(1_790_812_800) + 24h * number }
+pub fn day(date: Int) -> Moment { Moment.from_seconds(1_790_726_400) + 24h * date }
+pub fn october(date: Int, hour: Int) -> Moment { day(date) + 1h * hour }
 
 pub fn flock(name: Str) -> Flock { Flock.of(name) else panic("a test's names are valid") }
 pub fn holding(name: Str) -> Holding { Holding.of(name) else panic("a test's names are valid") }
 pub fn document(name: Str) -> Document { Document.of(name) else panic("a test's names are valid") }
+
+// ## Reports
 
 // Reads a route such as "M1 croft mart", which is a document and the holdings that it joins.
 fn report(event: Event, route: Str, at: Moment, animals: Animals) -> Report {
@@ -33,6 +37,49 @@ pub fn arrival(route: Str, at: Moment, animals: Animals = 40) -> Report {
 }
 
 pub fn from_market(take original: Report) -> Report { Report { ..original, register: :market } }
+
+pub fn all_from_market(reports: [Report]) -> List<Report> {
+  reports.map(original => from_market(original))
+}
+
+pub fn saying(some_stayed: Bool?, reports: [Report]) -> List<Report> {
+  reports.map(original => Report { ..original, some_stayed })
+}
+
+pub fn none_stayed(reports: [Report]) -> List<Report> { saying(false, reports) }
+pub fn part_of_flock(reports: [Report]) -> List<Report> { saying(true, reports) }
+
+// ## Moves
+//
+// The farm register reports both ends. Of each three, the first doesn't give `some_stayed`.
+
+// From midnight on one date to midnight on another, so that moves can tie or overlap.
+pub fn trip(route: Str, left: Int, came: Int, animals: Animals = 40) -> List<Report> {
+  [departure(route, day(left), animals), arrival(route, day(came), animals)]
+}
+
+pub fn whole_trip(route: Str, left: Int, came: Int, animals: Animals = 40) -> List<Report> {
+  none_stayed(trip(route, left, came, animals))
+}
+
+pub fn part_trip(route: Str, left: Int, came: Int, animals: Animals = 40) -> List<Report> {
+  part_of_flock(trip(route, left, came, animals))
+}
+
+// From 08:00 to 09:00 on one date.
+pub fn went(route: Str, date: Int, animals: Animals = 40) -> List<Report> {
+  [departure(route, october(date, 8), animals), arrival(route, october(date, 9), animals)]
+}
+
+pub fn all_went(route: Str, date: Int, animals: Animals = 40) -> List<Report> {
+  none_stayed(went(route, date, animals))
+}
+
+pub fn some_went(route: Str, date: Int, animals: Animals = 40) -> List<Report> {
+  part_of_flock(went(route, date, animals))
+}
+
+// ## Stays
 
 pub fn history(name: Str, home: Holding?, reports: [Report], now: Moment) -> History {
   History(flock(name), [Record { flock: flock(name), first_holding: home, reports }], now)

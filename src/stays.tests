@@ -1,5 +1,7 @@
 import time
-import ./samples { arrival, day, departure, flock, from_market, holding }
+import ./samples {
+  all_from_market, arrival, day, departure, flock, from_market, holding, part_trip, trip,
+}
 
 fn day_of(at: Moment) -> Text {
   if at == dawn { "" } else { "{time.days_between(time.date(day(0)), time.date(at))}" }
@@ -20,21 +22,13 @@ fn stays_after(reports: [Report]) -> Text {
   describe(reconstruct(flock("A"), [holding("croft")], moves.join(reports), day(99)))
 }
 
-fn trip(route: Str, from_day: Int, to_day: Int) -> List<Report> {
-  [departure(route, day(from_day)), arrival(route, day(to_day))]
-}
-
-fn part_trip(route: Str, from_day: Int, to_day: Int) -> List<Report> {
-  trip(route, from_day, to_day).map(report => Report { ..report, some_stayed: true })
-}
-
 expect stays_after([]) == "croft ..99"
 
 test "departures are joined to arrivals, in whatever order they're reported" {
   reports = trip("M1 croft hill", 1, 2) + trip("M2 hill croft", 5, 6) + trip("M3 croft hill", 8, 9)
   expected = "croft ..1, croft 6..8, hill 2..5, hill 9..99"
   expect stays_after(reports) == expected and stays_after(reports.reversed()) == expected
-  expect stays_after(reports + reports.map(report => from_market(report))) == expected
+  expect stays_after(reports + all_from_market(reports)) == expected
 }
 
 test "a missing arrival leaves the flock possibly there, from when it set out" {
@@ -221,7 +215,7 @@ test "a flock is possible at both ends of a move of over 7 days, between its nea
 }
 
 test "each stay says what puts the flock there" {
-  few = [departure("M2 hill park", day(20), 5), arrival("M2 hill park", day(21), 5)]
+  few = trip("M2 hill park", 20, 21, animals: 5)
   reports = trip("M1 croft hill", 1, 10) + few + trip("M3 shore mart", 30, 31)
   found = samples.history("A", holding("croft"), reports, day(99)).stays
   by_basis = found.group_by(stay => stay.basis)
@@ -264,16 +258,12 @@ test "however jumbled the reports, the flock is somewhere now, and wherever it w
   }
 }
 
-fn ten(reports: [Report], some_stayed: Bool? = none) -> List<Report> {
-  reports.map(report => Report { ..report, animals: 10, some_stayed })
-}
-
 test "lots that overtake each other on the road are only possible between their departures" {
   sale = part_trip("M1 croft mart", 1, 1)
-    + ten(trip("M2 mart hill", 2, 8))
-    + ten(trip("M3 mart hill", 3, 7), some_stayed: true)
-    + ten(trip("M4 mart hill", 4, 6))
-    + ten(trip("M5 mart hill", 5, 5))
+    + trip("M2 mart hill", 2, 8, animals: 10)
+    + part_trip("M3 mart hill", 3, 7, animals: 10)
+    + trip("M4 mart hill", 4, 6, animals: 10)
+    + trip("M5 mart hill", 5, 5, animals: 10)
   found = samples.history("A", holding("croft"), sale, day(99)).stays
   possible = found.filter(stay => stay.doubt is not none)
   expect possible.all(stay => stay.holding == holding("mart") and stay.doubt == :shortfall)

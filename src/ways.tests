@@ -1,5 +1,7 @@
 import ./moves { Report }
-import ./samples { arrival, day, departure, from_market, holding }
+import ./samples {
+  all_from_market, arrival, day, departure, from_market, holding, none_stayed, trip,
+}
 
 fn day_of(at: Moment) -> Text {
   if at == stays.dawn { "" } else { "{(at - day(0)).seconds() / 86_400}" }
@@ -19,10 +21,6 @@ fn ways_to(place: Str, reports: [Report], is_home_named: Bool = true) -> Text {
     .filter(lot => lot.stay.holding == holding(place))
     .flat_map(lot => lot.ways_in.map(way => describe(way)))
   Set.of(found).keys().join(", ")
-}
-
-fn trip(route: Str, from_day: Int, to_day: Int) -> List<Report> {
-  [departure(route, day(from_day)), arrival(route, day(to_day))]
 }
 
 test "a move is a way to its destination, and not back" {
@@ -65,8 +63,7 @@ test "so did those that it may have left behind" {
 
 test "a second sale from home only shows that sheep came back if the first took them all" {
   sales = trip("M1 croft mart", 1, 2) + trip("M2 croft mart", 5, 6)
-  expect ways_to("croft", sales.map(report => Report { ..report, some_stayed: false }))
-    == "unreported"
+  expect ways_to("croft", none_stayed(sales)) == "unreported"
   expect ways_to("croft", sales) == ""
-  expect ways_to("croft", sales.map(report => from_market(report))) == ""
+  expect ways_to("croft", all_from_market(sales)) == ""
 }
