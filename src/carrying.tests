@@ -1,11 +1,11 @@
 import ./island { Island }
 import ./moves { Report }
 import ./samples {
-  arrival, day, departure, flock, from_market, holding, part_trip, saying, trip, whole_trip,
+  arrival, day, day_of, departure, flock, from_market, holding, part_trip, saying, trip, whole_trip,
 }
 
 fn link_text(link: Link) -> Text? {
-  on = (link.onset.at - day(0)).seconds() / 86_400
+  on = day_of(link.onset.at)
   match link.way {
     :contact => "{link.source.stay.flock}>{link.target.stay.flock} {on}"
     :move(passage) => "{passage.document} {on}"
@@ -112,19 +112,11 @@ test "a flock that turns up with no move carries it there once any of its sheep 
 // ## Generated islands
 
 fn Island.lots(self, loses_reports: Bool) -> List<Lot> {
-  now = day(island.today)
-  var lots = List<Lot>()
-  for number in 0..island.flock_count {
-    first = holding("H{island.first_holding(number)}")
-    lots.append(samples.history("F{number}", first, @reports(number, loses_reports), now).lots())
-  }
-
-  lots
+  @histories(loses_reports).flat_map(history => history.lots())
 }
 
 fn Island.carriers(self, loses_reports: Bool) -> List<Carrier> {
-  inquiry = Inquiry { flock: flock("F0"), since: day(@since), window: 24h * @window }
-  carriers(inquiry, @lots(loses_reports), day(island.today))
+  carriers(@inquiry(), @lots(loses_reports), day(island.today))
 }
 
 fn place_of(carrier: Carrier) -> Text { "{carrier.lot.stay.holding} {carrier.lot.stay.flock}" }
@@ -133,7 +125,7 @@ test "with every report in, it's carried just where and when the sheep took it" 
   found = world.carriers(loses_reports: false)
   lines = found.map(carrier => {
     since = carrier.chain.last()?.onset.at else day(world.since)
-    "{place_of(carrier)} {(since - day(0)).seconds() / 86_400}"
+    "{place_of(carrier)} {day_of(since)}"
   })
 
   expect Set.of(lines) == world.carried()

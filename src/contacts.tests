@@ -1,8 +1,4 @@
-import ./samples { day, flock, holding }
-
-fn stay(name: Str, place: Str, start: Int, end: Int) -> Stay {
-  Stay { flock: flock(name), holding: holding(place), start: day(start), end: day(end) }
-}
+import ./samples { day, flock, stay }
 
 // Flock A has been affected since day 10.
 fn spread_over(grazing: [Stay], window: Duration = 0s) -> Spread {

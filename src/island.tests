@@ -1,7 +1,9 @@
 // A small generated island, for tests. It knows where the sheep really were, and works out who is
 // at risk one day at a time, with none of the program's code.
+import ./contacts { Inquiry }
 import ./moves { Report }
-import ./samples { arrival, day, departure, from_market }
+import ./samples { arrival, day, departure, from_market, holding }
+import ./survey { History }
 
 // Flock N starts on holding N, but for the last two, which share one.
 pub const flock_count = 5
@@ -144,6 +146,8 @@ pub fn Island.carried(self, abattoirs: [Int] = []) -> Set<Text> {
   Set.of(carried_since.map(((flock, place), since) => "H{place} F{flock} {since}"))
 }
 
+// ## What the program is given
+
 fn as_told_by(witness: Witness, report: Report) -> List<Report> {
   match witness {
     :farm => [report]
@@ -188,4 +192,15 @@ pub fn Island.moves(self, flock: Int, loses_reports: Bool) -> List<List<Report>>
 
 pub fn Island.reports(self, flock: Int, loses_reports: Bool) -> List<Report> {
   @moves(flock, loses_reports).flat_map(reports => copy reports)
+}
+
+pub fn Island.histories(self, loses_reports: Bool) -> List<History> {
+  List.filled_by(flock_count, number => {
+    home = holding("H{first_holding(number)}")
+    samples.history("F{number}", home, @reports(number, loses_reports), day(today))
+  })
+}
+
+pub fn Island.inquiry(self) -> Inquiry {
+  Inquiry { flock: samples.flock("F0"), since: day(@since), window: 24h * @window }
 }

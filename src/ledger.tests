@@ -1,9 +1,8 @@
 // One flock's moves, a day apart, with any counts and from either register. The model keeps a
 // ledger for each holding, by the rules' own words, and has to agree with the program on every day.
 import ./moves { Report }
-import ./samples { arrival, day, departure, from_market, holding }
+import ./samples { Place, arrival, day, departure, from_market, holding }
 
-type Place = croft | hill | mart
 type Few = Int where 0 <= it <= 22
 
 data Trip {

@@ -1,11 +1,8 @@
-import time
 import ./moves { Animals, Report }
 import ./samples {
-  all_from_market, all_went, arrival, day, departure, flock, from_market, holding, october, saying,
-  some_went, went,
+  all_from_market, all_went, arrival, day, day_of, departure, flock, from_market, holding, october,
+  saying, some_went, went,
 }
-
-fn day_of(at: Moment) -> Int { time.days_between(time.date(day(0)), time.date(at)) }
 
 // The added stays and the shortfalls of a flock from the croft, as of day 99.
 fn left_by(reports: [Report], homes: [Str] = ["croft"]) -> Text {

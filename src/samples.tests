@@ -1,12 +1,18 @@
 // Short ways to write reports and stays in tests. A date is a day of October 2026, and carries on
 // past either end of it, so 0 is 30 September.
-import ./moves { Animals, Document, Event, Flock, Holding, Report }
+import time
+import ./moves { Animals, Document, Event, Flock, Holding, Register, Report }
 import ./registers { Record }
-import ./stays { Stay }
+import ./stays { Doubt, Stay }
 import ./survey { History }
 
 pub fn day(date: Int) -> Moment { Moment.from_seconds(1_790_726_400) + 24h * date }
 pub fn october(date: Int, hour: Int) -> Moment { day(date) + 1h * hour }
+
+// This is empty for the start of a stay that has no beginning.
+pub fn day_of(at: Moment) -> Text {
+  if at == stays.dawn { "" } else { "{time.days_between(time.date(day(0)), time.date(at))}" }
+}
 
 pub fn flock(name: Str) -> Flock { Flock.of(name) else panic("a test's names are valid") }
 pub fn holding(name: Str) -> Holding { Holding.of(name) else panic("a test's names are valid") }
@@ -79,7 +85,36 @@ pub fn some_went(route: Str, date: Int, animals: Animals = 40) -> List<Report> {
   part_of_flock(went(route, date, animals))
 }
 
+// ## Jumbled reports
+
+pub type Place = croft | hill | mart
+pub type Small = Int where 0 <= it <= 5
+
+// Any report at all. It has few choices, so that several of them tie and contradict each other.
+pub data Jumble {
+  register: Register,
+  number: Small,
+  event: Event,
+  from: Place,
+  to: Place,
+  when: Small,
+  animals: Animals,
+  some_stayed: Bool?,
+}
+
+pub fn Jumble.report(self) -> Report {
+  plain = arrival("M{@number} {@from.name} {@to.name}", day(4 * @when), @animals)
+  Report { ..plain, register: @register, event: @event, some_stayed: @some_stayed }
+}
+
+// The last of a jumble's dates is after this.
+pub const jumbles_now = day(16)
+
 // ## Stays
+
+pub fn stay(name: Str, place: Str, start: Int, end: Int, doubt: Doubt? = none) -> Stay {
+  Stay { flock: flock(name), holding: holding(place), start: day(start), end: day(end), doubt }
+}
 
 pub fn history(name: Str, home: Holding?, reports: [Report], now: Moment) -> History {
   History(flock(name), [Record { flock: flock(name), first_holding: home, reports }], now)

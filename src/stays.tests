@@ -1,10 +1,6 @@
-import time
 import ./samples {
-  all_from_market, arrival, day, departure, flock, from_market, holding, part_trip, trip,
-}
-
-fn day_of(at: Moment) -> Text {
-  if at == dawn { "" } else { "{time.days_between(time.date(day(0)), time.date(at))}" }
+  Jumble, all_from_market, arrival, day, day_of, departure, flock, from_market, holding,
+  jumbles_now, part_trip, trip,
 }
 
 fn describe(stays: [Stay]) -> Text {
@@ -226,29 +222,11 @@ test "each stay says what puts the flock there" {
   expect describe(by_basis[:turned_up]) == "shore ..30 no_arrival"
 }
 
-type Place = croft | hill | mart
-type Small = Int where 0 <= it <= 5
-
-data Jumble {
-  number: Small,
-  is_arrival: Bool,
-  from: Place,
-  to: Place,
-  day: Small,
-  some_stayed: Bool,
-}
-
 test "however jumbled the reports, the flock is somewhere now, and wherever it was seen" (
   jumbles: List<Jumble>,
 ) {
-  now = day(4)
-  reports = jumbles.map(jumble => {
-    route = "M{jumble.number} {jumble.from.name} {jumble.to.name}"
-    at = day(jumble.day)
-    report = if jumble.is_arrival { arrival(route, at) } else { departure(route, at) }
-    Report { ..report, some_stayed: jumble.some_stayed }
-  })
-
+  now = jumbles_now
+  reports = jumbles.map(jumble => jumble.report())
   stays = reconstruct(flock("A"), [], moves.join(reports), now)
   expect reports.is_empty() or stays.any(stay => stay.end == now)
   expect stays.all(stay => stay.start <= stay.end <= now)

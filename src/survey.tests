@@ -1,24 +1,4 @@
-import ./moves { Animals, Event, Report }
-import ./samples { arrival, day, flock, holding }
-
-type Place = croft | hill | mart
-type Small = Int where 0 <= it <= 5
-
-data Jumble {
-  register: Register,
-  number: Small,
-  event: Event,
-  from: Place,
-  to: Place,
-  when: Small,
-  animals: Animals,
-  some_stayed: Bool?,
-}
-
-fn Jumble.report(self) -> Report {
-  plain = arrival("M{@number} {@from.name} {@to.name}", day(4 * @when), @animals)
-  Report { ..plain, register: @register, event: @event, some_stayed: @some_stayed }
-}
+import ./samples { Jumble, Place, day, flock, holding, jumbles_now }
 
 // A flock that's listed on a holding is possible there at all times if it has no stay there. So an
 // added stay on any other holding would shorten the list.
@@ -26,7 +6,7 @@ test "however jumbled the reports, time is only added where the flock already ha
   jumbles: List<Jumble>,
   home: Place?,
 ) {
-  now = day(16)
+  now = jumbles_now
   first = home.map(place => holding(place.name))
   history = samples.history("A", first, jumbles.map(jumble => jumble.report()), now)
   first_holdings: List<Holding> = if first is some(name) { [name] } else { [] }
@@ -45,7 +25,7 @@ test "and it's on its first holding at all times, until a move off it says that 
   emptying =
     reports.filter(report => report.some_stayed == false).map(report => copy report.document)
   cleared = reports.filter(report => report.from == first and emptying.has(report.document))
-  found = samples.history("A", first, reports, day(16)).stays
+  found = samples.history("A", first, reports, jumbles_now).stays
   for on in -1..=16 {
     if cleared.all(report => day(on) <= report.at) {
       expect found.any(stay => stay.holding == first and stay.start <= day(on) <= stay.end)

@@ -1,10 +1,5 @@
 import ./island { Island }
-import ./samples { day, flock, holding }
-import ./stays { Doubt }
-
-fn stay(name: Str, place: Str, start: Int, end: Int, doubt: Doubt? = none) -> Stay {
-  Stay { flock: flock(name), holding: holding(place), start: day(start), end: day(end), doubt }
-}
+import ./samples { day, flock, stay }
 
 // Flock A has been affected since day 0, and it's now day 99.
 fn visits_for(grazing: [Stay]) -> List<Text> {
@@ -52,19 +47,11 @@ test "an earlier possible contact doesn't hide a recorded one" {
 }
 
 fn Island.grazing(self, loses_reports: Bool) -> List<Stay> {
-  now = day(island.today)
-  var grazing = List<Stay>()
-  for number in 0..island.flock_count {
-    first = holding("H{island.first_holding(number)}")
-    grazing.extend(samples.history("F{number}", first, @reports(number, loses_reports), now).stays)
-  }
-
-  grazing
+  @histories(loses_reports).flat_map(history => copy history.stays)
 }
 
 fn Island.list(self, loses_reports: Bool) -> List<Visit> {
-  inquiry = Inquiry { flock: flock("F0"), since: day(@since), window: 24h * @window }
-  make_list(inquiry, @grazing(loses_reports), day(island.today))
+  make_list(@inquiry(), @grazing(loses_reports), day(island.today))
 }
 
 fn Island.findings(self, loses_reports: Bool) -> List<Finding> {

@@ -1,10 +1,6 @@
 import ./moves { Report }
 import ./samples {
-  all_from_market, arrival, day, departure, from_market, holding, none_stayed, trip,
-}
-
-fn day_of(at: Moment) -> Text {
-  if at == stays.dawn { "" } else { "{(at - day(0)).seconds() / 86_400}" }
+  all_from_market, arrival, day, day_of, departure, from_market, holding, none_stayed, trip,
 }
 
 fn describe(way: Way) -> Text {
