@@ -9,15 +9,19 @@ import ./island { HoldingNumber, Island }
 import ./moves { Animals, Report }
 import ./samples {
   all_from_market, all_went, arrival, day, departure, from_market, none_stayed, october,
-  part_of_flock, some_went, went,
+  part_of_flock, some_went, went, years_ago,
+}
+import ./scenes/flocks { handed_over, kept, market_day, to_mart_and_home, trace_ard }
+import ./scenes/reading {
+  flocks_listed, holdings_in, holdings_named, list_in, outline, paperwork_in, visits_in,
 }
 
 // ## The fake registers
 
 // Only the farm register knows where a flock was first kept.
-data FakeFlock { name: Text, home: Text, reports: List<Report> = [] }
+pub data FakeFlock { name: Text, home: Text, reports: List<Report> = [] }
 
-shared type FakeRegisters { flocks: List<FakeFlock> = [] }
+pub shared type FakeRegisters { flocks: List<FakeFlock> = [] }
 
 fn FakeFlock.reports_in(self, register: Str) -> List<Report> {
   @reports.filter(report => report.register.name == register)
@@ -35,7 +39,7 @@ fn report_json(report: Report) -> Text {
   reply.finish()
 }
 
-fn moves_json(flocks: [FakeFlock], register: Str, name: Str) -> Text {
+pub fn moves_json(flocks: [FakeFlock], register: Str, name: Str) -> Text {
   known = flocks.filter(flock => flock.name == name)
   reports = known.flat_map(flock => flock.reports_in(register)).map(report => report_json(report))
   var reply = json.object().put("flock", name).raw_list("reports", reports)
@@ -53,7 +57,7 @@ fn flocks_json(flocks: [FakeFlock], register: Str, place: Str) -> Text {
   json.object().put("holding", place).put("flocks", listed.map(flock => copy flock.name)).finish()
 }
 
-FakeRegisters is Peers {
+pub FakeRegisters is Peers {
   fn respond(edit self, request: PeerRequest) -> FakeResponse {
     if request.route is ["GET", "moves"] and request.query.get("flock") is some(name) {
       return FakeResponse { body: moves_json(@flocks, request.peer, name) }
@@ -67,62 +71,33 @@ FakeRegisters is Peers {
   }
 }
 
+// ## Running the command
+
 with scenarios
 with Peers = FakeRegisters {}
 
-fn with_registers(flocks: [FakeFlock], tokens: [Str] = [], scene: fn()) {
+pub fn with_registers(flocks: [FakeFlock], tokens: [Str] = [], scene: fn()) {
   Peers.flocks = copy flocks
   urls: [Str] = ["FARM_URL={peer_address("farm")}", "MARKET_URL={peer_address("market")}"]
   scenarios.run(main, autostart: false, settings: urls + tokens, scene)
 }
 
+// Returns what's printed about flock A.
+pub fn list_for(flocks: [FakeFlock], options: Str = "--window 0") -> Text {
+  var printed = ""
+  with_registers(flocks, scene: () => {
+    run = run_command("A --since 2026-10-01 {options}")
+    expect run.exit_code == 0
+    printed = run.stdout
+  })
+
+  printed
+}
+
+pub const nine_visits = "--window 0 --visits 9"
+pub const at_works = "--window 0 --abattoir Works"
+
 // ## A market day
-
-// The farm register has the whole flock leaving, and the market's has it arriving an hour later.
-fn handed_over(route: Str, left: Moment) -> List<Report> {
-  none_stayed([departure(route, left), from_market(arrival(route, left + 1h))])
-}
-
-// ARD goes to the mart and back, and the registers disagree on how many got there. It meets BAL,
-// which goes on to the common, and CUL, whose arrival nobody reported. DUN comes to the common
-// after BAL has left. EAS never leaves BAL's old home, and FAR never leaves CUL's new one.
-fn market_day() -> List<FakeFlock> {
-  [
-    FakeFlock {
-      name: "ARD",
-      home: "Ardmore",
-      reports: [
-        Report { ..departure("M1 Ardmore Mart", october(3, 8)), some_stayed: false },
-        arrival("M1 Ardmore Mart", october(3, 9)),
-        from_market(arrival("M1 Ardmore Mart", october(3, 9), 38)),
-        from_market(departure("M2 Mart Ardmore", october(3, 15))),
-        arrival("M2 Mart Ardmore", october(3, 16)),
-      ],
-    },
-    FakeFlock {
-      name: "BAL",
-      home: "Balnahard",
-      reports: handed_over("M3 Balnahard Mart", october(3, 10))
-        + handed_over("M4 Mart Common", october(3, 14))
-        + handed_over("M5 Common 79/101/0001", october(5, 0)),
-    },
-    FakeFlock {
-      name: "CUL",
-      home: "Culaig",
-      reports: handed_over("M6 Culaig Mart", october(3, 7))[..1]
-        + handed_over("M7 Mart Farr&Sons", october(3, 12)),
-    },
-    FakeFlock {
-      name: "DUN",
-      home: "Dunan",
-      reports: handed_over("M8 Dunan Common", october(12, 0)),
-    },
-    FakeFlock { name: "EAS", home: "Balnahard" },
-    FakeFlock { name: "FAR", home: "Farr&Sons" },
-  ]
-}
-
-const trace_ard = "ARD --since 2026-10-01 --window 14"
 
 test "the list for a market day" {
   with_registers(market_day(), scene: () => {
@@ -337,32 +312,6 @@ test "the complaint may have begun today" {
 
 // ## Papers that leave sheep behind
 
-fn years_ago(years: Int, reports: [Report]) -> List<Report> {
-  reports.map(report => Report { ..report, at: report.at - 24h * 365 * years })
-}
-
-// Flock A is first kept at HA, B at HB, and so on.
-fn kept(name: Str, reports: [Report]) -> FakeFlock { FakeFlock { name, home: "H{name}", reports } }
-
-// Returns what's printed about flock A.
-fn list_for(flocks: [FakeFlock], options: Str = "--window 0") -> Text {
-  var printed = ""
-  with_registers(flocks, scene: () => {
-    run = run_command("A --since 2026-10-01 {options}")
-    expect run.exit_code == 0
-    printed = run.stdout
-  })
-
-  printed
-}
-
-fn holdings_in(printed: Str) -> Text {
-  visits_in(printed)
-    .lines()
-    .filter_map(line => if line[0].is_digit() { line.cut(' ').1 } else { none })
-    .join(", ")
-}
-
 // 200 of A go to the hill, and B comes to it after they should have left.
 fn hill_grazing(returns: [Report]) -> List<FakeFlock> {
   [kept("A", all_went("M1 HA Hill", 2, 200) + returns), kept("B", all_went("M1 HB Hill", 20))]
@@ -507,10 +456,6 @@ test "a move may take exactly 7 days" {
 
 // ## Plans
 
-fn to_mart_and_home(name: Str) -> FakeFlock {
-  kept(name, all_went("{name}1 H{name} Mart", 2) + all_went("{name}2 Mart H{name}", 3))
-}
-
 // B's lambs meet A at the mart. N shares B's home, and never moves.
 fn autumn_sale(onward: [Report]) -> List<FakeFlock> {
   [
@@ -521,17 +466,6 @@ fn autumn_sale(onward: [Report]) -> List<FakeFlock> {
 }
 
 fn sold() -> List<Report> { all_went("B2 Mart Buyer", 3) }
-
-const nine_visits = "--window 0 --visits 9"
-
-// The plan's headings and holdings, without its flocks and chains.
-fn outline(printed: Str) -> Text {
-  printed.cut_text("\nMoves of").0
-    .lines()[2..]
-    .filter(line => not line.is_empty() and (not line.starts_with(" ") or line.starts_with("  H")))
-    .map(line => line.trim())
-    .join(" / ")
-}
 
 test "a croft whose lambs never came home is linked by flock name only" {
   expect list_for(autumn_sale(sold()), nine_visits) == """
@@ -700,8 +634,6 @@ test "so does one through a move that may have left later than it's dated" {
 }
 
 // ## Abattoirs
-
-const at_works = "--window 0 --abattoir Works"
 
 // Part of B goes to Works on 10 September, and part of A on 2 October.
 fn lambs_to_works() -> List<FakeFlock> {
@@ -1095,22 +1027,6 @@ test "nothing that's printed depends on the order in which a register answers" (
 
 // ## Generated islands
 
-// The printed visits, without the sections that follow them.
-fn visits_in(printed: Str) -> Text {
-  printed.split_text("\n\n").filter(section => section[0].is_digit()).join("\n")
-}
-
-// Reads a printed list back, as a line such as "H2 F1" for each flock.
-fn flocks_listed(printed: Str) -> Set<Text> {
-  var listed = Set<Text>(), place = ""
-  for line in visits_in(printed).lines() {
-    if line.words().list() is [_, name, "(recorded)" | "(possible)"] { place = name }
-    if line.starts_with("  F") { listed.add("{place} {line.trim().cut(',').0}") }
-  }
-
-  listed
-}
-
 fn question(world: Island) -> Text {
   "F0 --since {time.date(day(world.since))} --window {world.window}"
 }
@@ -1181,23 +1097,6 @@ test "each chain that it prints runs forward, from the affected flock to the lis
       expect carrier == "F{entry.cut(',').0}"
     }
   })
-}
-
-// The holdings of a list or a plan, in order of name.
-fn holdings_named(printed: Str) -> List<Text> {
-  names: List<Text> = printed.lines().filter_map(line => match line.words().list() {
-    [_, name, "(recorded)" | "(possible)"] => Text(name)
-    [name, ..] if line.starts_with("  H") => Text(name.trim_suffix(":"))
-    else => none
-  })
-
-  names.sorted()
-}
-
-fn paperwork_in(printed: Str) -> List<Str> {
-  headings = ["Moves of", "Discrepancies", "Arrivals not found"]
-  printed.split_text("\n\n")
-    .filter(section => headings.any(heading => section.starts_with(heading)))
 }
 
 test "a plan has the list's holdings and paperwork, and hides no sheep that carry it" (
@@ -1424,9 +1323,6 @@ test "if neither register answers, the flock isn't called unknown" {
     expect run.stderr.contains("farm register, about ARD") and not run.stderr.contains("knows")
   })
 }
-
-// What follows the first line, which has the time of the run.
-fn list_in(printed: Str) -> Text { printed.lines()[1..].join("\n") }
 
 test "whatever the network does, the list is whole or says that it isn't" {
   set_time_limit(120s)

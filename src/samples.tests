@@ -55,6 +55,10 @@ pub fn saying(some_stayed: Bool?, reports: [Report]) -> List<Report> {
 pub fn none_stayed(reports: [Report]) -> List<Report> { saying(false, reports) }
 pub fn part_of_flock(reports: [Report]) -> List<Report> { saying(true, reports) }
 
+pub fn years_ago(years: Int, reports: [Report]) -> List<Report> {
+  reports.map(report => Report { ..report, at: report.at - 24h * 365 * years })
+}
+
 // ## Moves
 //
 // The farm register reports both ends. Of each three, the first doesn't give `some_stayed`.
