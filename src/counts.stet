@@ -4,8 +4,9 @@
 //   before them. Its count never starts again, since even a few sheep can make up a move.
 // - tallies.stet asks whether too many were left to drop the holding. It comes after the stays, and
 //   its count starts again whenever they agree that the flock is clear.
-import ./moves { Document, Flock, Holding, Move }
-import ./stays { Span, Stay }
+import ./legs { Span, legs_of }
+import ./moves { Document, Holding, Move }
+import ./stays { Stay }
 
 // ## What each move counts for
 
@@ -26,7 +27,7 @@ pub data Departure {
 // If the reports name different destinations, the sheep count once on each.
 fn arrivals_by(move: Move, now: Moment) -> List<Arrival> {
   animals = move.reports.map(report => report.animals).min() else panic("a move has reports")
-  var legs = stays.legs_of(move, now).sorted_by(leg => (Text(leg.to), leg.there_from()))
+  var legs = legs_of(move, now).sorted_by(leg => (Text(leg.to), leg.there_from()))
   legs.dedup_by(leg => copy leg.to)
   legs.map(leg => Arrival { holding: leg.to, at: leg.there_from(), span: leg.span, animals })
 }
@@ -38,7 +39,7 @@ fn rest_after(move: Move) -> Rest {
 
 // A move that may have started on either of two holdings accounts for the sheep of neither.
 fn departure_by(move: Move, now: Moment) -> Departure? {
-  leg = try stays.legs_of(move, now).first_where(leg => not leg.is_origin_disputed)
+  leg = try legs_of(move, now).first_where(leg => not leg.is_origin_disputed)
   Departure {
     holding: leg.from,
     document: move.document,

@@ -130,3 +130,32 @@ pub fn Move.discrepancies(self, now: Moment) -> List<Discrepancy> {
 
   Discrepancy.all.filter(discrepancy => @has(discrepancy, now))
 }
+
+// ## What the reports show, for claims
+
+pub spec fn never_arrived(move: Move, now: Moment) -> Bool {
+  every report in move.reports { report.event is :departure or report.at > now }
+}
+
+pub spec fn shows_departure(move: Move, holding: Holding, at: Moment) -> Bool {
+  any report in move.reports {
+    report.event is :departure and report.from == holding and report.at == at
+  }
+}
+
+pub spec fn shows_arrival(move: Move, holding: Holding, at: Moment) -> Bool {
+  (every report in move.reports { report.to == holding })
+    and any report in move.reports { report.event is :arrival and report.at == at }
+}
+
+// Every report agrees that no sheep were left on the holding, and one of them has this time.
+pub spec fn takes_all_off(move: Move, holding: Holding, at: Moment, now: Moment) -> Bool {
+  at <= now
+    and (every report in move.reports { report.from == holding and report.some_stayed != true })
+    and any report in move.reports { report.at == at }
+}
+
+// No report has the move under way before this time.
+pub spec fn is_no_sooner_than(move: Move, at: Moment) -> Bool {
+  every report in move.reports { at <= report.at }
+}

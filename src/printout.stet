@@ -196,7 +196,7 @@ fn missing_arrival_text(flock: Flock, move: Move) -> Text { "{flock}, move {move
 
 fn missing_arrivals(flock: Flock, history: [Move], now: Moment) -> List<Text> {
   claim every move in history {
-    if stays.never_arrived(move, now) { result.has(missing_arrival_text(flock, move)) }
+    if moves.never_arrived(move, now) { result.has(missing_arrival_text(flock, move)) }
   }
 
   history

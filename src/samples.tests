@@ -120,6 +120,16 @@ pub fn stay(name: Str, place: Str, start: Int, end: Int, doubt: Doubt? = none) -
   Stay { flock: flock(name), holding: holding(place), start: day(start), end: day(end), doubt }
 }
 
+pub fn describe(all: [Stay]) -> Text {
+  all
+    .map(stay => {
+      doubt = if stay.doubt is some(why) { " {why.name}" } else { "" }
+      "{stay.holding} {day_of(stay.start)}..{day_of(stay.end)}{doubt}"
+    })
+    .sorted()
+    .join(", ")
+}
+
 pub fn history(name: Str, home: Holding?, reports: [Report], now: Moment) -> History {
   History(flock(name), [Record { flock: flock(name), first_holding: home, reports }], now)
 }

@@ -1,7 +1,11 @@
 // Reconstructs where one flock has grazed, from its moves. Wherever the reports leave room, a stay
 // is made as long as it could have been, since a stay that's too short could clear the flock.
 import ./later_lots { LaterLots }
-import ./moves { Document, Flock, Holding, Move, Report }
+import ./legs { Leg, Span, follows, is_drawn_from, legs_of }
+import ./moves {
+  Document, Flock, Holding, Move, Report, is_no_sooner_than, never_arrived, shows_arrival,
+  shows_departure, takes_all_off,
+}
 
 // Where a stay starts if nothing says when the flock came. It's before any date that can be read.
 pub const dawn: Moment = Moment.from_seconds(-100_000_000_000)
@@ -46,22 +50,6 @@ pub fn Stay.precedence(self, has_sure_lot: Bool) -> (Bool, Moment, Bool) {
 
 // ## What the stays have to say, in terms of the reports alone
 
-pub spec fn never_arrived(move: Move, now: Moment) -> Bool {
-  every report in move.reports { report.event is :departure or report.at > now }
-}
-
-// Every report agrees that no sheep were left on the holding, and one of them has this time.
-pub spec fn takes_all_off(move: Move, holding: Holding, at: Moment, now: Moment) -> Bool {
-  at <= now
-    and (every report in move.reports { report.from == holding and report.some_stayed != true })
-    and any report in move.reports { report.at == at }
-}
-
-// No report has the move under way before this time.
-spec fn is_no_sooner_than(move: Move, at: Moment) -> Bool {
-  every report in move.reports { at <= report.at }
-}
-
 // The stay is where the sheep were sent, and lasts until now, or until a later move takes them
 // off again. It covers their arrival. With none it's only possible, and starts when they had left.
 pub spec fn receives(stay: Stay, move: Move, sent: Report, history: [Move], now: Moment) -> Bool {
@@ -86,17 +74,6 @@ pub spec fn account_for(stays: [Stay], history: [Move], now: Moment) -> Bool {
   }
 }
 
-spec fn shows_departure(move: Move, holding: Holding, at: Moment) -> Bool {
-  any report in move.reports {
-    report.event is :departure and report.from == holding and report.at == at
-  }
-}
-
-spec fn shows_arrival(move: Move, holding: Holding, at: Moment) -> Bool {
-  (every report in move.reports { report.to == holding })
-    and any report in move.reports { report.event is :arrival and report.at == at }
-}
-
 // The registers show how the stay began, and how it ended if it has.
 spec fn is_vouched_for(
   stay: Stay,
@@ -108,45 +85,6 @@ spec fn is_vouched_for(
   ((is_first and stay.start == dawn)
       or any move in history { shows_arrival(move, stay.holding, stay.start) })
     and (stay.end == now or any move in history { shows_departure(move, stay.holding, stay.end) })
-}
-
-// No report has the move setting out after `left`, or arriving before `came`, and that's over a
-// week.
-pub spec fn is_long_on_the_road(move: Move, left: Report, came: Report, now: Moment) -> Bool {
-  left.event is :departure
-    and came.event is :arrival
-    and left.at + 24h * 7 < came.at <= now
-    and every report in move.reports {
-      if report.event is :arrival {
-        came.at <= report.at
-      } else {
-        report.at <= left.at or now < report.at
-      }
-    }
-}
-
-spec fn spans(stays: [Stay], holding: Holding, start: Moment, end: Moment) -> Bool {
-  any stay in stays {
-    stay.holding == holding and stay.start <= start and end <= stay.end
-  }
-}
-
-// The flock may have been at either end of such a move for all that time.
-pub spec fn bridge(stays: [Stay], move: Move, now: Moment) -> Bool {
-  every left in move.reports {
-    every came in move.reports {
-      if is_long_on_the_road(move, left, came, now) {
-        every report in move.reports {
-          spans(stays, report.from, left.at, came.at) and spans(stays, report.to, left.at, came.at)
-        }
-      }
-    }
-  }
-}
-
-pub proof fn still_bridge(some_stays: [Stay], all: [Stay], move: Move, now: Moment) {
-  require bridge(some_stays, move, now), every stay in some_stays { all.has(stay) }
-  claim bridge(all, move, now)
 }
 
 // Every stay is kept as it was, and any other is only possible.
@@ -161,105 +99,6 @@ pub spec fn is_somewhere(stays: [Stay], now: Moment) -> Bool {
 }
 
 // ## Working them out
-
-// The first and last times that are reported for a move.
-pub data Span { earliest: Moment, latest: Moment }
-
-// Two moves at the same instant could be in either order, so neither precedes the other.
-pub fn Span.precedes(self, other: Span) -> Bool {
-  @latest <= other.earliest and @earliest < other.latest
-}
-
-// A move from one holding to another. If a move's reports name different holdings, it has a leg for
-// each version, and all of them are followed. They share the move's times, since it happened once.
-pub data Leg {
-  document: Document,
-  from: Holding,
-  to: Holding,
-  span: Span,
-  departed: Moment?,
-  arrived: Moment?,
-  some_stayed: Bool,
-  is_disputed: Bool,
-  is_origin_disputed: Bool,
-}
-
-pub fn Leg.gone_by(self) -> Moment { @departed else @span.latest }
-
-fn Leg.arrives_first(self) -> Bool {
-  @arrived is some(at) and at < @gone_by() and @departed is not none
-}
-
-pub fn Leg.there_from(self) -> Moment { @arrived else @span.earliest }
-
-fn leg_of(move: Move, from: Holding, to: Holding, now: Moment) -> Leg {
-  claim is_drawn_from(result, move, now)
-  claim every sent in move.reports {
-    if sent.from == from and sent.to == to { follows(result, move, sent, now) }
-  }
-
-  on_route = move.reports.filter(report => report.from == from and report.to == to)
-
-  // A time in the future is a mistake, so it shows neither a departure nor an arrival.
-  dated = move.reports.filter(report => report.at <= now)
-  has_arrived = on_route.any(report => report.event is :arrival and report.at <= now)
-  times = dated.map(report => report.at)
-  Leg {
-    document: move.document,
-    from,
-    to,
-    span: Span { earliest: times.min() else dawn, latest: times.max() else now },
-    departed: moves.times_of(:departure, dated).max(),
-    arrived: if has_arrived { moves.times_of(:arrival, dated).min() } else { none },
-    some_stayed: move.reports.any(report => report.says_some_stayed()),
-    is_disputed: on_route.size < move.reports.size,
-    is_origin_disputed: move.reports.any(report => report.from != from),
-  }
-}
-
-spec fn follows(leg: Leg, move: Move, sent: Report, now: Moment) -> Bool {
-  leg.to == sent.to
-    and leg.document == move.document
-    and (if sent.at <= now { sent.at <= leg.span.latest })
-    and (if sent.at <= now and sent.event is :arrival { leg.there_from() <= sent.at })
-    and if never_arrived(move, now) {
-      leg.arrived is none and if sent.at <= now { leg.span.earliest <= sent.at }
-    }
-}
-
-// The leg says nothing that the move's reports don't.
-spec fn is_drawn_from(leg: Leg, move: Move, now: Moment) -> Bool {
-  (if leg.empties(leg.from) and leg.gone_by() != now {
-    takes_all_off(move, leg.from, leg.gone_by(), now)
-      and leg.span.earliest <= leg.gone_by()
-      and is_no_sooner_than(move, leg.span.earliest)
-  })
-    and (if leg.departed is some(at) and not leg.is_origin_disputed {
-      shows_departure(move, leg.from, at)
-    })
-    and if leg.arrived is some(at) and not leg.is_disputed { shows_arrival(move, leg.to, at) }
-}
-
-pub fn legs_of(move: Move, now: Moment) -> List<Leg> {
-  claim every sent in move.reports {
-    any leg in result { follows(leg, move, sent, now) }
-  }
-
-  claim every leg in result { is_drawn_from(leg, move, now) }
-
-  var legs = List<Leg>()
-  for report in move.reports {
-    leg = leg_of(move, report.from, report.to, now)
-    legs.push_unique(leg)
-  }
-
-  legs
-}
-
-// A move that may have started on either of two holdings mustn't clear them both.
-fn Leg.empties(self, holding: Holding) -> Bool {
-  @from == holding and not @some_stayed and not @is_origin_disputed
-}
 
 // Returns the first leg after `span` that takes the flock off the holding. Of several at one time,
 // it's one that the reports vouch for, if there is one.
@@ -291,22 +130,22 @@ fn first_kept(holding: Holding, is_disputed: Bool, legs: [Leg]) -> Entrance {
   Entrance { holding, basis: :first_holding, span, start: dawn, doubt, exit }
 }
 
-fn Leg.entrance(self, legs: [Leg]) -> Entrance {
-  doubt: Doubt? = if @arrived is none {
+fn brought_by(leg: Leg, legs: [Leg]) -> Entrance {
+  doubt: Doubt? = if leg.arrived is none {
     :no_arrival
-  } else if @is_disputed or @arrives_first() {
+  } else if leg.is_disputed or leg.arrives_first() {
     :disputed
   } else {
     none
   }
 
-  exit = exit_after(@span, @to, legs)
+  exit = exit_after(leg.span, leg.to, legs)
   Entrance {
-    holding: @to,
-    basis: :move(@document),
-    sent_by: @gone_by(),
-    span: @span,
-    start: @there_from(),
+    holding: leg.to,
+    basis: :move(leg.document),
+    sent_by: leg.gone_by(),
+    span: leg.span,
+    start: leg.there_from(),
     doubt,
     exit,
   }
@@ -376,23 +215,23 @@ fn Entrance.explains(self, leg: Leg) -> Bool {
 
 // For a leg that starts where the flock isn't known to have arrived. It could have been there ever
 // since it last left.
-fn Leg.entrance_before(self, legs: [Leg]) -> Entrance {
-  earlier_exits = legs.filter(leg => leg.span.precedes(@span) and leg.empties(@from))
-  start = earlier_exits.map(leg => leg.gone_by()).max() else dawn
-  exit: Leg? = if @some_stayed { exit_after(@span, @from, legs) } else { self }
-  Entrance { holding: @from, basis: :turned_up, span: @span, start, doubt: :no_arrival, exit }
+fn turned_up_for(leg: Leg, legs: [Leg]) -> Entrance {
+  earlier_exits = legs.filter(other => other.span.precedes(leg.span) and other.empties(leg.from))
+  start = earlier_exits.map(other => other.gone_by()).max() else dawn
+  exit: Leg? = if leg.some_stayed { exit_after(leg.span, leg.from, legs) } else { leg }
+  Entrance { holding: leg.from, basis: :turned_up, span: leg.span, start, doubt: :no_arrival, exit }
 }
 
 // For a leg that takes such sheep. They've been there since the move that left them.
-fn Leg.entrance_of_rest(self, doubt: Doubt, legs: [Leg]) -> Entrance {
-  claim result.holding == @from and result.doubt == doubt
-  claim if result.exit is some(exit) { exit.from == @from and (exit == self or legs.has(exit)) }
+fn left_behind_for(leg: Leg, doubt: Doubt, legs: [Leg]) -> Entrance {
+  claim result.holding == leg.from and result.doubt == doubt
+  claim if result.exit is some(exit) { exit.from == leg.from and (exit == leg or legs.has(exit)) }
 
-  exits = legs.filter(leg => leg.empties(@from))
-  start = exits.map(leg => leg.gone_by()).filter(at => at < @gone_by()).max() else dawn
-  next = exits.filter(leg => @gone_by() <= leg.gone_by()).min_by(leg => leg.gone_by())
-  exit: Leg? = if @some_stayed { next } else { self }
-  Entrance { holding: @from, basis: :left_behind, span: @span, start, doubt, exit }
+  exits = legs.filter(other => other.empties(leg.from))
+  start = exits.map(other => other.gone_by()).filter(at => at < leg.gone_by()).max() else dawn
+  next = exits.filter(other => leg.gone_by() <= other.gone_by()).min_by(other => other.gone_by())
+  exit: Leg? = if leg.some_stayed { next } else { leg }
+  Entrance { holding: leg.from, basis: :left_behind, span: leg.span, start, doubt, exit }
 }
 
 // `first_holdings` has where each register says that the flock was first kept.
@@ -434,11 +273,11 @@ pub fn reconstruct(
 
   is_disputed = first_holdings.any(holding => holding != first_holdings[0])
   reported = first_holdings.map(holding => first_kept(holding, is_disputed, legs))
-    + legs.map(leg => leg.entrance(legs))
+    + legs.map(leg => brought_by(leg, legs))
   unexplained = legs.filter(leg => not reported.any(entrance => entrance.explains(leg)))
   apparent = reported + unexplained.map(leg => match later.get(leg.document) {
-    some(supply) => leg.entrance_of_rest(supply.doubt, legs)
-    none => leg.entrance_before(legs)
+    some(supply) => left_behind_for(leg, supply.doubt, legs)
+    none => turned_up_for(leg, legs)
   })
 
   shared_exits = apparent.filter(lot => lot.shares_exit(apparent)).filter_map(lot => lot.exit)
@@ -495,25 +334,6 @@ fn Stay.doubted_by(self, strays: [Leg], legs: [Leg]) -> Stay {
 
   has_strayed = strays.any(leg => @start < leg.gone_by() < @end)
   if has_strayed { Stay { ..self, doubt: :no_departure } } else { self }
-}
-
-// Either date of a move that takes too long may be a slip, so the flock is possible at both its
-// ends.
-pub fn in_transit(flock: Flock, move: Move, now: Moment) -> List<Stay> {
-  claim bridge(result, move, now)
-  claim every stay in result { stay.flock == flock and stay.doubt is not none }
-
-  (start, end) = move.overlong_journey(now) else return []
-  holdings = Set.of(move.reports.flat_map(report => [report.from, report.to]))
-  bridging = holdings.map(holding => {
-    is_destination = move.reports.any(report => report.to == holding)
-    basis: Basis = if is_destination { :move(move.document) } else { :left_behind }
-    Stay { flock, holding, start, end, doubt: :overlong, basis }
-  })
-
-  prove every report in move.reports { holdings.has(report.from) and holdings.has(report.to) }
-  prove every holding in holdings { spans(bridging, holding, start, end) }
-  bridging
 }
 
 // A register lists the flock on this holding. If no move puts it there, it may have been there at

@@ -1,16 +1,6 @@
 import ./samples {
-  Jumble, all_from_market, arrival, day, day_of, departure, flock, from_market, holding,
+  Jumble, all_from_market, arrival, day, departure, describe, flock, from_market, holding,
   jumbles_now, part_trip, trip,
-}
-
-fn describe(stays: [Stay]) -> Text {
-  stays
-    .map(stay => {
-      doubt = if stay.doubt is some(why) { " {why.name}" } else { "" }
-      "{stay.holding} {day_of(stay.start)}..{day_of(stay.end)}{doubt}"
-    })
-    .sorted()
-    .join(", ")
 }
 
 // The stays of a flock from the croft, as of day 99.
@@ -195,19 +185,6 @@ test "a flock that's listed on a holding with no arrival may have been there at 
   var stays = reconstruct(flock("A"), [holding("croft")], [], day(99))
   for name in ["croft", "hill"] { add_listing(edit stays, flock("A"), holding(name), day(99)) }
   expect describe(stays) == "croft ..99, hill ..99 no_arrival"
-}
-
-fn transit_of(reports: [Report]) -> Text {
-  describe(moves.join(reports).flat_map(move => in_transit(flock("A"), move, day(99))))
-}
-
-test "a flock is possible at both ends of a move of over 7 days, between its nearest dates" {
-  expect transit_of(trip("M1 croft hill", 1, 8)) == ""
-  expect transit_of(trip("M1 croft hill", 1, 20) + trip("M1 croft hill", 2, 30))
-    == "croft 2..20 overlong, hill 2..20 overlong"
-  expect transit_of([departure("M1 croft hill", day(1)), arrival("M1 croft mart", day(9))])
-    == "croft 1..9 overlong, hill 1..9 overlong, mart 1..9 overlong"
-  expect transit_of(trip("M1 croft hill", 1, 100)) == ""
 }
 
 test "each stay says what puts the flock there" {

@@ -8,6 +8,7 @@ import ./leftovers
 import ./moves { Flock, Holding, Move, Register }
 import ./registers { Listing, Record, Registers }
 import ./slaughter
+import ./slow_moves
 import ./stays { Stay }
 import ./tallies { Shortfall }
 import ./visits
@@ -34,7 +35,7 @@ pub type History {
   claim every stay in @stays { stay.flock == @flock }
   claim stays.account_for(@stays, @moves, @now)
   claim stays.is_somewhere(@stays, @now)
-  claim every move in @moves { stays.bridge(@stays, move, @now) }
+  claim every move in @moves { slow_moves.bridge(@stays, move, @now) }
 
 spec fn History.includes(self, record: Record) -> Bool {
   every report in record.reports {
@@ -68,14 +69,14 @@ pub fn History.new(flock: Flock, records: [Record], now: Moment) -> History {
   later = later_lots.find(first_holdings, traffic)
   reported = stays.reconstruct(flock, first_holdings, joined, now, later)
   left_behind = leftovers.find(flock, first_holdings, traffic, later, reported, now)
-  in_transit = joined.flat_map(move => stays.in_transit(flock, move, now))
+  in_transit = joined.flat_map(move => slow_moves.in_transit(flock, move, now))
   prove every move in joined {
-    every stay in stays.in_transit(flock, move, now) { in_transit.has(stay) }
+    every stay in slow_moves.in_transit(flock, move, now) { in_transit.has(stay) }
   }
 
   all = reported + left_behind.stays + in_transit
-  prove every move in joined { stays.bridge(all, move, now) } by {
-    stays.still_bridge(stays.in_transit(flock, move, now), all, move, now)
+  prove every move in joined { slow_moves.bridge(all, move, now) } by {
+    slow_moves.still_bridge(slow_moves.in_transit(flock, move, now), all, move, now)
   }
 
   History {
@@ -107,7 +108,7 @@ pub fn History.living(self, abattoirs: [Holding]) -> List<Stay> {
   // An arrival that can't be found clears nobody, even at an abattoir.
   claim every move in @moves {
     every sent in move.reports {
-      if stays.never_arrived(move, @now) {
+      if moves.never_arrived(move, @now) {
         any stay in result { stays.receives(stay, move, sent, @moves, @now) }
       }
     }

@@ -1,7 +1,8 @@
 // Works out how the sheep of each stay could have brought the complaint from the rest of their
 // flock. Where reports are missing or disagree, every reading is kept.
+import ./legs { Span, legs_of }
 import ./moves { Document, Flock, Holding, Move }
-import ./stays { Doubt, Span, Stay }
+import ./stays { Doubt, Stay }
 
 // One reading of a move: it set out from this holding, at some time within `left`. It has a doubt
 // if that isn't when the reports date it.
@@ -25,7 +26,7 @@ pub fn Lot.place(self) -> (Flock, Holding) { (@stay.flock, @stay.holding) }
 
 // `own` has all the stays of the move's flock.
 fn passages_from(from: Holding, move: Move, own: [Stay], now: Moment) -> List<Passage> {
-  leg = stays.legs_of(move, now).first() else panic("a move has reports")
+  leg = legs_of(move, now).first() else panic("a move has reports")
   left = Span { earliest: leg.span.earliest, latest: leg.gone_by() }
   as_dated = Passage { document: move.document, from, left }
   var passages: List<Passage> = [as_dated]
