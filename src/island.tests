@@ -1,9 +1,9 @@
 // A small generated island, for tests. It knows where the sheep really were, and works out who is
 // at risk one day at a time, with none of the program's code.
 import ./contacts { Inquiry }
+import ./histories { History }
 import ./moves { Report }
 import ./samples { arrival, day, departure, from_market, holding }
-import ./survey { History }
 
 // Flock N starts on holding N, but for the last two, which share one.
 pub const flock_count = 5

@@ -1,4 +1,5 @@
 import ./moves { Animals, Report }
+import ./reconstruction { reconstruct }
 import ./samples {
   all_from_market, all_went, arrival, day, day_of, departure, flock, from_market, holding, october,
   saying, some_went, went,
@@ -10,7 +11,7 @@ fn left_by(reports: [Report], homes: [Str] = ["croft"]) -> Text {
   history = moves.join(reports)
   traffic = counts.traffic_of(history, day(99))
   later = later_lots.find(first_holdings, traffic)
-  reported = stays.reconstruct(flock("A"), first_holdings, history, day(99), later)
+  reported = reconstruct(flock("A"), first_holdings, history, day(99), later)
   found = find(flock("A"), first_holdings, traffic, later, reported, day(99))
   added = found.stays.map(stay => "{stay.holding} {day_of(stay.start)}..{day_of(stay.end)}")
   short = found.shortfalls.map(short => "{short.sheep} on {short.holding} after {short.document}")

@@ -4,10 +4,10 @@
 import random
 import ./carrying
 import ./contacts { Inquiry }
+import ./histories { History }
 import ./moves { Event, Holding, Report }
 import ./samples { arrival, day, departure, from_market, history, holding }
 import ./stays { Stay }
-import ./survey { History }
 import ./ways
 
 type Lost = nothing | departure | arrival

@@ -1,10 +1,10 @@
 // Short ways to write reports and stays in tests. A date is a day of October 2026, and carries on
 // past either end of it, so 0 is 30 September.
 import time
+import ./histories { History }
 import ./moves { Animals, Document, Event, Flock, Holding, Register, Report }
 import ./registers { Record }
 import ./stays { Doubt, Stay }
-import ./survey { History }
 
 pub fn day(date: Int) -> Moment { Moment.from_seconds(1_790_726_400) + 24h * date }
 pub fn october(date: Int, hour: Int) -> Moment { day(date) + 1h * hour }

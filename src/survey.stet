@@ -2,13 +2,9 @@
 // been, the flocks that have been there too, and so on until nothing new turns up.
 import tasks
 import ./contacts { Contact, Inquiry }
-import ./counts
-import ./later_lots
-import ./leftovers
+import ./histories { History }
 import ./moves { Flock, Holding, Move, Register }
 import ./registers { Listing, Record, Registers }
-import ./slaughter
-import ./slow_moves
 import ./stays { Stay }
 import ./tallies { Shortfall }
 import ./visits
@@ -21,115 +17,6 @@ const failures_before_giving_up = 3
 
 // A question that a register didn't answer. The subject is a flock or a holding.
 pub data Gap { register: Register, subject: Text, reason: Text }
-
-// All that the registers' records say about one flock.
-pub type History {
-  flock: Flock,
-  now: Moment,
-  first_holdings: List<Holding>,
-  moves: List<Move>,
-  pub readonly stays: List<Stay>,
-  pub readonly shortfalls: List<Shortfall>,
-}
-  claim moves.has_each_document_once(@moves)
-  claim every stay in @stays { stay.flock == @flock }
-  claim stays.account_for(@stays, @moves, @now)
-  claim stays.is_somewhere(@stays, @now)
-  claim every move in @moves { slow_moves.bridge(@stays, move, @now) }
-
-spec fn History.includes(self, record: Record) -> Bool {
-  every report in record.reports {
-    any move in @moves {
-      move.document == report.document and move.reports.has(report)
-    }
-  }
-}
-
-pub fn History.new(flock: Flock, records: [Record], now: Moment) -> History {
-  claim result.flock == flock and result.now == now
-  claim every record in records { result.includes(record) }
-  claim result.first_holdings == records.filter_map(record => record.first_holding)
-
-  // The counts and the slow moves only add possible time to what the reports show.
-  claim stays.only_adds_to(
-    result.stays,
-    stays.reconstruct(
-      flock,
-      result.first_holdings,
-      result.moves,
-      now,
-      later_lots.find(result.first_holdings, counts.traffic_of(result.moves, now)),
-    ),
-  )
-
-  reports = moves.in_order(records.flat_map(record => copy record.reports))
-  joined = moves.join(reports)
-  first_holdings = records.filter_map(record => record.first_holding)
-  traffic = counts.traffic_of(joined, now)
-  later = later_lots.find(first_holdings, traffic)
-  reported = stays.reconstruct(flock, first_holdings, joined, now, later)
-  left_behind = leftovers.find(flock, first_holdings, traffic, later, reported, now)
-  in_transit = joined.flat_map(move => slow_moves.in_transit(flock, move, now))
-  prove every move in joined {
-    every stay in slow_moves.in_transit(flock, move, now) { in_transit.has(stay) }
-  }
-
-  all = reported + left_behind.stays + in_transit
-  prove every move in joined { slow_moves.bridge(all, move, now) } by {
-    slow_moves.still_bridge(slow_moves.in_transit(flock, move, now), all, move, now)
-  }
-
-  History {
-    flock,
-    now,
-    first_holdings,
-    moves: joined,
-    stays: all,
-    shortfalls: left_behind.shortfalls,
-  }
-}
-
-spec fn History.ends_in_slaughter(self, stay: Stay, abattoirs: [Holding]) -> Bool {
-  slaughter.ends_in_slaughter(stay, abattoirs, @first_holdings, @moves, @now)
-}
-
-fn History.is_slaughtered(self, stay: Stay, abattoirs: [Holding]) -> Bool {
-  claim result == @ends_in_slaughter(stay, abattoirs)
-
-  slaughter.is_slaughtered(stay, abattoirs, @first_holdings, @moves, @now)
-}
-
-// The stays that its sheep were alive for.
-pub fn History.living(self, abattoirs: [Holding]) -> List<Stay> {
-  claim every stay in result { @stays.has(stay) and not @ends_in_slaughter(stay, abattoirs) }
-  claim every stay in @stays { result.has(stay) or @ends_in_slaughter(stay, abattoirs) }
-  claim if abattoirs.is_empty() { result == @stays }
-
-  // An arrival that can't be found clears nobody, even at an abattoir.
-  claim every move in @moves {
-    every sent in move.reports {
-      if moves.never_arrived(move, @now) {
-        any stay in result { stays.receives(stay, move, sent, @moves, @now) }
-      }
-    }
-  }
-
-  @stays.filter(stay => not @is_slaughtered(stay, abattoirs))
-}
-
-pub fn History.lots(self) -> List<Lot> { ways.lots_of(@stays, @moves, @now) }
-
-fn History.living_lots(self, abattoirs: [Holding]) -> List<Lot> {
-  @lots().filter(lot => not @is_slaughtered(lot.stay, abattoirs))
-}
-
-fn History.add_listing(edit self, holding: Holding) {
-  claim @flock == old @flock and @now == old @now and @moves == old @moves
-  claim any stay in @stays { stay.holding == holding }
-  claim every stay in old @stays { @stays.has(stay) }
-
-  stays.add_listing(edit @stays, @flock, holding, @now)
-}
 
 pub type Survey {
   pub readonly inquiry: Inquiry,

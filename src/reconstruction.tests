@@ -181,24 +181,6 @@ test "nor can a flock's return hide the home that it set out from" {
   expect describe(stays).starts_with("croft ..")
 }
 
-test "a flock that's listed on a holding with no arrival may have been there at any time" {
-  var stays = reconstruct(flock("A"), [holding("croft")], [], day(99))
-  for name in ["croft", "hill"] { add_listing(edit stays, flock("A"), holding(name), day(99)) }
-  expect describe(stays) == "croft ..99, hill ..99 no_arrival"
-}
-
-test "each stay says what puts the flock there" {
-  few = trip("M2 hill park", 20, 21, animals: 5)
-  reports = trip("M1 croft hill", 1, 10) + few + trip("M3 shore mart", 30, 31)
-  found = samples.history("A", holding("croft"), reports, day(99)).stays
-  by_basis = found.group_by(stay => stay.basis)
-  expect describe(by_basis[:first_holding]) == "croft ..1"
-  expect describe(by_basis[:move(samples.document("M1"))]) == "hill 1..10 overlong, hill 10..20"
-  expect describe(by_basis[:left_behind])
-    == "croft 1..10 overlong, croft 1..99 rest_unsaid, hill 20..99 shortfall"
-  expect describe(by_basis[:turned_up]) == "shore ..30 no_arrival"
-}
-
 test "however jumbled the reports, the flock is somewhere now, and wherever it was seen" (
   jumbles: List<Jumble>,
 ) {
@@ -211,17 +193,4 @@ test "however jumbled the reports, the flock is somewhere now, and wherever it w
     place = if report.event is :arrival { report.to } else { report.from }
     expect stays.any(stay => stay.holding == place and stay.start <= report.at <= stay.end)
   }
-}
-
-test "lots that overtake each other on the road are only possible between their departures" {
-  sale = part_trip("M1 croft mart", 1, 1)
-    + trip("M2 mart hill", 2, 8, animals: 10)
-    + part_trip("M3 mart hill", 3, 7, animals: 10)
-    + trip("M4 mart hill", 4, 6, animals: 10)
-    + trip("M5 mart hill", 5, 5, animals: 10)
-  found = samples.history("A", holding("croft"), sale, day(99)).stays
-  possible = found.filter(stay => stay.doubt is not none)
-  expect possible.all(stay => stay.holding == holding("mart") and stay.doubt == :shortfall)
-  expect possible.map(stay => stay.start).min() == day(2)
-  expect possible.map(stay => stay.end).max() == day(5)
 }
