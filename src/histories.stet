@@ -46,8 +46,8 @@ pub fn History.new(flock: Flock, records: [Record], now: Moment) -> History {
       flock,
       result.first_holdings,
       result.moves,
-      now,
       later_lots.find(result.first_holdings, counts.traffic_of(result.moves, now)),
+      now,
     ),
   )
 
@@ -59,7 +59,7 @@ pub fn History.new(flock: Flock, records: [Record], now: Moment) -> History {
   // The moves show the stays, once the counts have said which of them took sheep that had waited.
   traffic = counts.traffic_of(joined, now)
   later = later_lots.find(first_holdings, traffic)
-  reported = reconstruct(flock, first_holdings, joined, now, later)
+  reported = reconstruct(flock, first_holdings, joined, later, now)
 
   // Then possible time is added, for sheep that were left behind or were too long on the road.
   left_behind = leftovers.find(flock, first_holdings, traffic, later, reported, now)

@@ -1,4 +1,6 @@
-import ./samples { Jumble, Place, day, describe, flock, holding, jumbles_now, part_trip, trip }
+import ./samples {
+  Jumble, Place, day, describe, holding, jumbles_now, part_trip, reported_stays, trip,
+}
 
 test "each stay says what puts the flock there" {
   few = trip("M2 hill park", 20, 21, animals: 5)
@@ -38,10 +40,10 @@ test "however jumbled the reports, time is only added where the flock already ha
   home: Place?,
 ) {
   now = jumbles_now
-  first = home.map(place => holding(place.name))
-  history = samples.history("A", first, jumbles.map(jumble => jumble.report()), now)
-  first_holdings: List<Holding> = if first is some(name) { [name] } else { [] }
-  reported = reconstruct(flock("A"), first_holdings, history.moves, now)
+  reports = jumbles.map(jumble => jumble.report())
+  history = samples.history("A", home.map(place => holding(place.name)), reports, now)
+  homes: List<Str> = if home is some(place) { [place.name] } else { [] }
+  reported = reported_stays(homes, reports, now)
   for stay in history.stays {
     expect stay.start <= stay.end <= now and reported.any(other => other.holding == stay.holding)
   }

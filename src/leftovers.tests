@@ -11,7 +11,7 @@ fn left_by(reports: [Report], homes: [Str] = ["croft"]) -> Text {
   history = moves.join(reports)
   traffic = counts.traffic_of(history, day(99))
   later = later_lots.find(first_holdings, traffic)
-  reported = reconstruct(flock("A"), first_holdings, history, day(99), later)
+  reported = reconstruct(flock("A"), first_holdings, history, later, day(99))
   found = find(flock("A"), first_holdings, traffic, later, reported, day(99))
   added = found.stays.map(stay => "{stay.holding} {day_of(stay.start)}..{day_of(stay.end)}")
   short = found.shortfalls.map(short => "{short.sheep} on {short.holding} after {short.document}")

@@ -162,8 +162,7 @@ fn Entrance.explains(self, leg: Leg) -> Bool {
     and (@exit is not some(exit) or leg.gone_by() <= exit.gone_by())
 }
 
-// For a leg that starts where the flock isn't known to have arrived. It could have been there ever
-// since it last left.
+// Sheep that no move brought could have been there ever since the flock last left.
 fn turned_up_for(leg: Leg, legs: [Leg]) -> Entrance {
   earlier_exits = legs.filter(other => other.span.precedes(leg.span) and other.empties(leg.from))
   start = earlier_exits.map(other => other.gone_by()).max() else dawn
@@ -171,7 +170,7 @@ fn turned_up_for(leg: Leg, legs: [Leg]) -> Entrance {
   Entrance { holding: leg.from, basis: :turned_up, span: leg.span, start, doubt: :no_arrival, exit }
 }
 
-// For a leg that takes such sheep. They've been there since the move that left them.
+// A later lot has been there since the move that left it.
 fn left_behind_for(leg: Leg, doubt: Doubt, legs: [Leg]) -> Entrance {
   claim result.holding == leg.from and result.doubt == doubt
   claim if result.exit is some(exit) { exit.from == leg.from and (exit == leg or legs.has(exit)) }
@@ -183,13 +182,22 @@ fn left_behind_for(leg: Leg, doubt: Doubt, legs: [Leg]) -> Entrance {
   Entrance { holding: leg.from, basis: :left_behind, span: leg.span, start, doubt, exit }
 }
 
-// `first_holdings` has where each register says that the flock was first kept.
+// For a leg that starts where no reported stay has the flock.
+fn entrance_before(leg: Leg, later: LaterLots, legs: [Leg]) -> Entrance {
+  match later.get(leg.document) {
+    some(supply) => left_behind_for(leg, supply.doubt, legs)
+    none => turned_up_for(leg, legs)
+  }
+}
+
+// `first_holdings` has where each register says that the flock was first kept, and `later` has the
+// later lots of the same moves.
 pub fn reconstruct(
   flock: Flock,
   first_holdings: [Holding],
   history: [Move],
+  later: LaterLots,
   now: Moment,
-  later: LaterLots = Map(),
 ) -> List<Stay> {
   claim every stay in result { stay.flock == flock }
 
@@ -224,20 +232,18 @@ pub fn reconstruct(
   reported = first_holdings.map(holding => first_kept(holding, is_disputed, legs))
     + legs.map(leg => brought_by(leg, legs))
   unexplained = legs.filter(leg => not reported.any(entrance => entrance.explains(leg)))
-  apparent = reported + unexplained.map(leg => match later.get(leg.document) {
-    some(supply) => left_behind_for(leg, supply.doubt, legs)
-    none => turned_up_for(leg, legs)
-  })
-
+  apparent = reported + unexplained.map(leg => entrance_before(leg, later, legs))
   shared_exits = apparent.filter(lot => lot.shares_exit(apparent)).filter_map(lot => lot.exit)
   entrances = apparent.map(entrance => entrance.allow_for_crossing(shared_exits, legs))
   prove every entrance in entrances {
     if entrance.exit is some(exit) { legs.has(exit) and exit.from == entrance.holding }
   }
 
-  strays = unexplained.filter(leg => later.get(leg.document) != :enough_left)
-  stays =
-    entrances.map(entrance => allow_for_leaving(entrance.stay(flock, entrances, now), strays, legs))
+  // Unless enough were left for them, their sheep may have come unreported from any other holding.
+  unsupplied = unexplained.filter(leg => later.get(leg.document) != :enough_left)
+  stays = entrances.map(
+    entrance => allow_for_leaving(entrance.stay(flock, entrances, now), unsupplied, legs)
+  )
   prove every at, leg in legs { begins(leg, stays[first_holdings.size + at], legs, now) }
   prove every at, first in first_holdings { stays[at].holding == first and stays[at].start == dawn }
   proof some_leg_is_last(legs)
@@ -269,7 +275,7 @@ spec fn begins(leg: Leg, stay: Stay, legs: [Leg], now: Moment) -> Bool {
 
 // The flock may have left during a stay: by a move that can't be put before or after its coming,
 // by one whose origin is disputed, or without a report if it turned up elsewhere.
-fn allow_for_leaving(stay: Stay, strays: [Leg], legs: [Leg]) -> Stay {
+fn allow_for_leaving(stay: Stay, unsupplied: [Leg], legs: [Leg]) -> Stay {
   claim result == Stay { ..stay, doubt: stay.doubt else result.doubt }
 
   if stay.doubt is not none { return stay }
@@ -284,6 +290,6 @@ fn allow_for_leaving(stay: Stay, strays: [Leg], legs: [Leg]) -> Stay {
   )
   if may_have_left { return Stay { ..stay, doubt: :disputed } }
 
-  has_strayed = strays.any(leg => stay.start < leg.gone_by() < stay.end)
-  if has_strayed { Stay { ..stay, doubt: :no_departure } } else { stay }
+  turned_up_elsewhere = unsupplied.any(leg => stay.start < leg.gone_by() < stay.end)
+  if turned_up_elsewhere { Stay { ..stay, doubt: :no_departure } } else { stay }
 }

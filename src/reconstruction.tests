@@ -1,12 +1,10 @@
 import ./samples {
-  Jumble, all_from_market, arrival, day, departure, describe, flock, from_market, holding,
-  jumbles_now, part_trip, trip,
+  Jumble, all_from_market, arrival, day, departure, describe, from_market, jumbles_now, part_trip,
+  reported_stays, trip, whole_trip,
 }
 
 // The stays of a flock from the croft, as of day 99.
-fn stays_after(reports: [Report]) -> Text {
-  describe(reconstruct(flock("A"), [holding("croft")], moves.join(reports), day(99)))
-}
+fn stays_after(reports: [Report]) -> Text { describe(reported_stays(["croft"], reports, day(99))) }
 
 expect stays_after([]) == "croft ..99"
 
@@ -31,13 +29,23 @@ test "a missing departure leaves the flock possibly there, until it arrived" {
 test "if a whole move is missing, the flock is possible at both its ends" {
   expect stays_after(trip("M2 hill mart", 5, 6))
     == "croft ..99 no_departure, hill ..5 no_arrival, mart 6..99"
-  expect stays_after(trip("M1 croft hill", 1, 2) + trip("M3 croft mart", 8, 9))
+  expect stays_after(whole_trip("M1 croft hill", 1, 2) + trip("M3 croft mart", 8, 9))
     == "croft ..1, croft 1..8 no_arrival, hill 2..99 no_departure, mart 9..99"
 }
 
 test "a flock that leaves again with no return is possible only since it last left" {
-  outings = trip("M1 croft hill", 1, 2) + trip("M2 hill croft", 3, 4) + trip("M3 croft hill", 5, 6)
+  outings =
+    whole_trip("M1 croft hill", 1, 2) + trip("M2 hill croft", 3, 4) + trip("M3 croft hill", 5, 6)
   expect stays_after(outings + trip("M5 croft mart", 8, 9)).contains("croft 5..8 no_arrival")
+}
+
+test "if an earlier move may have left sheep behind, a later lot is possible since then" {
+  expect stays_after(trip("M1 croft hill", 1, 2) + trip("M3 croft mart", 8, 9))
+    == "croft ..1, croft 1..8 rest_unsaid, hill 2..99 no_departure, mart 9..99"
+
+  halves = trip("M2 mart hill", 3, 4, animals: 20) + trip("M3 mart park", 8, 9, animals: 20)
+  expect stays_after(whole_trip("M1 croft mart", 1, 2) + halves)
+    == "croft ..1, hill 4..99, mart 2..3, mart 3..8 shortfall, park 9..99"
 }
 
 test "where the registers give different times, the stay covers both" {
@@ -58,7 +66,7 @@ test "if a flock arrives before it departs, neither stay is sure" {
 test "where the registers name different holdings, both are possible" {
   expect stays_after(trip("M1 croft hill", 1, 2) + trip("M1 croft mart", 1, 2))
     == "croft ..1, hill 2..99 disputed, mart 2..99 disputed"
-  expect describe(reconstruct(flock("A"), [holding("croft"), holding("hill")], [], day(99)))
+  expect describe(reported_stays(["croft", "hill"], [], day(99)))
     == "croft ..99 disputed, hill ..99 disputed"
 }
 
@@ -103,7 +111,7 @@ test "a lot whose departure is missing may have left before another came back" {
     == "croft ..6 no_departure, croft 5..99 no_departure, hill 2..4, hill 6..99"
   expect stays_after(crossed + trip("M4 croft mart", 8, 9)).contains("croft 5..8 no_departure")
 
-  homeless = reconstruct(flock("A"), [], moves.join(crossed), day(99))
+  homeless = reported_stays([], crossed, day(99))
   expect describe(homeless).contains("croft 5..99 no_departure")
 }
 
@@ -177,7 +185,7 @@ test "nor can a flock's return hide the home that it set out from" {
   out = arrival("M1 croft mart", day(3))
   back = departure("M2 mart croft", day(3))
   other = each(Report { ..out, at: day(4) }, Report { ..back, at: day(2) })
-  stays = reconstruct(flock("A"), [], moves.join([out, back, from_market(other)]), day(99))
+  stays = reported_stays([], [out, back, from_market(other)], day(99))
   expect describe(stays).starts_with("croft ..")
 }
 
@@ -186,7 +194,7 @@ test "however jumbled the reports, the flock is somewhere now, and wherever it w
 ) {
   now = jumbles_now
   reports = jumbles.map(jumble => jumble.report())
-  stays = reconstruct(flock("A"), [], moves.join(reports), now)
+  stays = reported_stays([], reports, now)
   expect reports.is_empty() or stays.any(stay => stay.end == now)
   expect stays.all(stay => stay.start <= stay.end <= now)
   for report in reports.filter(report => report.at <= now) {

@@ -1,8 +1,11 @@
 // Short ways to write reports and stays in tests. A date is a day of October 2026, and carries on
 // past either end of it, so 0 is 30 September.
 import time
+import ./counts
 import ./histories { History }
+import ./later_lots
 import ./moves { Animals, Document, Event, Flock, Holding, Register, Report }
+import ./reconstruction
 import ./registers { Record }
 import ./stays { Doubt, Stay }
 
@@ -128,6 +131,14 @@ pub fn describe(all: [Stay]) -> Text {
     })
     .sorted()
     .join(", ")
+}
+
+// Flock A's stays as its history first has them, before any possible time is added.
+pub fn reported_stays(homes: [Str], reports: [Report], now: Moment) -> List<Stay> {
+  first_holdings = homes.map(name => holding(name))
+  joined = moves.join(reports)
+  later = later_lots.find(first_holdings, counts.traffic_of(joined, now))
+  reconstruction.reconstruct(flock("A"), first_holdings, joined, later, now)
 }
 
 pub fn history(name: Str, home: Holding?, reports: [Report], now: Moment) -> History {

@@ -51,7 +51,7 @@ fn passages_of(move: Move, own: [Stay], now: Moment) -> List<Passage> {
 
 // Whether the sheep came with no move to bring them. On the flock's named first holding, any that
 // may have been left behind account for them.
-fn is_stray(stay: Stay, own: [Stay]) -> Bool {
+fn came_unreported(stay: Stay, own: [Stay]) -> Bool {
   if stay.basis is not :turned_up { return false }
 
   is_home = own.any(other => other.basis is :first_holding and other.holding == stay.holding)
@@ -64,9 +64,11 @@ fn is_stray(stay: Stay, own: [Stay]) -> Bool {
   not (is_home and may_have_stayed)
 }
 
-fn is_left_by_strays(stay: Stay, own: [Stay]) -> Bool {
+fn is_left_by_unreported(stay: Stay, own: [Stay]) -> Bool {
   stay.basis is :left_behind and own.any(other => {
-    other.holding == stay.holding and other.start < stay.start <= other.end and is_stray(other, own)
+    other.holding == stay.holding
+      and other.start < stay.start <= other.end
+      and came_unreported(other, own)
   })
 }
 
@@ -76,7 +78,7 @@ fn ways_into(stay: Stay, own: [Stay], history: [Move], now: Moment) -> List<Way>
     return passages_of(move, own, now).map(passage => Way.move(passage))
   }
 
-  if is_stray(stay, own) or is_left_by_strays(stay, own) { [:unreported] } else { [] }
+  if came_unreported(stay, own) or is_left_by_unreported(stay, own) { [:unreported] } else { [] }
 }
 
 // `own` has all of one flock's stays, and `history` the moves that they were made from.
