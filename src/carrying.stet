@@ -1,5 +1,6 @@
 // Follows the complaint from lot to lot, to find where sheep could really have carried it.
 import ./contacts { Inquiry, Risk }
+import ./here_since
 import ./moves { Flock, Holding }
 import ./ways { Lot, Way }
 
@@ -598,9 +599,9 @@ fn Search.first_carrier(self, among: [Size]) -> Carrier? {
     }
   }
 
-  reached = among.filter_map(lot => @best_step(lot))
-  has_sure_lot = among.any(lot => @lots[lot].stay.doubt is none)
-  first = try reached.min_by(step => (step.order(), @lots[step.lot].stay.precedence(has_sure_lot)))
+  ranked = here_since.best_first(among, lot => @lots[lot].stay)
+  reached = ranked.filter_map(lot => @best_step(lot))
+  first = try reached.min_by(step => step.order())
   Carrier { lot: @lots[first.lot], chain: @chain_to(first) }
 }
 

@@ -37,12 +37,6 @@ pub fn Stay.goes_on_after(self, holding: Holding, at: Moment) -> Bool {
   @holding == holding and @start <= at < @end
 }
 
-// Of a flock's lots on one holding that get the same label, the one to show is the earliest. But
-// sheep that no report puts there give way to a lot that's surely there.
-pub fn Stay.precedence(self, has_sure_lot: Bool) -> (Bool, Moment, Bool) {
-  (has_sure_lot and @basis is :left_behind | :turned_up, @start, @doubt is not none)
-}
-
 // Every stay is kept as it was, and any other is only possible.
 pub spec fn only_adds_to(stays: [Stay], before: [Stay]) -> Bool {
   (every stay in before { stays.has(stay) })

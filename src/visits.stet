@@ -1,5 +1,6 @@
 // Turns the contacts into a list of holdings to visit.
 import ./contacts { Contact, Inquiry, Spread }
+import ./here_since
 import ./moves { Flock, Holding }
 import ./stays { Stay }
 
@@ -162,8 +163,8 @@ fn best_of(lots: [Finding]) -> Finding {
   claim lots.has(result)
   claim result.is_recorded() or every lot in lots { not lot.is_recorded() }
 
-  has_sure_lot = lots.any(lot => lot.stay.doubt is none)
-  lots.sorted_by(lot => (not lot.is_recorded(), lot.stay.precedence(has_sure_lot)))[0]
+  ranked = here_since.best_first(lots, lot => lot.stay)
+  ranked.first_where(lot => lot.is_recorded()) else ranked[0]
 }
 
 // A flock has several stays on a holding if it came in several lots.
