@@ -3,7 +3,7 @@ import ./stays { Stay }
 
 // The earliest comes first, and of two that came together, one that's surely there. But sheep that
 // no report puts there give way to the rest, if any lot is surely there.
-pub fn best_first<T: Copy + Equal>(lots: [T], stay_of: fn(T) -> Stay) -> List<T> {
+pub fn best_first<T: Copy + Equal>(lots: [T], stay_of: fn(T) -> read Stay) -> List<T> {
   claim is_permutation(result, lots)
 
   has_sure_lot = lots.any(lot => stay_of(lot).doubt is none)
