@@ -167,8 +167,11 @@ spec fn is_sound(step: Step, steps: [Step], inquiry: Inquiry, scope: Scope, lots
     )
 }
 
-// A risk that has been traced to every lot that met it, and how many contacts had led to it.
-data Traced { risk: Risk, contacts: Int }
+// The risks on each holding that have been traced to every lot that met them.
+type Traced = Map<Holding, List<TracedRisk>>
+
+// Fewer contacts settle a tie between chains, so a risk is traced again if fewer lead to it.
+data TracedRisk { risk: Risk, contacts: Int }
 
 // A step is never changed, so that the chains through it stay true. If a better one is found for
 // its lot, that's added too, and `best` points to it.
@@ -281,7 +284,7 @@ fn Search.try_own_ways(edit self, earlier: Size, target: Size) {
   }
 }
 
-fn Search.follow_flock(edit self, earlier: Size, own: [Size]) {
+fn Search.follow_own_lots(edit self, earlier: Size, own: [Size]) {
   proved require earlier < @steps.size and every target in own { @may_reach(target) }
   claim @extends(old self)
   claim every target in own {
@@ -317,19 +320,14 @@ spec fn Search.has_traced(self, risk: Risk, holding: Holding) -> Bool {
   }
 }
 
-spec fn Search.bears_out(self, traced: Map<Holding, List<Traced>>) -> Bool {
+spec fn Search.bears_out(self, traced: Traced) -> Bool {
   every holding, here in traced {
     every known in here { @has_traced(known.risk, holding) }
   }
 }
 
 // Lots that never leave pile up on a holding, but once one has been followed, few add to its risk.
-fn Search.follow_new_risk(
-  edit self,
-  earlier: Size,
-  neighbors: [Size],
-  edit traced: Map<Holding, List<Traced>>,
-) {
+fn Search.follow_new_risk(edit self, earlier: Size, neighbors: [Size], edit traced: Traced) {
   proved require earlier < @steps.size and every target in neighbors { @may_reach(target) }
   proved require every target, lot in @lots {
     if @may_reach(target) and lot.stay.holding == @lots[@steps[earlier].lot].stay.holding {
@@ -352,7 +350,7 @@ fn Search.follow_new_risk(
   if is_traced { return }
 
   @follow_ground(earlier, neighbors)
-  traced.get_or_insert(stay.holding, []).push(Traced { risk, contacts: step.contacts })
+  traced.get_or_insert(stay.holding, []).push(TracedRisk { risk, contacts: step.contacts })
 }
 
 // `own` has the lots of the step's flock, and `neighbors` those on its holding.
@@ -361,7 +359,7 @@ fn Search.follow_step(
   position: Size,
   own: [Size],
   neighbors: [Size],
-  edit traced: Map<Holding, List<Traced>>,
+  edit traced: Traced,
 ) {
   proved require position < @steps.size and @bears_out(traced)
   proved require every target in own { @may_reach(target) }
@@ -376,7 +374,7 @@ fn Search.follow_step(
 
   claim @extends(old self) and @has_followed(@steps[position]) and @bears_out(traced)
 
-  @follow_flock(position, own)
+  @follow_own_lots(position, own)
   @follow_new_risk(position, neighbors, edit traced)
 }
 
@@ -503,7 +501,7 @@ fn follow(inquiry: Inquiry, scope: Scope, lots: [Lot]) -> Search {
   }
 
   // The earliest step is followed first, so each lot is followed just once.
-  var traced = Map<Holding, List<Traced>>()
+  var traced: Traced = Map()
   while search.waiting.pop(is_sooner) is some(Waiting { position, .. }) {
     invariant search.inquiry == inquiry and search.scope == scope and identical(search.lots, lots)
     invariant search.has_begun() and search.bears_out(traced)

@@ -221,7 +221,7 @@ fn Spread.meet(edit self, earlier: Size, source: Stay, target: Stay) {
   @exposures.push(Exposure { flock: target.flock, at, cause })
 }
 
-fn Spread.follow_stay(edit self, earlier: Size, source: Stay, neighbors: [Stay]) {
+fn Spread.follow_ground(edit self, earlier: Size, source: Stay, neighbors: [Stay]) {
   proved require earlier < @exposures.size and @exposures[earlier].flock == source.flock
   proved require @may_compare(source) and every target in neighbors { @may_compare(target) }
   claim @extends(old self)
@@ -258,11 +258,12 @@ fn Spread.follow_new_risk(
   risk = Risk { from: max(exposed, source.start), until: source.end }
   if traced.get(source.holding) is some(risks) and risks.any(known => known.covers(risk)) { return }
 
-  @follow_stay(earlier, source, by_holding[source.holding])
+  @follow_ground(earlier, source, by_holding[source.holding])
   traced.get_or_insert(source.holding, []).push(risk)
 }
 
-fn Spread.follow_flock(
+// `own` has the stays of the exposure's flock.
+fn Spread.follow_exposure(
   edit self,
   earlier: Size,
   own: [Stay],
@@ -347,7 +348,7 @@ pub fn follow(inquiry: Inquiry, grazing: [Stay]) -> Spread {
         if source.flock == flock { own.has(source) }
       }
 
-      spread.follow_flock(next, own, by_holding, edit traced)
+      spread.follow_exposure(next, own, by_holding, edit traced)
     }
 
     prove spread.extends(before)
