@@ -12,7 +12,7 @@ import ./plans { Limits, VisitCount }
 import ./printout
 import ./registers
 import ./survey { Survey }
-import ./visits { Visit }
+import ./lists { Entry }
 
 // Lists the holdings to visit after a complaint is found in one flock.
 data Options {
@@ -55,7 +55,7 @@ fn stop(outcome: Outcome, message: LogLine) -> u8 {
 }
 
 // The list, or its plan if there are limits.
-fn answer(found: Survey, list: [Visit], limits: Limits?) -> Text {
+fn answer(found: Survey, list: [Entry], limits: Limits?) -> Text {
   claim result
     == if limits is some(given) {
       printout.visit_plan(
@@ -85,13 +85,13 @@ fn main() -> u8 {
   claim before Console.print(text) {
     any survey.conduct(_, inquiry, _, now) returned found {
       any Options.limits(_) returned limits {
-        text == answer(found, visits.make_list(inquiry, found.grazing(), now), limits)
+        text == answer(found, lists.make_list(inquiry, found.grazing(), now), limits)
       }
     }
   }
 
   claim after survey.conduct(_, inquiry, _, now) returned found {
-    (visits.make_list(inquiry, found.grazing(), now).is_empty() and not found.knows_flock())
+    (lists.make_list(inquiry, found.grazing(), now).is_empty() and not found.knows_flock())
       or Console.print called
   }
 
@@ -103,7 +103,7 @@ fn main() -> u8 {
   sources = registers.from_settings() catch e { return stop(:bad_request, "{e}") }
   inquiry = Inquiry { flock: options.flock, since, window: 24h * options.window }
   found = survey.conduct(sources, inquiry, options.abattoirs, now)
-  list = visits.make_list(inquiry, found.grazing(), now)
+  list = lists.make_list(inquiry, found.grazing(), now)
 
   // The list is also empty if all the sheep that would be on it were slaughtered.
   if list.is_empty() and not found.knows_flock() {

@@ -2,7 +2,7 @@
 import ./carrying { Carrier, Link }
 import ./contacts { Inquiry }
 import ./moves { Holding }
-import ./visits { Visit }
+import ./lists { Entry }
 import ./ways { Lot }
 import ./stays
 
@@ -11,26 +11,26 @@ pub type VisitCount = Int where it >= 1
 // How many visits there's time for, where the veterinarian has been, and where they can't go.
 pub data Limits { visits: VisitCount, seen: List<Holding> = [], off_island: List<Holding> = [] }
 
-// A holding on which the complaint is carried now. Its best carrier comes first.
-pub data Stop { holding: Holding, carriers: List<Carrier> }
+// A holding that's worth a visit, as the complaint is carried there now. Its best carrier is first.
+pub data Visit { holding: Holding, carriers: List<Carrier> }
 
-pub fn Stop.is_recorded(self) -> Bool { @carriers.any(carrier => carrier.is_recorded()) }
+pub fn Visit.is_recorded(self) -> Bool { @carriers.any(carrier => carrier.is_recorded()) }
 
 pub data Plan {
-  visits: List<Stop>,
-  no_time_for: List<Stop>,
-  off_island: List<Stop>,
-  seen: List<Visit>,
-  name_only: List<Visit>,
+  visits: List<Visit>,
+  no_time_for: List<Visit>,
+  off_island: List<Visit>,
+  seen: List<Entry>,
+  name_only: List<Entry>,
   not_listed: List<Holding>,  // The names in the limits that aren't on the list.
 }
 
-spec fn times_listed(list: [Visit], holding: Holding) -> Int {
-  list.count(visit => visit.holding == holding)
+spec fn times_listed(list: [Entry], holding: Holding) -> Int {
+  list.count(entry => entry.holding == holding)
 }
 
-spec fn times_among(stops: [Stop], holding: Holding) -> Int {
-  stops.count(stop => stop.holding == holding)
+spec fn times_among(visits: [Visit], holding: Holding) -> Int {
+  visits.count(visit => visit.holding == holding)
 }
 
 spec fn Plan.times_given(self, holding: Holding) -> Int {
@@ -52,8 +52,8 @@ spec fn are_all_on(here: [Carrier], holding: Holding, carriers: [Carrier]) -> Bo
     }
 }
 
-spec fn show_carriers(stops: [Stop], carriers: [Carrier]) -> Bool {
-  every stop in stops { are_all_on(stop.carriers, stop.holding, carriers) }
+spec fn show_carriers(visits: [Visit], carriers: [Carrier]) -> Bool {
+  every visit in visits { are_all_on(visit.carriers, visit.holding, carriers) }
 }
 
 // Recorded chains come first, then those with fewer contacts, and then the earlier last contact.
@@ -66,54 +66,54 @@ fn urgency(carrier: Carrier) -> (Bool, Int, Moment) {
 }
 
 // Each of the holdings has to have a carrier.
-fn best_first(list: [Visit], by_holding: Map<Holding, List<Carrier>>) -> List<Stop> {
+fn best_first(list: [Entry], by_holding: Map<Holding, List<Carrier>>) -> List<Visit> {
   claim every holding: Holding { times_among(result, holding) == times_listed(list, holding) }
-  claim every stop in result {
-    by_holding.get(stop.holding) is some(here) and is_permutation(stop.carriers, here)
+  claim every visit in result {
+    by_holding.get(visit.holding) is some(here) and is_permutation(visit.carriers, here)
   }
 
-  stops = list.map(visit => Stop {
-    holding: visit.holding,
-    carriers: by_holding[visit.holding].sorted_by(
+  visits = list.map(entry => Visit {
+    holding: entry.holding,
+    carriers: by_holding[entry.holding].sorted_by(
       carrier => (urgency(carrier), Text(carrier.lot.stay.flock))
     ),
   })
 
-  stops.sorted_by(stop => (urgency(stop.carriers[0]), Text(stop.holding)))
+  visits.sorted_by(visit => (urgency(visit.carriers[0]), Text(visit.holding)))
 }
 
-fn by_name(list: [Visit]) -> List<Visit> {
+fn by_name(list: [Entry]) -> List<Entry> {
   claim every holding: Holding { times_listed(result, holding) == times_listed(list, holding) }
-  claim every visit in result { list.has(visit) }
+  claim every entry in result { list.has(entry) }
 
-  list.sorted_by(visit => Text(visit.holding))
+  list.sorted_by(entry => Text(entry.holding))
 }
 
-// Returns the visits to these holdings, and then the rest.
-fn partition(list: [Visit], holdings: Set<Holding>) -> (List<Visit>, List<Visit>) {
+// Returns the entries for these holdings, and then the rest.
+fn partition(list: [Entry], holdings: Set<Holding>) -> (List<Entry>, List<Entry>) {
   claim every holding: Holding {
     times_listed(result.0, holding) + times_listed(result.1, holding) == times_listed(list, holding)
   }
 
-  claim every visit in result.1 { not holdings.has(visit.holding) }
+  claim every entry in result.1 { not holdings.has(entry.holding) }
 
   (
-    list.filter(visit => holdings.has(visit.holding)),
-    list.filter(visit => not holdings.has(visit.holding)),
+    list.filter(entry => holdings.has(entry.holding)),
+    list.filter(entry => not holdings.has(entry.holding)),
   )
 }
 
-fn not_listed(list: [Visit], limits: Limits) -> List<Holding> {
+fn not_listed(list: [Entry], limits: Limits) -> List<Holding> {
   Set.of(limits.seen + limits.off_island)
     .keys()
-    .filter(name => not list.any(visit => visit.holding == name))
+    .filter(name => not list.any(entry => entry.holding == name))
     .sorted_by(name => Text(name))
 }
 
-fn Plan.new(list: [Visit], carriers: [Carrier], limits: Limits) -> Plan {
+fn Plan.new(list: [Entry], carriers: [Carrier], limits: Limits) -> Plan {
   claim every holding: Holding { result.times_given(holding) == times_listed(list, holding) }
-  claim every visit in result.name_only {
-    every carrier in carriers { carrier.lot.stay.holding != visit.holding }
+  claim every entry in result.name_only {
+    every carrier in carriers { carrier.lot.stay.holding != entry.holding }
   }
 
   claim show_carriers(result.visits, carriers)
@@ -153,7 +153,7 @@ fn Plan.new(list: [Visit], carriers: [Carrier], limits: Limits) -> Plan {
 // `list` and `lots` have to be made from the same stays.
 pub fn make_plan(
   inquiry: Inquiry,
-  list: [Visit],
+  list: [Entry],
   lots: [Lot],
   now: Moment,
   limits: Limits,
@@ -165,15 +165,15 @@ pub fn make_plan(
   claim every lot in lots {
     every chain: List<Link> {
       if lot.stay.end == now and carrying.is_chain(chain, inquiry, :possible, lots, lot) {
-        every visit in result.name_only { visit.holding != lot.stay.holding }
+        every entry in result.name_only { entry.holding != lot.stay.holding }
       }
     }
   }
 
   // Every chain runs forward, from the affected flock to sheep that may be on its holding now.
-  claim every stop in result.visits + result.no_time_for + result.off_island {
-    every carrier in stop.carriers {
-      carrier.lot.stay.holding == stop.holding and carrier.is_founded(inquiry, lots, now)
+  claim every visit in result.visits + result.no_time_for + result.off_island {
+    every carrier in visit.carriers {
+      carrier.lot.stay.holding == visit.holding and carrier.is_founded(inquiry, lots, now)
     }
   }
 

@@ -7,7 +7,7 @@ fn plan_for(others: [(Str, List<Report>)], limits: Limits) -> Plan {
   histories = [samples.history("A", holding("HA"), [], day(99))]
     + others.map(((name, reports)) => samples.history(name, holding("H{name}"), reports, day(99)))
   inquiry = Inquiry { flock: flock("A"), since: day(0), window: 0s }
-  list = visits.make_list(inquiry, histories.flat_map(history => copy history.stays), day(99))
+  list = lists.make_list(inquiry, histories.flat_map(history => copy history.stays), day(99))
   lots = histories.flat_map(history => history.lots())
   Plan(list, carrying.carriers(inquiry, lots, day(99)), limits)
 }
@@ -17,9 +17,9 @@ fn outing(name: Str, via: Str, on: Int, to: Str) -> (Str, List<Report>) {
   (name, whole_trip("M1 H{name} {via}", on, on) + whole_trip("M2 {via} {to}", on + 1, on + 1))
 }
 
-fn describe(stops: [Stop]) -> List<Text> {
-  stops.map(stop => {
-    "{stop.holding}: {stop.carriers.map(carrier => Text(carrier.lot.stay.flock)).join(" ")}"
+fn describe(visits: [Visit]) -> List<Text> {
+  visits.map(visit => {
+    "{visit.holding}: {visit.carriers.map(carrier => Text(carrier.lot.stay.flock)).join(" ")}"
   })
 }
 
@@ -52,10 +52,10 @@ test "a holding goes under the first heading that fits" {
 
   far = plan_for([("B", lambs)], Limits { visits: 1, off_island: both })
   expect describe(far.off_island) == ["HA: A B"] and far.visits.is_empty()
-  expect far.name_only.map(visit => Text(visit.holding)) == ["HB"]
+  expect far.name_only.map(entry => Text(entry.holding)) == ["HB"]
 
   done = plan_for([("B", lambs)], Limits { visits: 1, seen: both, off_island: both })
-  expect done.seen.map(visit => Text(visit.holding)) == ["HA", "HB"]
+  expect done.seen.map(entry => Text(entry.holding)) == ["HA", "HB"]
   expect done.off_island.is_empty() and done.name_only.is_empty()
 }
 

@@ -4,11 +4,11 @@ import zone
 import ./carrying { Carrier, Link }
 import ./contacts { Contact, Inquiry }
 import ./moves { Discrepancy, Event, Flock, Holding, Move, Register, Report }
-import ./plans { Plan, Stop }
+import ./plans { Plan, Visit }
 import ./stays { Doubt, Stay }
 import ./survey { Survey }
 import ./tallies { Shortfall }
-import ./visits { Finding, Visit }
+import ./lists { Finding, Entry }
 import ./ways { Passage }
 
 fn time_text(at: Moment) -> Text { zone.format("%Y-%m-%d %H:%M", at) }
@@ -79,7 +79,7 @@ fn certainty(is_recorded: Bool) -> Str {
 fn finding_text(finding: Finding) -> Text {
   claim if finding.chain.is_empty() {
     result.starts_with("{finding.stay.flock}, the affected flock")
-  } else if visits.is_beyond_doubt(finding.stay, finding.chain) {
+  } else if lists.is_beyond_doubt(finding.stay, finding.chain) {
     result.starts_with("{finding.stay.flock}, recorded contact")
   } else {
     result.starts_with("{finding.stay.flock}, possible contact")
@@ -102,32 +102,32 @@ fn finding_lines(finding: Finding) -> List<Text> {
   [finding_text(finding)] + finding.chain.map(contact => indented(contact_text(contact)))
 }
 
-fn visit_heading(index: Size, visit: Visit) -> Text {
-  claim if visit.is_recorded() {
-    result.ends_with(". {visit.holding} (recorded)")
+fn entry_heading(index: Size, entry: Entry) -> Text {
+  claim if entry.is_recorded() {
+    result.ends_with(". {entry.holding} (recorded)")
   } else {
-    result.ends_with(". {visit.holding} (possible)")
+    result.ends_with(". {entry.holding} (possible)")
   }
 
-  holding_heading(index, visit.holding, visit.is_recorded())
+  holding_heading(index, entry.holding, entry.is_recorded())
 }
 
 fn holding_heading(index: Size, holding: Holding, is_recorded: Bool) -> Text {
   "{index + 1}. {holding} ({certainty(is_recorded)})"
 }
 
-fn visit_lines(index: Size, visit: Visit) -> List<Text> {
-  claim every finding in visit.findings {
-    result.has(visit_heading(index, visit))
+fn entry_lines(index: Size, entry: Entry) -> List<Text> {
+  claim every finding in entry.findings {
+    result.has(entry_heading(index, entry))
       and every line in finding_lines(finding) { result.has(indented(line)) }
   }
 
-  lines = visit.findings.flat_map(finding => finding_lines(finding))
-  prove every finding in visit.findings {
+  lines = entry.findings.flat_map(finding => finding_lines(finding))
+  prove every finding in entry.findings {
     every line in finding_lines(finding) { lines.has(line) }
   }
 
-  section(visit_heading(index, visit), lines)
+  section(entry_heading(index, entry), lines)
 }
 
 table discrepancy_text(discrepancy: Discrepancy) -> Text {
@@ -260,13 +260,13 @@ pub fn gap_lines(found: Survey) -> List<Text> {
 
 pub const warning = "INCOMPLETE: a register didn't answer. A flock that isn't listed is not clear."
 
-fn holding_lines(list: [Visit]) -> List<Text> {
-  claim every index, visit in list {
-    every line in visit_lines(index, visit) { result.has(line) }
+fn holding_lines(list: [Entry]) -> List<Text> {
+  claim every index, entry in list {
+    every line in entry_lines(index, entry) { result.has(line) }
   }
 
   var lines = List<Text>()
-  for index, visit in list { lines.append(visit_lines(index, visit)) }
+  for index, entry in list { lines.append(entry_lines(index, entry)) }
 
   lines
 }
@@ -281,14 +281,14 @@ spec fn shows_papers_of(lines: [Text], found: Survey, flock: Flock) -> Bool {
   }
 }
 
-spec fn shows_paperwork(lines: [Text], found: Survey, list: [Visit]) -> Bool {
-  every visit in list {
-    every finding in visit.findings { shows_papers_of(lines, found, finding.stay.flock) }
+spec fn shows_paperwork(lines: [Text], found: Survey, list: [Entry]) -> Bool {
+  every entry in list {
+    every finding in entry.findings { shows_papers_of(lines, found, finding.stay.flock) }
   }
 }
 
 // Puts all that a list and a plan have in common around the body of either.
-fn framed(found: Survey, list: [Visit], body: [Text]) -> List<Text> {
+fn framed(found: Survey, list: [Entry], body: [Text]) -> List<Text> {
   claim result.size > 0 and (result[0] == warning) == not found.is_complete()
   claim every line in body { result.has(line) }
   claim shows_paperwork(result, found, list)
@@ -302,30 +302,30 @@ fn framed(found: Survey, list: [Visit], body: [Text]) -> List<Text> {
   lines
 }
 
-fn list_lines(found: Survey, list: [Visit]) -> List<Text> {
+fn list_lines(found: Survey, list: [Entry]) -> List<Text> {
   claim result.size > 0 and (result[0] == warning) == not found.is_complete()
 
   // Each holding, flock and contact has its line.
-  claim every index, visit in list {
-    every line in visit_lines(index, visit) { result.has(line) }
+  claim every index, entry in list {
+    every line in entry_lines(index, entry) { result.has(line) }
   }
 
   claim shows_paperwork(result, found, list)
   claim every flock in found.slaughtered_flocks() { shows_papers_of(result, found, flock) }
 
-  total = count_text(list.count(visit => visit.is_recorded()), list.size)
+  total = count_text(list.count(entry => entry.is_recorded()), list.size)
   framed(found, list, [total] + holding_lines(list))
 }
 
-fn flocks_in(list: [Visit]) -> List<Flock> {
-  claim every visit in list {
-    every finding in visit.findings { result.has(finding.stay.flock) }
+fn flocks_in(list: [Entry]) -> List<Flock> {
+  claim every entry in list {
+    every finding in entry.findings { result.has(finding.stay.flock) }
   }
 
-  Set.of(list.flat_map(visit => visit.findings.map(finding => copy finding.stay.flock))).keys()
+  Set.of(list.flat_map(entry => entry.findings.map(finding => copy finding.stay.flock))).keys()
 }
 
-pub fn visit_list(found: Survey, list: [Visit]) -> Text {
+pub fn visit_list(found: Survey, list: [Entry]) -> Text {
   // This ties the claims about the lines to the text that main prints.
   claim result == list_lines(found, list).join("\n")
   claim found.is_complete() or result.starts_with("INCOMPLETE")
@@ -369,42 +369,42 @@ fn carrier_lines(carrier: Carrier) -> List<Text> {
   [carrier_text(carrier)] + links.map(line => indented(line))
 }
 
-fn stop_lines(index: Size, stop: Stop) -> List<Text> {
-  lines = stop.carriers.flat_map(carrier => carrier_lines(carrier))
-  section(holding_heading(index, stop.holding, stop.is_recorded()), lines)
+fn visit_lines(index: Size, visit: Visit) -> List<Text> {
+  lines = visit.carriers.flat_map(carrier => carrier_lines(carrier))
+  section(holding_heading(index, visit.holding, visit.is_recorded()), lines)
 }
 
-// `before` is how many stops come under earlier headings.
-fn stops_section(heading: Text, before: Size, stops: [Stop]) -> List<Text> {
-  if stops.is_empty() { return [] }
+// `before` is how many visits come under earlier headings.
+fn visits_section(heading: Text, before: Size, visits: [Visit]) -> List<Text> {
+  if visits.is_empty() { return [] }
 
   var lines: List<Text> = ["", heading]
-  for index, stop in stops { lines.append(stop_lines(before + index, stop)) }
+  for index, visit in visits { lines.append(visit_lines(before + index, visit)) }
 
   lines
 }
 
-fn brief_text(visit: Visit) -> Text {
-  flocks = visit.findings.map(finding => Text(finding.stay.flock)).sorted()
-  "{visit.holding}: {flocks.join(", ")}"
+fn brief_text(entry: Entry) -> Text {
+  flocks = entry.findings.map(finding => Text(finding.stay.flock)).sorted()
+  "{entry.holding}: {flocks.join(", ")}"
 }
 
 fn plan_summary(plan: Plan) -> List<Text> {
-  total = count_text(plan.visits.count(stop => stop.is_recorded()), plan.visits.size)
+  total = count_text(plan.visits.count(visit => visit.is_recorded()), plan.visits.size)
   if plan.not_listed.is_empty() { return [total] }
   [total, "Not on the list: {plan.not_listed.map(name => Text(name)).join(", ")}"]
 }
 
 fn plan_lines(plan: Plan) -> List<Text> {
   plan_summary(plan)
-    + stops_section("Visits", 0, plan.visits)
-    + stops_section("No time for", plan.visits.size, plan.no_time_for)
-    + stops_section("Off the island", plan.visits.size + plan.no_time_for.size, plan.off_island)
-    + section("Seen already", plan.seen.map(visit => brief_text(visit)))
-    + section("Linked by flock name only", plan.name_only.map(visit => brief_text(visit)))
+    + visits_section("Visits", 0, plan.visits)
+    + visits_section("No time for", plan.visits.size, plan.no_time_for)
+    + visits_section("Off the island", plan.visits.size + plan.no_time_for.size, plan.off_island)
+    + section("Seen already", plan.seen.map(entry => brief_text(entry)))
+    + section("Linked by flock name only", plan.name_only.map(entry => brief_text(entry)))
 }
 
-pub fn visit_plan(found: Survey, list: [Visit], plan: Plan) -> Text {
+pub fn visit_plan(found: Survey, list: [Entry], plan: Plan) -> Text {
   claim result == framed(found, list, plan_lines(plan)).join("\n")
   claim found.is_complete() or result.starts_with("INCOMPLETE")
 

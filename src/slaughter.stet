@@ -5,7 +5,7 @@ import ./moves { Holding, Move }
 import ./plans { Limits }
 import ./stays { Stay }
 import ./survey { Survey }
-import ./visits { Visit }
+import ./lists { Entry }
 
 // The stay's sheep got to a named abattoir, where their flock wasn't first kept or ever moved off.
 pub spec fn ends_in_slaughter(
@@ -60,9 +60,9 @@ pub fn is_slaughtered(
 
 // No slaughtered sheep are on the list, or at either end of a contact in its chains.
 pub proof fn none_are_listed(found: Survey) {
-  claim if visits.make_list(found.inquiry, found.grazing(), found.now) returns list {
-    every visit in list {
-      every finding in visit.findings {
+  claim if lists.make_list(found.inquiry, found.grazing(), found.now) returns list {
+    every entry in list {
+      every finding in entry.findings {
         found.is_alive(finding.stay) and every contact in finding.chain {
           found.is_alive(contact.source) and found.is_alive(contact.target)
         }
@@ -74,10 +74,10 @@ pub proof fn none_are_listed(found: Survey) {
 }
 
 // Nor do any carry the complaint in a plan, or have a part in its chains.
-pub proof fn none_are_planned(found: Survey, list: [Visit], limits: Limits) {
+pub proof fn none_are_planned(found: Survey, list: [Entry], limits: Limits) {
   claim if plans.make_plan(found.inquiry, list, found.lots(), found.now, limits) returns plan {
-    every stop in plan.visits + plan.no_time_for + plan.off_island {
-      every carrier in stop.carriers {
+    every visit in plan.visits + plan.no_time_for + plan.off_island {
+      every carrier in visit.carriers {
         found.is_alive(carrier.lot.stay) and every link in carrier.chain {
           found.is_alive(link.source.stay) and found.is_alive(link.target.stay)
         }

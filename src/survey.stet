@@ -7,7 +7,7 @@ import ./moves { Flock, Holding, Move, Register }
 import ./registers { Listing, Record, Registers }
 import ./stays { Stay }
 import ./tallies { Shortfall }
-import ./visits
+import ./lists
 import ./ways { Lot }
 
 const subjects_at_once = 4
@@ -287,14 +287,14 @@ pub fn conduct(sources: Registers, inquiry: Inquiry, abattoirs: [Holding], now: 
 pub proof fn abattoirs_add_nothing(fewer: Survey, more: Survey) {
   require identical(more.histories, fewer.histories)
   require every name in fewer.abattoirs { more.abattoirs.has(name) }
-  claim if visits.make_list(fewer.inquiry, more.grazing(), fewer.now) returns shorter
-      and visits.make_list(fewer.inquiry, fewer.grazing(), fewer.now) returns longer {
-    every visit in shorter {
-      every finding in visit.findings { visits.lists(longer, finding.stay, finding.chain) }
+  claim if lists.make_list(fewer.inquiry, more.grazing(), fewer.now) returns shorter
+      and lists.make_list(fewer.inquiry, fewer.grazing(), fewer.now) returns longer {
+    every entry in shorter {
+      every finding in entry.findings { lists.is_listed(longer, finding.stay, finding.chain) }
     }
   }
 
   if more.grazing() returns before and fewer.grazing() returns after {
-    visits.more_stays_only_add(fewer.inquiry, before, after, fewer.now)
+    lists.more_stays_only_add(fewer.inquiry, before, after, fewer.now)
   }
 }

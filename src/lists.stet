@@ -25,10 +25,10 @@ pub fn Finding.is_recorded(self) -> Bool {
     and @chain.all(contact => contact.source.doubt is none and contact.target.doubt is none)
 }
 
-// The best-founded finding comes first.
-pub data Visit { holding: Holding, findings: List<Finding> }
+// A holding on the list. Its best-founded finding comes first.
+pub data Entry { holding: Holding, findings: List<Finding> }
 
-pub fn Visit.is_recorded(self) -> Bool {
+pub fn Entry.is_recorded(self) -> Bool {
   claim result == any finding in @findings { is_beyond_doubt(finding.stay, finding.chain) }
 
   @findings.any(finding => finding.is_recorded())
@@ -48,28 +48,28 @@ spec fn stands_for(finding: Finding, stay: Stay, chain: [Contact]) -> Bool {
     and if is_beyond_doubt(stay, chain) { is_beyond_doubt(finding.stay, finding.chain) }
 }
 
-pub spec fn lists(list: [Visit], stay: Stay, chain: [Contact]) -> Bool {
-  any visit in list {
-    any finding in visit.findings { stands_for(finding, stay, chain) }
+pub spec fn is_listed(list: [Entry], stay: Stay, chain: [Contact]) -> Bool {
+  any entry in list {
+    any finding in entry.findings { stands_for(finding, stay, chain) }
   }
 }
 
 // A flock that any chain leads to is listed wherever it may be now.
-pub spec fn misses_nobody(list: [Visit], inquiry: Inquiry, grazing: [Stay], now: Moment) -> Bool {
+pub spec fn misses_nobody(list: [Entry], inquiry: Inquiry, grazing: [Stay], now: Moment) -> Bool {
   every stay in grazing {
     every chain: List<Contact> {
       if stay.end == now and contacts.is_chain(chain, inquiry, grazing, stay.flock) {
-        lists(list, stay, chain)
+        is_listed(list, stay, chain)
       }
     }
   }
 }
 
 // No holding is listed without a flock that may be on it, nor any flock without its chain.
-pub spec fn is_justified(list: [Visit], inquiry: Inquiry, grazing: [Stay], now: Moment) -> Bool {
-  every visit in list {
-    visit.findings.size > 0 and every finding in visit.findings {
-      finding.stay.holding == visit.holding and is_founded(finding, inquiry, grazing, now)
+pub spec fn is_justified(list: [Entry], inquiry: Inquiry, grazing: [Stay], now: Moment) -> Bool {
+  every entry in list {
+    entry.findings.size > 0 and every finding in entry.findings {
+      finding.stay.holding == entry.holding and is_founded(finding, inquiry, grazing, now)
     }
   }
 }
@@ -189,27 +189,27 @@ fn best_of_each_flock(found: [Finding]) -> List<Finding> {
   by_flock.map((_, lots) => best_of(lots))
 }
 
-spec fn has_each_holding_once(list: [Visit]) -> Bool {
+spec fn has_each_holding_once(list: [Entry]) -> Bool {
   every j in 0..list.size {
     every i in 0..j { list[i].holding != list[j].holding }
   }
 }
 
-fn group(ranked: [Finding]) -> List<Visit> {
+fn group(ranked: [Finding]) -> List<Entry> {
   claim has_each_holding_once(result)
-  claim every finding in ranked { lists(result, finding.stay, finding.chain) }
-  claim every visit in result {
-    visit.findings.size > 0 and every finding in visit.findings {
-      ranked.has(finding) and finding.stay.holding == visit.holding
+  claim every finding in ranked { is_listed(result, finding.stay, finding.chain) }
+  claim every entry in result {
+    entry.findings.size > 0 and every finding in entry.findings {
+      ranked.has(finding) and finding.stay.holding == entry.holding
     }
   }
 
   by_holding = ranked.group_by(finding => finding.stay.holding)
   prove every finding in ranked { by_holding[finding.stay.holding].has(finding) }
-  by_holding.map((holding, found) => Visit { holding, findings: best_of_each_flock(found) })
+  by_holding.map((holding, found) => Entry { holding, findings: best_of_each_flock(found) })
 }
 
-pub fn make_list(inquiry: Inquiry, grazing: [Stay], now: Moment) -> List<Visit> {
+pub fn make_list(inquiry: Inquiry, grazing: [Stay], now: Moment) -> List<Entry> {
   claim misses_nobody(result, inquiry, grazing, now)
   claim is_justified(result, inquiry, grazing, now)
   claim has_each_holding_once(result)
@@ -224,8 +224,8 @@ pub proof fn more_stays_only_add(inquiry: Inquiry, before: [Stay], after: [Stay]
   require every stay in before { after.has(stay) }
   claim if make_list(inquiry, before, now) returns shorter
       and make_list(inquiry, after, now) returns longer {
-    every visit in shorter {
-      every finding in visit.findings { lists(longer, finding.stay, finding.chain) }
+    every entry in shorter {
+      every finding in entry.findings { is_listed(longer, finding.stay, finding.chain) }
     }
   }
 

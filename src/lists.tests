@@ -2,11 +2,11 @@ import ./island { Island }
 import ./samples { day, flock, stay }
 
 // Flock A has been affected since day 0, and it's now day 99.
-fn visits_for(grazing: [Stay]) -> List<Text> {
+fn entries_for(grazing: [Stay]) -> List<Text> {
   make_list(Inquiry { flock: flock("A"), since: day(0), window: 0s }, grazing, day(99))
-    .map(visit => {
-      names = visit.findings.map(finding => "{finding.stay.flock}").join(" ")
-      "{visit.holding}{if visit.is_recorded() { "" } else { "?" }}: {names}"
+    .map(entry => {
+      names = entry.findings.map(finding => "{finding.stay.flock}").join(" ")
+      "{entry.holding}{if entry.is_recorded() { "" } else { "?" }}: {names}"
     })
 }
 
@@ -19,7 +19,7 @@ test "a holding is listed once, and only if the sheep may still be there" {
     stay("B", "croft", 4, 99),
     stay("C", "mart", 5, 99),
   ]
-  expect visits_for(grazing) == ["croft: A B"]
+  expect entries_for(grazing) == ["croft: A B"]
 }
 
 test "recorded contacts come before possible ones, and short chains before long ones" {
@@ -33,7 +33,7 @@ test "recorded contacts come before possible ones, and short chains before long 
     stay("A", "mart", 1, 2),
     stay("A", "croft", 3, 99),
   ]
-  expect visits_for(grazing) == ["croft: A", "park: B", "hill: D", "shore?: C"]
+  expect entries_for(grazing) == ["croft: A", "park: B", "hill: D", "shore?: C"]
 }
 
 test "an earlier possible contact doesn't hide a recorded one" {
@@ -43,19 +43,19 @@ test "an earlier possible contact doesn't hide a recorded one" {
     stay("B", "hill", 5, 6),
     stay("B", "park", 7, 99),
   ]
-  expect visits_for(grazing) == ["hill: A", "park: B"]
+  expect entries_for(grazing) == ["hill: A", "park: B"]
 }
 
 fn Island.grazing(self, loses_reports: Bool) -> List<Stay> {
   @histories(loses_reports).flat_map(history => copy history.stays)
 }
 
-fn Island.list(self, loses_reports: Bool) -> List<Visit> {
+fn Island.list(self, loses_reports: Bool) -> List<Entry> {
   make_list(@inquiry(), @grazing(loses_reports), day(island.today))
 }
 
 fn Island.findings(self, loses_reports: Bool) -> List<Finding> {
-  @list(loses_reports).flat_map(visit => copy visit.findings)
+  @list(loses_reports).flat_map(entry => copy entry.findings)
 }
 
 fn lines(found: [Finding]) -> Set<Text> {
@@ -74,10 +74,10 @@ test "lost reports clear nobody, and make nobody a recorded contact" (world: Isl
   expect world.at_risk().has_all(lines(found.filter(finding => finding.is_recorded())))
 }
 
-test "the visits are in the order of their best findings" (world: Island) {
+test "the entries are in the order of their best findings" (world: Island) {
   list = world.list(loses_reports: true)
-  expect list.map(visit => urgency(visit.findings[0])).is_sorted()
-  expect list.all(visit => visit.findings.map(finding => urgency(finding)).is_sorted())
+  expect list.map(entry => urgency(entry.findings[0])).is_sorted()
+  expect list.all(entry => entry.findings.map(finding => urgency(finding)).is_sorted())
 }
 
 fn urgency(finding: Finding) -> (Bool, Int, Moment) {
