@@ -55,7 +55,7 @@ pub data Traffic { holding: Holding, arrivals: List<Arrival>, departures: List<D
 
 // Only holdings that sheep have left have anything to count.
 pub fn traffic_of(history: [Move], now: Moment) -> Map<Holding, Traffic> {
-  made = history.filter(move => move.reports.any(report => report.at <= now))
+  made = history.filter(move => move.reports.any(report => report.is_dated(now)))
   arrivals = made.flat_map(move => arrivals_by(move, now)).group_by(arrival => arrival.holding)
 
   // Of lots that leave together, one that says `some_stayed` wasn't the last.

@@ -70,10 +70,8 @@ fn leg_of(move: Move, from: Holding, to: Holding, now: Moment) -> Leg {
   }
 
   on_route = move.reports.filter(report => report.from == from and report.to == to)
-
-  // A time in the future is a mistake, so it shows neither a departure nor an arrival.
-  dated = move.reports.filter(report => report.at <= now)
-  has_arrived = on_route.any(report => report.event is :arrival and report.at <= now)
+  dated = move.reports.filter(report => report.is_dated(now))
+  has_arrived = moves.has_arrived(on_route, now)
   times = dated.map(report => report.at)
   Leg {
     document: move.document,

@@ -35,6 +35,13 @@ pub data Report {
 
 pub fn Report.says_some_stayed(self) -> Bool { @some_stayed == true }
 
+// A time in the future is a mistake, so it shows neither a departure nor an arrival.
+pub fn Report.is_dated(self, now: Moment) -> Bool { @at <= now }
+
+pub fn has_arrived(reports: [Report], now: Moment) -> Bool {
+  reports.any(report => report.event is :arrival and report.is_dated(now))
+}
+
 // Puts each register's oldest report first. Only reports that are the same can tie, so the order in
 // which they were sent can't settle anything.
 pub fn in_order(reports: [Report]) -> List<Report> {
@@ -95,7 +102,7 @@ pub const most_days_on_the_road = 7
 
 // The move's latest departure and its earliest arrival, if they're too far apart to be trusted.
 pub fn Move.overlong_journey(self, now: Moment) -> (Moment, Moment)? {
-  dated = @reports.filter(report => report.at <= now)
+  dated = @reports.filter(report => report.is_dated(now))
   left = try times_of(:departure, dated).max()
   came = try times_of(:arrival, dated).min()
   if left + 24h * most_days_on_the_road < came { (left, came) } else { none }

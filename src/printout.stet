@@ -200,7 +200,7 @@ fn missing_arrivals(flock: Flock, history: [Move], now: Moment) -> List<Text> {
   }
 
   history
-    .filter(move => not move.reports.any(report => report.event is :arrival and report.at <= now))
+    .filter(move => not moves.has_arrived(move.reports, now))
     .map(move => missing_arrival_text(flock, move))
 }
 

@@ -28,12 +28,10 @@ pub spec fn ends_in_slaughter(
 }
 
 // Whether the move that began the stay is reported to have got there.
-fn has_arrived(stay: Stay, history: [Move], now: Moment) -> Bool {
+fn began_with_arrival(stay: Stay, history: [Move], now: Moment) -> Bool {
   stay.basis is :move(document) and history.any(move => {
     move.document == document
-      and move.reports.any(
-        report => report.event is :arrival and report.to == stay.holding and report.at <= now
-      )
+      and moves.has_arrived(move.reports.filter(report => report.to == stay.holding), now)
   })
 }
 
@@ -55,7 +53,7 @@ pub fn is_slaughtered(
   abattoirs.has(stay.holding)
     and not first_holdings.has(stay.holding)
     and not has_move_off(stay.holding, history)
-    and has_arrived(stay, history, now)
+    and began_with_arrival(stay, history, now)
 }
 
 // No slaughtered sheep are on the list, or at either end of a contact in its chains.
