@@ -47,7 +47,10 @@ fn framed(found: Survey, list: [Entry], body: [Text]) -> List<Text> {
   head = warnings + [title(found.inquiry, found.now)]
   flocks = flocks_in(list) + found.slaughtered_flocks()
   lines = head + body + moves_lines(found) + paperwork_lines(found, flocks) + gap_lines(found)
-  prove every line in paperwork_lines(found, flocks) { lines.has(line) }
+  prove every flock in flocks { shows_papers_of(lines, found, flock) } by {
+    paperwork.still_shows_papers(paperwork_lines(found, flocks), lines, found, flock)
+  }
+
   lines
 }
 

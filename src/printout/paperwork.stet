@@ -2,7 +2,7 @@
 import ../moves { Discrepancy, Event, Flock, Move, Report }
 import ../survey { Survey }
 import ../tallies { Shortfall }
-import ./wording { indented, section, time_text }
+import ./wording { headed, indented, section, time_text }
 
 // Where the reports disagree, each version is given once.
 fn either(versions: [Text]) -> Text { Set.of(versions).keys().join(" or ") }
@@ -46,21 +46,27 @@ fn report_text(report: Report) -> Text {
     + "{report.event.name} {time_text(report.at)}"
 }
 
-spec fn is_miscounted(move: Move) -> Bool {
-  any a in move.reports {
+// It goes under its move's line.
+fn report_line(report: Report) -> Text { indented(indented(report_text(report))) }
+
+// If the move's counts differ, each of its reports has a line.
+spec fn shows_counts(lines: [Text], move: Move) -> Bool {
+  is_miscounted = any a in move.reports {
     any b in move.reports { a.animals != b.animals }
+  }
+
+  if is_miscounted {
+    every report in move.reports { lines.has(report_line(report)) }
   }
 }
 
 fn discrepancy_lines(flock: Flock, move: Move, now: Moment) -> List<Text> {
-  claim if is_miscounted(move) {
-    every report in move.reports { result.has(indented(report_text(report))) }
-  }
+  claim shows_counts(result, move)
 
   reasons = move.discrepancies(now).map(discrepancy => discrepancy_text(discrepancy))
   if reasons.is_empty() { return [] }
-  ["{flock}, move {move.document}: {reasons.join("; ")}"]
-    + move.reports.map(report => indented(report_text(report)))
+  [indented("{flock}, move {move.document}: {reasons.join("; ")}")]
+    + move.reports.map(report => report_line(report))
 }
 
 fn shortfall_text(flock: Flock, shortfall: Shortfall) -> Text {
@@ -72,19 +78,23 @@ fn shortfall_text(flock: Flock, shortfall: Shortfall) -> Text {
   "{flock}, at {holding}: a shortfall of {sheep} sheep after move {document}, {time_text(at)}"
 }
 
-fn flock_discrepancies(found: Survey, flock: Flock) -> List<Text> {
-  claim every move in found.moves_of(flock) {
-    if is_miscounted(move) {
-      every report in move.reports { result.has(indented(report_text(report))) }
+pub spec fn shows_papers_of(lines: [Text], found: Survey, flock: Flock) -> Bool {
+  (every move in found.moves_of(flock) { shows_counts(lines, move) })
+    and every shortfall in found.shortfalls_of(flock) {
+      lines.has(indented(shortfall_text(flock, shortfall)))
     }
-  }
+}
 
-  claim every shortfall in found.shortfalls_of(flock) {
-    result.has(shortfall_text(flock, shortfall))
-  }
+pub proof fn still_shows_papers(fewer: [Text], more: [Text], found: Survey, flock: Flock) {
+  require shows_papers_of(fewer, found, flock), every line in fewer { more.has(line) }
+  claim shows_papers_of(more, found, flock)
+}
+
+fn flock_discrepancies(found: Survey, flock: Flock) -> List<Text> {
+  claim shows_papers_of(result, found, flock)
 
   found.moves_of(flock).flat_map(move => discrepancy_lines(flock, move, found.now))
-    + found.shortfalls_of(flock).map(shortfall => shortfall_text(flock, shortfall))
+    + found.shortfalls_of(flock).map(shortfall => indented(shortfall_text(flock, shortfall)))
 }
 
 fn missing_arrival_text(flock: Flock, move: Move) -> Text { "{flock}, move {move_text(move)}" }
@@ -99,33 +109,9 @@ fn missing_arrivals(flock: Flock, history: [Move], now: Moment) -> List<Text> {
     .map(move => missing_arrival_text(flock, move))
 }
 
-spec fn shows_shortfalls(lines: [Text], found: Survey, flock: Flock) -> Bool {
-  every shortfall in found.shortfalls_of(flock) {
-    lines.has(indented(shortfall_text(flock, shortfall)))
-  }
-}
-
-// If the counts of one of the flock's moves differ, each report of it has a line. So has each of
-// its shortfalls.
-pub spec fn shows_papers_of(lines: [Text], found: Survey, flock: Flock) -> Bool {
-  shows_shortfalls(lines, found, flock) and every move in found.moves_of(flock) {
-    if is_miscounted(move) {
-      every report in move.reports { lines.has(indented(indented(report_text(report)))) }
-    }
-  }
-}
-
 // What's wrong with these flocks' papers, for the veterinarian to ask about on the visit.
 pub fn paperwork_lines(found: Survey, flocks: [Flock]) -> List<Text> {
-  claim every flock in flocks {
-    every move in found.moves_of(flock) {
-      if is_miscounted(move) {
-        every report in move.reports { result.has(indented(indented(report_text(report)))) }
-      }
-    }
-  }
-
-  claim every flock in flocks { shows_shortfalls(result, found, flock) }
+  claim every flock in flocks { shows_papers_of(result, found, flock) }
 
   discrepancies = flocks.flat_map(flock => flock_discrepancies(found, flock))
   prove every flock in flocks {
@@ -133,9 +119,9 @@ pub fn paperwork_lines(found: Survey, flocks: [Flock]) -> List<Text> {
   }
 
   unarrived = flocks.flat_map(flock => missing_arrivals(flock, found.moves_of(flock), found.now))
-  lines = section("Discrepancies", discrepancies) + section("Arrivals not found", unarrived)
+  lines = headed("Discrepancies", discrepancies) + section("Arrivals not found", unarrived)
   prove every flock in flocks {
-    every line in flock_discrepancies(found, flock) { lines.has(indented(line)) }
+    every line in flock_discrepancies(found, flock) { lines.has(line) }
   }
 
   lines

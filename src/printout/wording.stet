@@ -8,11 +8,17 @@ pub fn time_text(at: Moment) -> Text { zone.format("%Y-%m-%d %H:%M", at) }
 
 pub fn indented(line: Str) -> Text { "  {line}" }
 
-// A heading and its lines, or nothing if there are no lines.
+// A heading over lines that are indented already, or nothing if there are no lines.
+pub fn headed(heading: Text, take lines: List<Text>) -> List<Text> {
+  claim every line in lines { result.has(heading) and result.has(line) }
+
+  if lines.is_empty() { [] } else { ["", heading] + lines }
+}
+
 pub fn section(heading: Text, lines: [Text]) -> List<Text> {
   claim every line in lines { result.has(heading) and result.has(indented(line)) }
 
-  if lines.is_empty() { [] } else { ["", heading] + lines.map(line => indented(line)) }
+  headed(heading, lines.map(line => indented(line)))
 }
 
 fn doubt_text(doubt: Doubt, flock: Flock) -> Text {
