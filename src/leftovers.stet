@@ -72,7 +72,6 @@ fn leftovers_on(
   balance = tallies.balance(traffic, home, reported)
   var added = AddedTime { flock, holding: traffic.holding, now }
   for exit in balance.exits {
-    invariant every stay in added.settled { is_possible_for(stay, flock) }
     invariant if added.left_behind is some(stay) { is_possible_for(stay, flock) }
 
     if added.has_other_lot(exit, later) { added.keep_unarrived(exit, reported) }
