@@ -32,6 +32,10 @@ expect_text out '1. Culaig (recorded)'
 expect_text out 'at Stirling: BAL came from Mart on move M4'
 expect_text out '  Balnahard: BAL, EAS'
 
+expect_exit 0 python3 "$demo/registers.py" "$demo/abattoir.csv" "$PROGRAM" ARD --since 2026-10-01 \
+  --window 14 --abattoir Works
+expect_text out 'Holdings to visit: 1 recorded, 0 possible.'
+
 # The name has to survive the query string, or the register would answer about another flock.
 expect_exit 1 with_demo 'Àird & co+/?' --since 2026-10-01 --window 14
 
