@@ -7,12 +7,12 @@ import cli
 import io
 import time
 import ./contacts { Inquiry }
+import ./lists { Entry }
 import ./moves { Flock, Holding }
 import ./plans { Limits, VisitCount }
 import ./printout
 import ./registers
 import ./survey { Survey }
-import ./lists { Entry }
 
 // Lists the holdings to visit after a complaint is found in one flock.
 data Options {

@@ -1,10 +1,10 @@
 // Sorts the list's holdings into a plan for a limited number of visits.
 import ./carrying { Carrier, Link }
 import ./contacts { Inquiry }
-import ./moves { Holding }
 import ./lists { Entry }
-import ./ways { Lot }
+import ./moves { Holding }
 import ./stays
+import ./ways { Lot }
 
 pub type VisitCount = Int where it >= 1
 

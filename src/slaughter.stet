@@ -1,11 +1,11 @@
 // Decides which of one flock's sheep were slaughtered.
 import ./carrying
 import ./contacts
+import ./lists { Entry }
 import ./moves { Holding, Move }
 import ./plans { Limits }
 import ./stays { Stay }
 import ./survey { Survey }
-import ./lists { Entry }
 
 // The stay's sheep got to a named abattoir, where their flock wasn't first kept or ever moved off.
 pub spec fn ends_in_slaughter(

@@ -3,11 +3,11 @@
 import tasks
 import ./contacts { Contact, Inquiry }
 import ./histories { History }
+import ./lists
 import ./moves { Flock, Holding, Move, Register }
 import ./registers { Listing, Record, Registers }
 import ./stays { Stay }
 import ./tallies { Shortfall }
-import ./lists
 import ./ways { Lot }
 
 const subjects_at_once = 4
