@@ -49,7 +49,7 @@
 ### Abattoirs
 
 - A move's sheep are slaughtered if any of its reports has them arriving there. They're still possible on any other destination that its reports name. If it took over 7 days, they're possible in between at its origin, but not at the abattoir.
-- Sheep that are only possible there can be possible contacts of any others that don't count as slaughtered.
+- Sheep whose arrival there can't be found, and flocks that are listed there with no move, can be possible contacts there of any others that don't count as slaughtered.
 - A flock has a move off an abattoir if any report names it as an origin, even one that's disputed or dated in the future. It was first kept there if either register says so.
 - A flock with no sheep left alive has its discrepancies and missing arrivals shown if any chain leads to it, even if none goes on from it. They come after those of the listed flocks.
 - The registers are only asked who else has been there if sheep of an exposed flock may have been there alive.
